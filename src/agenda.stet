@@ -1,0 +1,75 @@
+// The events that are still being collected. They hold no samples, so merging two of them while
+// requests are under way only changes a window.
+import ./event { Trigger }
+import ./timeline { Window }
+
+// `heard_at` is when the worker heard of the latest of the triggers.
+pub data OpenEvent { window: Window, triggers: List<Trigger>, heard_at: MonotonicTime }
+
+pub type Agenda { pub readonly events: List<OpenEvent> = [] }
+  // The events are in order of time, and no two overlap.
+  claim are_apart(@events)
+
+spec fn are_apart(events: [OpenEvent]) -> Bool {
+  every i in 0..events.size {
+    every j in 0..i { events[j].window.last < events[i].window.first }
+  }
+}
+
+// This event has all the time and all the triggers of the other.
+pub spec fn OpenEvent.includes(self, other: OpenEvent) -> Bool {
+  @window.covers(other.window) and every trigger in other.triggers { @triggers.has(trigger) }
+}
+
+pub fn Agenda.new() -> Agenda { Agenda {} }
+
+// Adds an event, and merges it with those that it overlaps.
+pub fn Agenda.add(edit self, added: OpenEvent) {
+  claim any event in @events { event.includes(added) }
+  claim every earlier in old @events {
+    any event in @events { event.includes(earlier) }
+  }
+
+  // An event that it doesn't overlap stays as it was.
+  claim every earlier in old @events {
+    if not earlier.window.overlaps(added.window) { @events.has(earlier) }
+  }
+
+  from = @events.partition_point(event => event.window.last < added.window.first)
+  to = @events.partition_point(event => event.window.first <= added.window.last)
+  merged = merge(added, @events[from..to])
+  @events.remove_range(from, to)
+  @events.insert(from, merged)
+}
+
+fn merge(first: OpenEvent, others: [OpenEvent]) -> OpenEvent {
+  claim result.includes(first)
+  claim every other in others { result.includes(other) }
+  claim result.window.first == first.window.first
+    or any other in others { result.window.first == other.window.first }
+  claim result.window.last == first.window.last
+    or any other in others { result.window.last == other.window.last }
+
+  var merged = first
+  for at, other in others {
+    invariant merged.includes(first)
+    invariant every i in 0..at { merged.includes(others[i]) }
+    invariant merged.window.first == first.window.first
+      or any i in 0..at { merged.window.first == others[i].window.first }
+    invariant merged.window.last == first.window.last
+      or any i in 0..at { merged.window.last == others[i].window.last }
+
+    merged.window = merged.window.joined(other.window)
+    merged.triggers.extend(other.triggers)
+    merged.heard_at = max(merged.heard_at, other.heard_at)
+  }
+
+  merged
+}
+
+pub fn Agenda.remove(edit self, at: Int) -> OpenEvent {
+  require 0 <= at < @events.size
+  claim result == (old @events)[at] and @events == (old @events).without(at)
+
+  @events.remove(at)
+}
