@@ -1,0 +1,108 @@
+// The worker's state, and its decisions: what to ask each logger for, and when an event is over.
+// Nothing here waits or reads the clock.
+import ./agenda { Agenda, OpenEvent }
+import ./event { Event, Logger, Recording, Trigger }
+import ./protocol { Reply, Request }
+import ./timeline { Bound, Margins, Span, Window }
+import ./track { Track }
+
+// What the worker has from one logger.
+type Source {
+  logger: Logger,
+  // The samples of all the open events.
+  track: Track = Track.new(),
+  // What the logger had when it last answered.
+  memory: Span = Span { start: 0, end: 0 },
+  // Every trip before this sample has been heard of.
+  trips_from: Bound = 0,
+  // When it last sent a sample that was wanted.
+  delivered_at: MonotonicTime = MonotonicTime.distant_past(),
+}
+
+// A logger is named by its position in the list that `new` was given.
+pub type Collector { margins: Margins, patience: Duration, sources: List<Source>, agenda: Agenda }
+
+// `patience` is how long an event waits for a logger that has stopped sending its samples.
+pub fn Collector.new(loggers: [Logger], margins: Margins, patience: Duration) -> Collector {
+  sources = loggers.map(logger => Source { logger })
+  Collector { margins, patience, sources, agenda: Agenda.new() }
+}
+
+// The sample is in the window, isn't held, and isn't known to be overwritten.
+spec fn Source.wants(self, number: Int, window: Window) -> Bool {
+  window.has(number * @logger.period) and not @track.has(number) and number >= @memory.start
+}
+
+// Returns the oldest run of samples that the window still needs and the logger may still send.
+fn Source.first_wanted(self, window: Window) -> Span? {
+  claim if result is some(run) {
+    run.start < run.end and every number in run.start..run.end { @wants(number, window) }
+  }
+
+  claim every number: Int {
+    if @wants(number, window) { result is some(run) and run.start <= number }
+  }
+
+  numbers = window.numbers(@logger.period)
+  if @memory.start >= numbers.end { return none }
+  @track.first_missing(Span { ..numbers, start: max(numbers.start, @memory.start) })
+}
+
+pub fn Collector.next_request(self, logger: Int) -> Request {
+  require 0 <= logger < @sources.size
+
+  // A ring overwrites its oldest sample first, so no wanted sample is older than those asked for.
+  claim every open in @agenda.events {
+    every number: Int {
+      if @sources[logger].wants(number, open.window) {
+        result.wanted.start < result.wanted.end and result.wanted.start <= number
+      }
+    }
+  }
+
+  // Nothing is asked for that isn't wanted.
+  claim every number in result.wanted.start..result.wanted.end {
+    any open in @agenda.events { @sources[logger].wants(number, open.window) }
+  }
+
+  source = @sources[logger]
+  for at, open in @agenda.events {
+    invariant every i in 0..at {
+      every number: Int { not source.wants(number, @agenda.events[i].window) }
+    }
+
+    if source.first_wanted(open.window) is some(wanted) {
+      return Request { wanted, trips_from: source.trips_from }
+    }
+  }
+
+  Request { wanted: Span { start: 0, end: 0 }, trips_from: source.trips_from }
+}
+
+// Whether the logger is known to have a wanted sample, so that there's no reason to pause.
+pub fn Collector.has_backlog(self, logger: Int) -> Bool {
+  wanted = @next_request(logger).wanted
+  wanted.size() > 0 and wanted.start < @sources[logger].memory.end
+}
+
+pub fn Collector.receive(edit self, logger: Int, reply: Reply, now: MonotonicTime) {
+  edit source = @sources[logger]
+  for time in reply.trips {
+    triggers: List<Trigger> = [Trigger { time, logger: source.logger.name }]
+    @agenda.add(OpenEvent { window: @margins.around(time), triggers, heard_at: now })
+  }
+
+  // An event may have been closed while the request was under way, and then its samples are
+  // dropped.
+  held_before = source.track.samples.size
+  for open in @agenda.events {
+    source.track.add(reply.track.within(open.window.numbers(source.logger.period)))
+  }
+
+  if source.track.samples.size > held_before { source.delivered_at = now }
+  source.memory = reply.memory
+
+  // If the logger's clock was set back, its trips since then are below `trips_from`, so it's asked
+  // for all of them. Hearing of a trip twice does no harm.
+  source.trips_from = if reply.memory.end < source.trips_from { 0 } else { reply.memory.end }
+}
