@@ -106,3 +106,101 @@ pub fn Collector.receive(edit self, logger: Int, reply: Reply, now: MonotonicTim
   // for all of them. Hearing of a trip twice does no harm.
   source.trips_from = if reply.memory.end < source.trips_from { 0 } else { reply.memory.end }
 }
+
+// Removes and returns the events that have nothing left to wait for.
+pub fn Collector.close_finished(edit self, now: MonotonicTime) -> List<Event> {
+  var closed = List<Event>(), at = 0
+  while at < @agenda.events.size {
+    if @is_finished(@agenda.events[at], now) { closed.push(@close(at)) } else { at += 1 }
+  }
+
+  closed
+}
+
+// Removes and returns every event, as it stands.
+pub fn Collector.close_all(edit self) -> List<Event> {
+  claim @agenda.events.is_empty() and result.size == (old @agenda).events.size
+  claim every i in 0..result.size { result[i].window == (old @agenda).events[i].window }
+
+  var closed = List<Event>()
+  while not @agenda.events.is_empty() {
+    invariant closed.size + @agenda.events.size == (old @agenda).events.size
+    invariant @agenda.events == (old @agenda).events[closed.size..]
+    invariant every i in 0..closed.size { closed[i].window == (old @agenda).events[i].window }
+
+    closed.push(@close(0))
+  }
+
+  closed
+}
+
+fn Collector.is_finished(self, open: OpenEvent, now: MonotonicTime) -> Bool {
+  // The latest trigger came before it was heard of. So by this time, the trailing samples have been
+  // taken and no new trigger can overlap. That needs no agreement between the clocks.
+  settled_at = open.heard_at + @margins.after + @margins.before
+  @sources.all(source => {
+    source.is_done_with(open.window, @margins)
+      or now >= max(settled_at, source.delivered_at) + @patience
+  })
+}
+
+// The logger has no more samples for the window, and it's too late for it to trip and extend it.
+fn Source.is_done_with(self, window: Window, margins: Margins) -> Bool {
+  claim if result {
+    every number: Int { not @wants(number, window) }
+  }
+
+  last_overlapping_trip = (window.last + margins.before.micros()) / @logger.period
+  @trips_from > last_overlapping_trip and @first_wanted(window) is none
+}
+
+fn Collector.close(edit self, at: Int) -> Event {
+  require 0 <= at < @agenda.events.size
+  claim result.window == (old @agenda).events[at].window
+  claim @agenda.events == (old @agenda).events.without(at)
+
+  // Every logger is in the event, whether or not it has ever answered.
+  claim result.recordings.size == (old @sources).size and @sources.size == (old @sources).size
+  claim every i in 0..@sources.size {
+    is_handed_over((old @sources)[i], result.window, result.recordings[i], @sources[i])
+  }
+
+  OpenEvent { window, triggers, .. } = @agenda.remove(at)
+  var recordings = List<Recording>()
+  for i in 0..@sources.size {
+    invariant recordings.size == i and @sources.size == (old @sources).size
+    invariant every j in 0..i {
+      is_handed_over((old @sources)[j], window, recordings[j], @sources[j])
+    }
+
+    invariant every j in i..@sources.size { @sources[j] == (old @sources)[j] }
+
+    recordings.push(@sources[i].hand_over(window))
+  }
+
+  Event { window, triggers: event.in_order(triggers), recordings }
+}
+
+fn Source.hand_over(edit self, window: Window) -> Recording {
+  claim is_handed_over(old self, window, result, self)
+
+  numbers = window.numbers(@logger.period)
+  recording = Recording { logger: @logger, track: @track.within(numbers), oldest: @memory.start }
+  @track.remove(numbers)
+  recording
+}
+
+// Each sample is in the recording if it's in the window, and otherwise stays for another event.
+spec fn is_handed_over(
+  before: Source,
+  window: Window,
+  recording: Recording,
+  after: Source,
+) -> Bool {
+  recording.logger == before.logger
+    and recording.oldest == before.memory.start
+    and every sample in before.track.samples {
+      recording.track.samples.has(sample) == window.has(sample.number * before.logger.period)
+        and after.track.samples.has(sample) != recording.track.samples.has(sample)
+    }
+}

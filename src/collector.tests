@@ -1,4 +1,5 @@
-import ./track { track_of }
+import tasks
+import ./track { Gap, track_of }
 
 const north = 0
 const south = 1
@@ -74,4 +75,66 @@ test "a logger whose clock was set back is asked for all its trips" {
   collector.hear(north, span(5000, 5050))
   collector.hear(north, span(100, 105))
   expect collector.next_request(north).trips_from == 0
+}
+
+fn Collector.finished_after(edit self, time: Duration) -> List<Event> {
+  _ = tasks.sleep(time)
+  @close_finished(Clock.monotonic())
+}
+
+fn gaps_of(closed: Event, logger: Int) -> List<Gap> {
+  closed.recordings[logger].gaps(closed.window)
+}
+
+// Both loggers have sent the whole window of a trip at 100 s, which ends at 106 s.
+fn with_whole_window() -> Collector {
+  var collector = new_collector()
+  collector.hear(north, span(50, 107), trips: [100], sent: span(96, 107))
+  collector.hear(south, span(0, 54), sent: span(48, 54))
+  collector
+}
+
+test "a whole event stays open until no logger's trip can overlap it" {
+  var collector = with_whole_window()
+  collector.hear(north, span(50, 111))
+  collector.hear(south, span(0, 55))
+  expect collector.finished_after(0s).is_empty()  // South may yet trip at 110 s.
+
+  collector.hear(south, span(0, 56))
+  closed = collector.finished_after(0s)
+  expect closed.size == 1 and closed[0].triggers == [Trigger { time: 100_000_000, logger: "north" }]
+  expect gaps_of(closed[0], north) == [] and gaps_of(closed[0], south) == []
+  expect collector.close_all() == []
+}
+
+test "a silent logger is given up on, and its samples are unfetched" {
+  var collector = new_collector()
+  collector.hear(north, span(98, 111), trips: [100], sent: span(98, 107))
+  expect collector.finished_after(39s).is_empty()
+
+  closed = collector.finished_after(1s)
+  expect gaps_of(closed[0], north) == [Gap { numbers: span(96, 98), reason: :overwritten }]
+  expect gaps_of(closed[0], south) == [Gap { numbers: span(48, 54), reason: :unfetched }]
+}
+
+test "a slow logger is waited for as long as it keeps sending samples" {
+  var collector = new_collector()
+  collector.hear(north, span(50, 111), trips: [100], sent: span(96, 107))
+  for number in 48..54 {
+    expect collector.finished_after(25s).is_empty()
+    collector.hear(south, span(0, 60), sent: span(number, number + 1))
+  }
+
+  expect gaps_of(collector.finished_after(0s)[0], south) == []
+}
+
+test "closing one event leaves the samples of the next" {
+  var collector = with_whole_window()
+  collector.hear(north, span(50, 113), trips: [111], sent: span(107, 113))
+  collector.hear(south, span(0, 56))
+  expect collector.finished_after(0s).size == 1
+
+  rest = collector.close_all()
+  expect rest.size == 1
+  expect gaps_of(rest[0], north) == [Gap { numbers: span(113, 118), reason: :unfetched }]
 }
