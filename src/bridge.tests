@@ -1,0 +1,146 @@
+// A simulated bridge for main.tests: its loggers, and a check of the saved files that shares no
+// code with the worker. Times here are in seconds from the start of the scene.
+import json { Json }
+import server/scenarios {
+  FakeResponse, HostProcess, PeerRequest, Peers, main_host, peer_address, start_command, wait,
+}
+
+const scene_start_us = 1_803_891_600_000_000
+
+// The loggers' names and periods.
+const gauges: List<(Text, Int)> = [("north", 100_000), ("south", 250_000), ("deck", 70_000)]
+
+pub fn micros(second: Int) -> Int { scene_start_us + second * 1_000_000 }
+
+fn period_of(name: Str) -> Int {
+  (gauges.first_where(gauge => gauge.0 == name) else panic("no such logger")).1
+}
+
+// The sample that's the latest at that time.
+pub fn number_at(name: Str, second: Int) -> Int { micros(second) / period_of(name) }
+
+fn reading(name: Str, number: Int) -> Int { (number * 7 + Int(name[0])) % 201 - 100 }
+
+pub data Sample is Json { number: Int, time_us: Int, microstrain: Int }
+
+// `numbers` are the samples that a logger sent at one time.
+pub data Delivery { logger: Text, at: Moment, numbers: List<Int> }
+
+pub shared type Bridge {
+  pub trips: List<(Text, Int)> = [],
+  // How much each ring holds, if it isn't a minute.
+  pub ring_seconds: Map<Text, Int> = Map(),
+  pub delays_ms: Map<Text, Int> = Map(),
+  pub deliveries: List<Delivery> = [],
+  // The oldest sample that each logger has said it has.
+  pub oldest: Map<Text, Int> = Map(),
+}
+
+fn parameter(request: PeerRequest, name: Str) -> Int {
+  (request.query.get(name) else "").to_int() else panic("a parameter is missing")
+}
+
+pub Bridge is Peers {
+  fn respond(edit self, request: PeerRequest) -> FakeResponse {
+    expect request.route == ["GET", "readings"]
+    name = request.peer
+    period = period_of(name)
+    next = request.at.micros() / period + 1
+    oldest = next - (@ring_seconds.get(name) else 60) * 1_000_000 / period
+    @oldest[name] = oldest
+
+    trips = @trips
+      .filter_map(((logger, second)) => if logger == name { number_at(name, second) } else { none })
+      .filter(number => parameter(request, "trips_from") <= number < next)
+
+    from = max(parameter(request, "from"), oldest)
+    var samples = List<Sample>()
+    for number in from..min(
+      min(parameter(request, "to"), next),
+      from + parameter(request, "limit"),
+    ) {
+      samples.push(Sample { number, time_us: number * period, microstrain: reading(name, number) })
+    }
+
+    if not samples.is_empty() {
+      numbers = samples.map(sample => sample.number)
+      @deliveries.push(Delivery { logger: name, at: request.at, numbers })
+    }
+
+    body = json.object()
+      .put("period_us", period)
+      .put("oldest", oldest)
+      .put("next", next)
+      .put("trips", trips)
+      .put("samples", samples)
+      .finish()
+    FakeResponse { body, delay_ms: @delays_ms.get(name) else 0 }
+  }
+}
+
+pub fn loggers_file() -> Text {
+  entries = gauges.map(((name, period)) => {
+    json.object().put("name", name).put("url", peer_address(name)).put("period_us", period).finish()
+  })
+
+  json.object().raw_list("loggers", entries).finish()
+}
+
+pub fn start_worker(options: Str = "") -> HostProcess {
+  start_command("loggers.json events --before 2s --after 3s --patience 8s {options}")
+}
+
+pub fn wait_until_second(second: Int) { wait((micros(second) - Clock.now().micros()) * 1us) }
+
+pub data Saved is Json { from_us: Int, to_us: Int, triggers: List<Trip>, loggers: List<Account> }
+pub data Trip { time_us: Int, logger: Text }
+pub data Account { name: Text, missing: List<Range>, samples: List<Sample> }
+pub data Range { first: Int, last: Int, reason: Text }
+
+pub fn Saved.seconds(self) -> (Int, Int) {
+  ((@from_us - scene_start_us) / 1_000_000, (@to_us - scene_start_us) / 1_000_000)
+}
+
+pub fn Saved.is_whole(self) -> Bool { @loggers.all(account => account.missing.is_empty()) }
+
+pub fn Account.reasons(self) -> List<Text> { @missing.map(range => range.reason) }
+
+// Returns the saved events, once it has checked the rules that must always hold of them.
+pub fn read_and_check_events(oldest: Map<Text, Int>) -> List<Saved> {
+  files = main_host().edit_disk(disk => {
+    disk.files.filter_map((path, contents) => {
+      if path.contains("events/") and path.ends_with(".json") { copy contents } else { none }
+    })
+  })
+
+  events = files.map(contents => json.decode<Saved>(contents)).sorted_by(saved => saved.from_us)
+  for at, saved in events {
+    expect at == 0 or events[at - 1].to_us < saved.from_us
+    expect saved.loggers.map(account => account.name) == gauges.map(gauge => gauge.0)
+    for account in saved.loggers { check_account(saved, account, oldest) }
+  }
+
+  events
+}
+
+fn check_account(saved: Saved, account: Account, oldest: Map<Text, Int>) {
+  period = period_of(account.name)
+  var listed = List<Int>()
+  for Sample { number, time_us, microstrain } in account.samples {
+    expect time_us == number * period and microstrain == reading(account.name, number)
+    listed.push(number)
+  }
+
+  for range in account.missing {
+    for number in range.first..=range.last { listed.push(number) }
+    expect range.reason == "unfetched"
+      or (range.reason == "overwritten" and range.last < oldest[account.name])
+  }
+
+  var taken = List<Int>()
+  for number in saved.from_us / period..=saved.to_us / period {
+    if number * period >= saved.from_us { taken.push(number) }
+  }
+
+  expect listed.sorted() == taken
+}
