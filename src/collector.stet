@@ -20,7 +20,14 @@ type Source {
 }
 
 // A logger is named by its position in the list that `new` was given.
-pub type Collector { margins: Margins, patience: Duration, sources: List<Source>, agenda: Agenda }
+pub type Collector {
+  margins: Margins,
+  patience: Duration,
+  sources: List<Source>,
+  agenda: Agenda,
+  // The windows of the events that were closed with samples unfetched.
+  given_up: List<Window> = [],
+}
 
 // `patience` is how long an event waits for a logger that has stopped sending its samples.
 pub fn Collector.new(loggers: [Logger], margins: Margins, patience: Duration) -> Collector {
@@ -86,11 +93,11 @@ pub fn Collector.has_backlog(self, logger: Int) -> Bool {
 }
 
 pub fn Collector.receive(edit self, logger: Int, reply: Reply, now: MonotonicTime) {
-  edit source = @sources[logger]
   for time in reply.trips {
-    triggers: List<Trigger> = [Trigger { time, logger: source.logger.name }]
-    @agenda.add(OpenEvent { window: @margins.around(time), triggers, heard_at: now })
+    @add_trigger(Trigger { time, logger: @sources[logger].logger.name }, now)
   }
+
+  edit source = @sources[logger]
 
   // An event may have been closed while the request was under way, and then its samples are
   // dropped.
@@ -107,11 +114,29 @@ pub fn Collector.receive(edit self, logger: Int, reply: Reply, now: MonotonicTim
   source.trips_from = if reply.memory.end < source.trips_from { 0 } else { reply.memory.end }
 }
 
+// An event that was given up on is opened again by a trigger that overlaps it. Such a trigger is
+// likely to come from the logger that was silent, which may still have the samples.
+fn Collector.add_trigger(edit self, trigger: Trigger, now: MonotonicTime) {
+  var window = @margins.around(trigger.time)
+  while @given_up.find_where(closed => closed.overlaps(window)) is some(at) {
+    window = window.joined(@given_up.swap_remove(at))
+  }
+
+  @agenda.add(OpenEvent { window, triggers: [trigger], heard_at: now })
+}
+
 // Removes and returns the events that have nothing left to wait for.
 pub fn Collector.close_finished(edit self, now: MonotonicTime) -> List<Event> {
   var closed = List<Event>(), at = 0
   while at < @agenda.events.size {
-    if @is_finished(@agenda.events[at], now) { closed.push(@close(at)) } else { at += 1 }
+    if not @is_finished(@agenda.events[at], now) {
+      at += 1
+      continue
+    }
+
+    window = @agenda.events[at].window
+    if @sources.any(source => source.first_wanted(window) is not none) { @given_up.push(window) }
+    closed.push(@close(at))
   }
 
   closed

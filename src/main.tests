@@ -1,8 +1,9 @@
 // These tests run the real main on a simulated machine, network and clock, with the loggers in
 // bridge.tests. A trigger's window runs from 2 s before it to 3 s after.
-import server/scenarios { CommandResult, Peers, run_command, write_file }
+import server/scenarios { CommandResult, Peers, run_command, set_peer, write_file }
 import ./bridge {
-  Bridge, Saved, loggers_file, read_and_check_events, start_worker, wait_until_second,
+  Bridge, Range, Saved, number_at, loggers_file, read_and_check_events, start_worker,
+  wait_until_second,
 }
 
 with scenarios, Peers = Bridge {}
@@ -61,5 +62,107 @@ test "a second worker can't use the same folder" {
       exit_code: 1,
       stderr: "strain-collector: another worker is using events\n",
     }
+  })
+}
+
+fn sent_by(logger: Str) -> List<Int> {
+  Peers.deliveries.filter(each => each.logger == logger).flat_map(each => each.numbers)
+}
+
+test "triggers that overlap are one event, though fetching has begun, and others are apart" {
+  on_bridge([("north", 3), ("south", 8), ("deck", 14)], () => {
+    _ = start_worker()
+    wait_until_second(7)
+    expect sent_by("north").size == 51  // The first window is all in before the second trip.
+
+    wait_until_second(20)
+    events = checked_events()
+    expect events.map(saved => saved.seconds()).first() == (1, 11)
+    expect events.map(saved => saved.triggers.size) == [2, 1]
+    expect events.all(saved => saved.is_whole())
+    expect sent_by("north").size == events.sum(saved => saved.loggers[0].samples.size)
+  })
+}
+
+test "a backlog is fetched oldest first, which beats the ring" {
+  // At the start, the ring has only 3 s left for the oldest sample, and the backlog takes 5 s.
+  Peers.ring_seconds["north"] = 30
+  Peers.delays_ms["north"] = 300
+  on_bridge([("south", -5), ("south", -25), ("south", -15)], () => {
+    _ = start_worker("--batch 10")
+    wait_until_second(8)
+    events = checked_events()
+    expect events.size == 3 and events.all(saved => saved.is_whole())
+    expect sent_by("north").is_sorted()
+  })
+}
+
+test "a link that's slower than the ring still gets some samples, and the rest are overwritten" {
+  Peers.ring_seconds["north"] = 1
+  Peers.delays_ms["north"] = 900
+  on_bridge([("south", 4)], () => {
+    _ = start_worker("--batch 3")
+    wait_until_second(13)
+    north = checked_events()[0].loggers[0]
+    expect north.samples.size >= 9
+    expect north.missing.size > 1 and north.reasons().all(reason => reason == "overwritten")
+  })
+}
+
+test "a silent logger doesn't hold up the others, whose rings are short" {
+  for name in ["north", "deck"] { Peers.ring_seconds[name] = 3 }
+  on_bridge([("north", 4)], () => {
+    set_peer("south", each(:stall, :down, :drop, :status(500)))
+    worker = start_worker()
+    wait_until_second(18)
+    [north, south, deck] = checked_events()[0].loggers else panic("there are three loggers")
+    expect north.missing.is_empty() and deck.missing.is_empty()
+    expect south.missing
+      == [Range { first: number_at("south", 2), last: number_at("south", 7), reason: "unfetched" }]
+    expect worker.stderr().count("failed, and will be tried again") == 1
+  })
+}
+
+test "a stalled request is tried again, and only what was overwritten meanwhile is lost" {
+  Peers.ring_seconds["south"] = 4
+  on_bridge([("north", 4)], () => {
+    worker = start_worker()
+    wait_until_second(3)
+    set_peer("south", :stall)
+    wait_until_second(7)
+    set_peer("south", :ok)
+    wait_until_second(11)
+
+    south = checked_events()[0].loggers[1]
+    expect south.reasons() == ["overwritten"] and south.missing[0].first == number_at("south", 2)
+    expect south.samples.size >= 14
+    expect worker.stderr().contains("answering again")
+  })
+}
+
+test "a trigger that's heard of after its neighbors were saved joins them into one file" {
+  Peers.ring_seconds["north"] = 10
+  on_bridge([("north", 2), ("south", 6), ("north", 10)], () => {
+    set_peer("south", :down)
+    worker = start_worker()
+    wait_until_second(24)
+    expect checked_events().map(saved => saved.seconds()) == [(0, 5), (8, 13)]
+
+    set_peer("south", :ok)
+    wait_until_second(28)
+    events = checked_events()
+    expect events.size == 1 and events[0].seconds() == (0, 13) and events[0].triggers.size == 3
+    expect worker.stdout().count("replaces") == 2
+
+    // North has kept what was saved, though its ring has moved on. The stretch between is gone.
+    [north, south, deck] = events[0].loggers else panic("there are three loggers")
+    expect south.missing.is_empty() and deck.missing.is_empty()
+    expect north.missing == [
+      Range {
+        first: number_at("north", 5) + 1,
+        last: number_at("north", 8) - 1,
+        reason: "overwritten",
+      },
+    ]
   })
 }
