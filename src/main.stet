@@ -4,6 +4,7 @@
 import cli
 import client
 import io
+import sockets
 import tls
 import ./archive
 import ./config { Link, Options }
@@ -19,10 +20,16 @@ fn collect(links: [Link], options: Options) -> u8 {
   }
 
   archive.merge_leftovers(folder)
-  Log.line("watching {links.size} loggers")
 
-  // The worker logs each outage once, so the client needn't log every try.
-  with Tls = tls.Off {}, Http = client.new_pool(quiet: true) { worker.run(links, folder, options) }
+  // Saving a long event may take any time. A second Ctrl-C still ends the program at once.
+  _ = sockets.until_signal([:int, :term, :hup], forever, () => {
+    Log.line("watching {links.size} loggers")
+
+    // The worker logs each outage once, so the client needn't log every try.
+    with Tls = tls.Off {}, Http = client.new_pool(quiet: true) {
+      worker.run(links, folder, options)
+    }
+  })
 
   0
 }

@@ -1,6 +1,8 @@
 // These tests run the real main on a simulated machine, network and clock, with the loggers in
 // bridge.tests. A trigger's window runs from 2 s before it to 3 s after.
-import server/scenarios { CommandResult, Peers, run_command, set_peer, write_file }
+import server/scenarios {
+  CommandResult, HostProcess, Peers, run_command, set_disk_fault, set_peer, wait, write_file,
+}
 import ./bridge {
   Bridge, Range, Saved, number_at, loggers_file, read_and_check_events, start_worker,
   wait_until_second,
@@ -164,5 +166,76 @@ test "a trigger that's heard of after its neighbors were saved joins them into o
         reason: "overwritten",
       },
     ]
+  })
+}
+
+fn stop(worker: HostProcess) -> Int? {
+  worker.signal(:term)
+  worker.wait_for_exit(1s)
+}
+
+test "a stop saves the open event at once, and tells overwritten samples from unfetched ones" {
+  Peers.ring_seconds["north"] = 1
+  on_bridge([("north", 4)], () => {
+    set_peer("south", :stall)
+    worker = start_worker()
+    wait_until_second(6)
+    worker.signal(each(:term, :int, :hup))
+    expect worker.wait_for_exit(100ms) == 0
+
+    reasons = checked_events()[0].loggers.map(account => account.reasons())
+    expect reasons == [["overwritten", "unfetched"], ["unfetched"], ["unfetched"]]
+    expect worker.stdout().contains("""
+        south: 0 of 21 samples
+          unfetched: 7215566408 to 7215566428 (2027-03-01T09:00:02.000Z to 2027-03-01T09:00:07.000Z)
+      """)
+  })
+}
+
+test "whenever it's stopped, every sample that was sent is saved and the rest are accounted for" {
+  on_bridge([("north", 1), ("south", 3)], () => {
+    worker = start_worker()
+    wait_until_second(2)
+    wait(570ms * each(0..12))
+    sent = sent_by("deck")
+    wait(50ms)  // The replies that are on their way arrive.
+    expect stop(worker) == 0
+
+    [saved] = checked_events() else panic("there's one event")
+    expect saved.loggers[2].samples.map(sample => sample.number).starts_with(sent)
+  })
+}
+
+test "a stop waits for a save that's under way" {
+  on_bridge([("north", -10)], () => {
+    worker = start_worker("--poll 2s")
+    wait_until_second(1)
+    set_disk_fault(:slow(3s))
+    wait_until_second(3)
+    worker.signal(:term)
+    expect worker.wait_for_exit(20s) == 0 and checked_events()[0].is_whole()
+  })
+}
+
+test "the next run finishes an event that was cut short, in the same file" {
+  on_bridge([("north", 4)], () => {
+    first = start_worker()
+    wait_until_second(5)
+    first.signal(each(:term, :kill))
+    expect first.wait_for_exit(1s) is not none
+
+    _ = start_worker()
+    wait_until_second(11)
+    events = checked_events()
+    expect events.size == 1 and events[0].is_whole() and events[0].triggers.size == 1
+  })
+}
+
+test "events are still saved once nobody reads the reports" {
+  on_bridge([("north", 1), ("north", 7)], () => {
+    worker = start_worker()
+    worker.close_output()
+    wait_until_second(13)
+    expect checked_events().map(saved => saved.is_whole()) == [true, true]
   })
 }

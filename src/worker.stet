@@ -5,6 +5,7 @@ import tasks
 import ./archive
 import ./collector { Collector }
 import ./config { Link, Options }
+import ./event { Event }
 import ./protocol
 import ./report
 import ./timeline { Margins }
@@ -14,11 +15,13 @@ import ./timeline { Margins }
 const first_retry_delay = 100ms
 const longest_retry_delay = 2s
 
+const print_timeout = 5s
+
 const trigger_heard = tasks.Notify.new()
 
-shared port State = Collector { next_request, has_backlog, receive, close_finished }
+shared port State = Collector { next_request, has_backlog, receive, close_finished, close_all }
 
-// Collects events until the task is canceled.
+// Collects events until the task is canceled, and then saves the open ones as they stand.
 pub fn run(links: [Link], folder: Path, options: Options) {
   margins = Margins { before: options.before, after: options.after }
   with State = Collector.new(links.map(link => link.logger), margins, options.patience) {
@@ -26,6 +29,8 @@ pub fn run(links: [Link], folder: Path, options: Options) {
       () => save_events(folder, options.poll),
       () => tasks.each_index(links.size, at => follow(at, links[at], options)),
     )
+
+    save(folder, State.close_all())
   }
 }
 
@@ -55,9 +60,24 @@ fn follow(at: Int, link: Link, options: Options) {
 }
 
 fn save_events(folder: Path, poll: Duration) {
-  while tasks.sleep(poll) is :woke {
-    for finished in State.close_finished(Clock.monotonic()) {
-      io.write_stdout(report.saved(archive.store(folder, finished)))
-    }
+  while tasks.sleep(poll) is :woke { save(folder, State.close_finished(Clock.monotonic())) }
+}
+
+// A stop doesn't interrupt this, because the events are no longer anywhere else.
+fn save(folder: Path, events: [Event]) {
+  var reports = ""
+  for each in events {
+    reports.add(report.saved(tasks.uncanceled(forever, () => archive.store(folder, each))))
+  }
+
+  print(reports)
+}
+
+// The files say all that the reports do, so a reader that has gone or stalled doesn't stop the
+// work.
+fn print(reports: Str) {
+  if reports.is_empty() { return }
+  tasks.uncanceled(print_timeout, () => io.write_stdout(reports)) catch e {
+    Log.line("couldn't print a report: {e}")
   }
 }
