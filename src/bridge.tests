@@ -19,6 +19,9 @@ fn period_of(name: Str) -> Int {
 // The sample that's the latest at that time.
 pub fn number_at(name: Str, second: Int) -> Int { micros(second) / period_of(name) }
 
+// A trip is at the time of its sample.
+pub fn trip_time(name: Str, second: Int) -> Int { number_at(name, second) * period_of(name) }
+
 fn reading(name: Str, number: Int) -> Int { (number * 7 + Int(name[0])) % 201 - 100 }
 
 pub data Sample is Json { number: Int, time_us: Int, microstrain: Int }

@@ -22,7 +22,7 @@ fn collect(links: [Link], options: Options) -> u8 {
   archive.merge_leftovers(folder)
 
   // Saving a long event may take any time. A second Ctrl-C still ends the program at once.
-  _ = sockets.until_signal([:int, :term, :hup], forever, () => {
+  (lost, _) = sockets.until_signal([:int, :term, :hup], forever, () => {
     Log.line("watching {links.size} loggers")
 
     // The worker logs each outage once, so the client needn't log every try.
@@ -30,6 +30,10 @@ fn collect(links: [Link], options: Options) -> u8 {
       worker.run(links, folder, options)
     }
   })
+
+  if lost > 0 {
+    return io.report(1, "strain-collector: couldn't save {lost} of the events")
+  }
 
   0
 }

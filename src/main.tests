@@ -1,10 +1,11 @@
 // These tests run the real main on a simulated machine, network and clock, with the loggers in
 // bridge.tests. A trigger's window runs from 2 s before it to 3 s after.
 import server/scenarios {
-  CommandResult, HostProcess, Peers, run_command, set_disk_fault, set_peer, wait, write_file,
+  CommandResult, DiskFault, HostProcess, Peers, run_command, set_disk_fault, set_peer, wait,
+  write_file,
 }
 import ./bridge {
-  Bridge, Range, Saved, number_at, loggers_file, read_and_check_events, start_worker,
+  Bridge, Range, Saved, trip_time, number_at, loggers_file, read_and_check_events, start_worker,
   wait_until_second,
 }
 
@@ -237,5 +238,90 @@ test "events are still saved once nobody reads the reports" {
     worker.close_output()
     wait_until_second(13)
     expect checked_events().map(saved => saved.is_whole()) == [true, true]
+  })
+}
+
+test "while the disk is full or hangs, fetching goes on, and the events are saved afterward" {
+  Peers.ring_seconds["north"] = 3
+  on_bridge([("north", 2), ("north", 10)], () => {
+    _ = start_worker()
+    wait_until_second(1)
+    set_disk_fault(each(DiskFault.full, DiskFault.stalled("events")))
+    wait_until_second(17)
+    expect checked_events() == []
+
+    set_disk_fault(:ok)
+    wait_until_second(23)
+    expect checked_events().map(saved => saved.is_whole()) == [true, true]
+  })
+}
+
+test "a stop with a full disk reports every event that it loses" {
+  on_bridge([("north", 1), ("north", 8)], () => {
+    worker = start_worker()
+    wait_until_second(1)
+    set_disk_fault(:full)
+    wait_until_second(9)
+    expect stop(worker) == 1
+    expect worker.stdout().count("NOT SAVED") == 2
+    expect worker.stdout().contains("fetched but not saved: 7215566396 to 7215566416")
+  })
+}
+
+test "whatever fails, the files keep the rules, and the next run completes the event" {
+  set_time_limit(120s)
+  on_bridge([("north", -9), ("south", -1)], () => {
+    first = start_worker()
+    wait_until_second(5)
+    expect stop(first) == 0 and checked_events().size == 2
+
+    // This trip joins the two files. The rings are long enough to outlast any outage.
+    for name in ["north", "south", "deck"] { Peers.ring_seconds[name] = 100_000 }
+    Peers.trips.push(("deck", -5))
+    simulate(() => {
+      second = start_worker("--poll 1s")
+      wait(2s)
+      second.signal(:term)
+      expect second.wait_for_exit(20m) is not none
+    })
+
+    third = start_worker("--poll 1s")
+    wait(2s)
+    expect stop(third) == 0
+    [saved] = checked_events() else panic("there's one event")
+    expect saved.seconds() == (-11, 2) and saved.is_whole() and saved.triggers.size == 3
+  })
+}
+
+type Gauge = north | south | deck
+type Second = Int where 0 <= it <= 15
+type RingSeconds = Int where 1 <= it <= 10
+type Trips = List<(Gauge, Second)> where it.size <= 5
+
+test "with a flaky logger, any trips end up in events that cover just their windows" (
+  trips: Trips,
+  flaky: Gauge,
+  ring: RingSeconds,
+) {
+  set_time_limit(120s)
+  Peers.ring_seconds[flaky.name] = ring
+  on_bridge(trips.map(((gauge, second)) => (copy gauge.name, Int(second))), () => {
+    worker = start_worker("--poll 1s")
+    set_peer(flaky.name, :flaky(40))
+    wait_until_second(16)
+    set_peer(flaky.name, :ok)
+    wait_until_second(21)
+    expect stop(worker) == 0
+
+    var expected = List<(Int, Int)>()
+    for at in trips.map(((gauge, second)) => trip_time(gauge.name, second)).sorted() {
+      if expected.last() is some((from, to)) and at - 2_000_000 <= to {
+        expected[expected.size - 1] = (from, at + 3_000_000)
+      } else {
+        expected.push((at - 2_000_000, at + 3_000_000))
+      }
+    }
+
+    expect checked_events().map(saved => (saved.from_us, saved.to_us)) == expected
   })
 }

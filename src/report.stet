@@ -16,6 +16,33 @@ pub fn saved(stored: Stored) -> Text {
   report
 }
 
+// This is the only record of an event that couldn't be saved, so it also lists what was fetched.
+pub fn not_saved(collected: Event) -> Text {
+  window = collected.window
+  var report = "NOT SAVED: {moment(window.first)} to {moment(window.last)}\n"
+  for recording in collected.recordings {
+    report.add("  {recording.logger.name}: 0 of {recording.numbers(window).size()} samples\n")
+    report.add(gap_lines(recording, window))
+    for run in fetched_runs(recording, window) {
+      report.add(range_line("fetched but not saved", run, recording.logger.period))
+    }
+  }
+
+  report
+}
+
+fn fetched_runs(recording: Recording, window: Window) -> List<Span> {
+  numbers = recording.numbers(window)
+  var runs = List<Span>(), start = numbers.start
+  for gap in recording.gaps(window) {
+    runs.push(Span { start, end: gap.numbers.start })
+    start = gap.numbers.end
+  }
+
+  runs.push(Span { start, end: numbers.end })
+  runs.filter(run => run.size() > 0)
+}
+
 fn gap_lines(recording: Recording, window: Window) -> Text {
   period = recording.logger.period
   recording.gaps(window).map(gap => range_line(gap.reason.name, gap.numbers, period)).join("")

@@ -25,3 +25,16 @@ test "a report gives each missing range, by number and by time" {
 
     """
 }
+
+test "an event that wasn't saved has every sample reported" {
+  expect not_saved(sample_event()) == """
+    NOT SAVED: 1970-01-01T00:00:10.000Z to 1970-01-01T00:00:15.000Z
+      north: 0 of 6 samples
+        overwritten: 10 to 11 (1970-01-01T00:00:10.000Z to 1970-01-01T00:00:11.000Z)
+        unfetched: 14 to 15 (1970-01-01T00:00:14.000Z to 1970-01-01T00:00:15.000Z)
+        fetched but not saved: 12 to 13 (1970-01-01T00:00:12.000Z to 1970-01-01T00:00:13.000Z)
+      south: 0 of 3 samples
+        fetched but not saved: 5 to 7 (1970-01-01T00:00:10.000Z to 1970-01-01T00:00:14.000Z)
+
+    """
+}

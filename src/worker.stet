@@ -1,5 +1,6 @@
 // The tasks: one for each logger, so that none waits for another, and one that saves events.
 import backoff
+import cores
 import io
 import tasks
 import ./archive
@@ -15,22 +16,26 @@ import ./timeline { Margins }
 const first_retry_delay = 100ms
 const longest_retry_delay = 2s
 
+const save_retry_delay = 5s
 const print_timeout = 5s
 
 const trigger_heard = tasks.Notify.new()
 
 shared port State = Collector { next_request, has_backlog, receive, close_finished, close_all }
 
-// Collects events until the task is canceled, and then saves the open ones as they stand.
-pub fn run(links: [Link], folder: Path, options: Options) {
+// Collects events until the task is canceled, and then saves the open ones as they stand. Returns
+// how many couldn't be saved.
+pub fn run(links: [Link], folder: Path, options: Options) -> Int {
   margins = Margins { before: options.before, after: options.after }
   with State = Collector.new(links.map(link => link.logger), margins, options.patience) {
-    _ = tasks.all(
+    (waiting, _) = tasks.all(
       () => save_events(folder, options.poll),
       () => tasks.each_index(links.size, at => follow(at, links[at], options)),
     )
 
-    save(folder, State.close_all())
+    lost = save(folder, waiting + State.close_all())
+    print(lost.map(each => report.not_saved(each)).join(""))
+    lost.size
   }
 }
 
@@ -59,22 +64,41 @@ fn follow(at: Int, link: Link, options: Options) {
   }
 }
 
-fn save_events(folder: Path, poll: Duration) {
-  while tasks.sleep(poll) is :woke { save(folder, State.close_finished(Clock.monotonic())) }
+// Saves events as they finish, until the task is canceled. Returns those that are waiting for the
+// disk to work again.
+fn save_events(folder: Path, poll: Duration) -> List<Event> {
+  var waiting = List<Event>()
+  while tasks.sleep(if waiting.is_empty() { poll } else { save_retry_delay }) is :woke {
+    waiting.append(State.close_finished(Clock.monotonic()))
+    waiting = save(folder, waiting)
+  }
+
+  waiting
 }
 
-// A stop doesn't interrupt this, because the events are no longer anywhere else.
-fn save(folder: Path, events: [Event]) {
-  var reports = ""
-  for each in events {
-    reports.add(report.saved(tasks.uncanceled(forever, () => archive.store(folder, each))))
+// Returns the events that couldn't be saved.
+fn save(folder: Path, take events: List<Event>) -> List<Event> {
+  var reports = "", unsaved = List<Event>()
+  for each in take events {
+    stored = store(folder, each) catch e {
+      Log.line("couldn't save the event from {timeline.moment(each.window.first)}: {e}")
+      unsaved.push(each)
+      continue
+    }
+
+    reports.add(report.saved(stored))
   }
 
   print(reports)
+  unsaved
 }
 
-// The files say all that the reports do, so a reader that has gone or stalled doesn't stop the
-// work.
+// A stop doesn't interrupt a save, and a disk that hangs doesn't interrupt the fetching.
+fn store(folder: Path, finished: Event) -> archive.Stored {
+  tasks.uncanceled(forever, () => cores.without_blocking(() => archive.store(folder, finished)))
+}
+
+// A reader that has gone or stalled mustn't keep later events from being saved.
 fn print(reports: Str) {
   if reports.is_empty() { return }
   tasks.uncanceled(print_timeout, () => io.write_stdout(reports)) catch e {
