@@ -37,31 +37,38 @@ pub fn Agenda.add(edit self, added: OpenEvent) {
 
   from = @events.partition_point(event => event.window.last < added.window.first)
   to = @events.partition_point(event => event.window.first <= added.window.last)
-  merged = merge(added, @events[from..to])
-  @events.remove_range(from, to)
-  @events.insert(from, merged)
+  later = @events.split_off(to)
+  overlapping = @events.split_off(from)
+  @events.push(merge(added, overlapping))
+  @events.append(later)
 }
 
-fn merge(first: OpenEvent, others: [OpenEvent]) -> OpenEvent {
+// A long event's triggers are moved and not copied, or each new trigger would cost more than the
+// last.
+fn merge(first: OpenEvent, take others: List<OpenEvent>) -> OpenEvent {
   claim result.includes(first)
-  claim every other in others { result.includes(other) }
+  claim every other in old others { result.includes(other) }
   claim result.window.first == first.window.first
-    or any other in others { result.window.first == other.window.first }
+    or any other in old others { result.window.first == other.window.first }
   claim result.window.last == first.window.last
-    or any other in others { result.window.last == other.window.last }
+    or any other in old others { result.window.last == other.window.last }
 
   var merged = first
-  for at, other in others {
+  for at, other in take others {
     invariant merged.includes(first)
-    invariant every i in 0..at { merged.includes(others[i]) }
+    invariant every i in 0..at { merged.includes((old others)[i]) }
     invariant merged.window.first == first.window.first
-      or any i in 0..at { merged.window.first == others[i].window.first }
+      or any i in 0..at { merged.window.first == (old others)[i].window.first }
     invariant merged.window.last == first.window.last
-      or any i in 0..at { merged.window.last == others[i].window.last }
+      or any i in 0..at { merged.window.last == (old others)[i].window.last }
 
-    merged.window = merged.window.joined(other.window)
-    merged.triggers.extend(other.triggers)
-    merged.heard_at = max(merged.heard_at, other.heard_at)
+    var triggers = take other.triggers
+    triggers.extend(merged.triggers)
+    merged = OpenEvent {
+      window: merged.window.joined(other.window),
+      triggers,
+      heard_at: max(merged.heard_at, other.heard_at),
+    }
   }
 
   merged
