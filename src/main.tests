@@ -1,8 +1,8 @@
 // These tests run the real main on a simulated machine, network and clock, with the loggers in
 // bridge.tests. A trigger's window runs from 2 s before it to 3 s after.
 import server/scenarios {
-  CommandResult, DiskFault, HostProcess, Peers, run_command, set_disk_fault, set_peer, wait,
-  write_file,
+  Behavior, CommandResult, DiskFault, HostProcess, Peers, run_command, set_disk_fault, set_peer,
+  set_peer_behavior, wait, write_file,
 }
 import ./bridge {
   Bridge, Range, Saved, trip_time, number_at, loggers_file, read_and_check_events, start_worker,
@@ -140,6 +140,18 @@ test "a stalled request is tried again, and only what was overwritten meanwhile 
     expect south.reasons() == ["overwritten"] and south.missing[0].first == number_at("south", 2)
     expect south.samples.size >= 14
     expect worker.stderr().contains("answering again")
+  })
+}
+
+test "a reply that stalls partway is timed out and asked for again" {
+  on_bridge([("north", 1)], () => {
+    set_peer_behavior("south", Behavior { send_duration: 1m })
+    worker = start_worker()
+    wait_until_second(3)
+    set_peer("south", :ok)
+    wait_until_second(8)
+    expect checked_events()[0].is_whole()
+    expect worker.stderr().contains("its reply stalled or broke off")
   })
 }
 

@@ -33,6 +33,8 @@ pub fn ask(logger: web.Client, period: Period, request: Request, limit: Int) -> 
     web.Request {},
   )
 
+  // The client's own words for this name its default timeout, which isn't the one in use.
+  if sent is :truncated(_, _) { fail Failure { message: "its reply stalled or broke off" } }
   :response(response) = sent else fail Failure { message: sent.describe() }
   if response.status != 200 {
     fail Failure { message: "it answered with status {response.status}" }
