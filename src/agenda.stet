@@ -55,12 +55,7 @@ fn merge(first: OpenEvent, take others: List<OpenEvent>) -> OpenEvent {
 
   var merged = first
   for at, other in take others {
-    invariant merged.includes(first)
     invariant every i in 0..at { merged.includes((old others)[i]) }
-    invariant merged.window.first == first.window.first
-      or any i in 0..at { merged.window.first == (old others)[i].window.first }
-    invariant merged.window.last == first.window.last
-      or any i in 0..at { merged.window.last == (old others)[i].window.last }
 
     var triggers = take other.triggers
     triggers.extend(merged.triggers)

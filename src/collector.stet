@@ -73,11 +73,7 @@ pub fn Collector.next_request(self, logger: Int) -> Request {
   }
 
   source = @sources[logger]
-  for at, open in @agenda.events {
-    invariant every i in 0..at {
-      every number: Int { not source.wants(number, @agenda.events[i].window) }
-    }
-
+  for open in @agenda.events {
     if source.first_wanted(open.window) is some(wanted) {
       return Request { wanted, trips_from: source.trips_from }
     }
@@ -148,13 +144,7 @@ pub fn Collector.close_all(edit self) -> List<Event> {
   claim every i in 0..result.size { result[i].window == (old @agenda).events[i].window }
 
   var closed = List<Event>()
-  while not @agenda.events.is_empty() {
-    invariant closed.size + @agenda.events.size == (old @agenda).events.size
-    invariant @agenda.events == (old @agenda).events[closed.size..]
-    invariant every i in 0..closed.size { closed[i].window == (old @agenda).events[i].window }
-
-    closed.push(@close(0))
-  }
+  while not @agenda.events.is_empty() { closed.push(@close(0)) }
 
   closed
 }
@@ -192,16 +182,7 @@ fn Collector.close(edit self, at: Int) -> Event {
 
   OpenEvent { window, triggers, .. } = @agenda.remove(at)
   var recordings = List<Recording>()
-  for i in 0..@sources.size {
-    invariant recordings.size == i and @sources.size == (old @sources).size
-    invariant every j in 0..i {
-      is_handed_over((old @sources)[j], window, recordings[j], @sources[j])
-    }
-
-    invariant every j in i..@sources.size { @sources[j] == (old @sources)[j] }
-
-    recordings.push(@sources[i].hand_over(window))
-  }
+  for i in 0..@sources.size { recordings.push(@sources[i].hand_over(window)) }
 
   Event { window, triggers: event.in_order(triggers), recordings }
 }

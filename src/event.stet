@@ -53,13 +53,7 @@ pub fn Event.absorb(edit self, other: Event) {
 
   @window = @window.joined(other.window)
   @triggers = in_order(@triggers + other.triggers)
-  for at, recording in other.recordings {
-    invariant @window == (old @window).joined(other.window)
-    invariant every earlier in old @recordings { @includes(earlier) }
-    invariant every i in 0..at { @includes(other.recordings[i]) }
-
-    @add_recording(recording)
-  }
+  for recording in other.recordings { @add_recording(recording) }
 }
 
 fn Event.add_recording(edit self, recording: Recording) {

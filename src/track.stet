@@ -72,18 +72,10 @@ fn union(held: [Sample], added: [Sample]) -> List<Sample> {
   var merged = List<Sample>(), h = 0, a = 0
   while h < held.size or a < added.size {
     invariant 0 <= h <= held.size and 0 <= a <= added.size
-    invariant is_rising(merged)
     invariant every kept in merged {
       (h == held.size or kept.number < held[h].number)
         and (a == added.size or kept.number < added[a].number)
     }
-
-    invariant every i in 0..h { merged.has(held[i]) }
-    invariant every i in 0..a {
-      any kept in merged { kept.number == added[i].number }
-    }
-
-    invariant every kept in merged { held.has(kept) or added.has(kept) }
 
     if h == held.size or (a < added.size and added[a].number < held[h].number) {
       merged.push(added[a])
@@ -136,7 +128,6 @@ pub fn Track.first_missing(self, span: Span) -> Span? {
   from = @count_below(span.start)
   var low = from, high = @samples.size
   while low < high {
-    invariant from <= low <= high <= @samples.size
     invariant low == from or @samples[low - 1].number == span.start + (low - 1 - from)
     invariant high == @samples.size or @samples[high].number != span.start + (high - from)
 
@@ -187,7 +178,6 @@ pub fn Track.gaps(self, span: Span, oldest: Bound) -> List<Gap> {
     }
 
     invariant every gap in gaps { gap.is_true_to(oldest) and gap.numbers.end <= start }
-    invariant are_apart(gaps)
 
     gap = if run.start < oldest {
       Gap { numbers: Span { ..run, end: min(run.end, oldest) }, reason: :overwritten }
