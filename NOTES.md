@@ -13,3 +13,19 @@
 5. Each logger is asked first for the wanted sample that it will overwrite first.
 6. A silent logger never delays fetching from the others, and can't keep an event from being saved.
 7. A sample that has been saved is never lost by a later save.
+
+## Other rules
+- A window includes both of its ends, so two that share only an instant overlap.
+- An event is saved once every logger has sent its samples and has answered from `--before` past the window's end, when no new trigger can overlap it.
+- Otherwise it's saved `--patience` after that should have happened, counting `--after` and `--before` from when its latest trigger was heard of. A logger that's still sending samples gets `--patience` from its latest ones.
+- A failed request is tried again after 0.1 s, and the pause doubles up to 2 s. The worker never stops trying a logger.
+- An event that was saved with unfetched samples is fetched again only if a later trigger overlaps it, or the worker restarts.
+- At each start, the worker collects every trip that the loggers still list, adds what it gets to the files that are there, and reports those events again. So an event whose file was moved away comes back.
+- A kill or a power cut loses the open events without a report, until the next start hears of their trips again.
+- Samples that a logger lost by restarting count as overwritten, since they're before its `oldest`.
+- If a sample is fetched twice with different readings, the first is kept.
+- If a logger's period changes between runs, an event that spans both lists it once for each period.
+- An event that can't be saved is kept in memory and tried again every 5 s. If it still can't be at a stop, it's printed as NOT SAVED, with all its ranges.
+- A damaged event file that's in the way of a save is renamed to end in `.damaged-` and the time.
+- A report that nobody reads within 5 s is dropped, and the work goes on.
+- Only one worker can use a folder at a time.
