@@ -27,5 +27,5 @@
 - If a logger's period changes between runs, an event that spans both lists it once for each period.
 - An event that can't be saved is kept in memory and tried again every 5 s. If it still can't be at a stop, it's printed as NOT SAVED, with all its ranges.
 - A damaged event file that's in the way of a save is renamed to end in `.damaged-` and the time.
-- A report that nobody reads within 5 s is dropped, and the work goes on.
+- A report that nobody reads within 5 s is dropped, and the work goes on. If one was cut off partway, the exit code is 101, though the events are saved.
 - Only one worker can use a folder at a time.
