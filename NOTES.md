@@ -28,4 +28,5 @@
 - An event that can't be saved is kept in memory and tried again every 5 s. If it still can't be at a stop, it's printed as NOT SAVED, with all its ranges.
 - A damaged event file that's in the way of a save is renamed to end in `.damaged-` and the time.
 - A report that nobody reads within 5 s is dropped, and the work goes on. If one was cut off partway, the exit code is 101, though the events are saved.
+- A log line is dropped if standard error is full, and the work goes on.
 - Only one worker can use a folder at a time.

@@ -12,8 +12,19 @@ pub data Stored { name: Text, event: Event, replaced: List<Text> }
 
 data Entry { name: Text, window: Window }
 
-// It's safe to try this again after a failure.
+data DamagedFile { name: Text, message: Text }
+
+// It's safe to try this again after a failure. A disk that hangs holds up only this task.
 pub fn store(folder: Path, collected: Event) -> Stored {
+  loop {
+    return cores.without_blocking(() => merge_and_save(folder, collected)) catch DamagedFile(file) {
+      set_aside(folder, file)
+      continue
+    }
+  }
+}
+
+fn merge_and_save(folder: Path, collected: Event) -> Stored {
   // A file is only removed once its replacement is on the disk.
   claim before io.remove(_, _) { io.save returned _ }
   claim if succeeds { io.save returned _ }
@@ -21,7 +32,7 @@ pub fn store(folder: Path, collected: Event) -> Stored {
   var merged = collected, absorbed = List<Text>(), entries = list(folder)
   while entries.find_where(entry => entry.window.overlaps(merged.window)) is some(at) {
     entry = entries.remove(at)
-    var earlier = load(folder, entry) else continue
+    var earlier = load(folder, entry)
     earlier.absorb(merged)
     merged = earlier
     absorbed.push(entry.name)
@@ -41,7 +52,10 @@ pub fn store(folder: Path, collected: Event) -> Stored {
 // A crash in `store` can leave a file beside its replacement. This finishes the job.
 pub fn merge_leftovers(folder: Path) {
   while first_overlapping(list(folder)) is some(entry) {
-    _ = store(folder, load(folder, entry) else continue)
+    _ = store(folder, load(folder, entry)) catch DamagedFile(file) {
+      set_aside(folder, file)
+      continue
+    }
   }
 }
 
@@ -60,23 +74,24 @@ fn list(folder: Path) -> List<Entry> {
   })
 }
 
-// Sets a damaged file aside and returns none, so that it can't keep a new event from being saved.
-fn load(folder: Path, entry: Entry) -> Event? {
+fn load(folder: Path, entry: Entry) -> Event {
   path: Path = "{folder}/{entry.name}"
-  read_event(path, entry.window) catch event_file.Damaged(damage) {
-    aside = "{entry.name}.damaged-{Clock.now().ms()}"
-    io.rename_new(path, "{folder}/{aside}")
-    Log.line("moved a damaged event to {aside}: {damage.message}")
-    none
-  }
-}
-
-fn read_event(path: Path, window: Window) -> Event {
   contents = io.read(path)
-  saved = cores.compute(() => event_file.decode(contents)) else fail io.error(path, :canceled)
-  if saved.window != window {
-    fail event_file.Damaged { message: "its name isn't its window" }
+  decoded = cores.compute(() => event_file.decode(contents)) catch damage {
+    fail DamagedFile { name: entry.name, message: damage.message }
+  }
+
+  saved = decoded else fail io.error(path, :canceled)
+  if saved.window != entry.window {
+    fail DamagedFile { name: entry.name, message: "its name isn't its window" }
   }
 
   saved
+}
+
+// A damaged file mustn't keep a new event from being saved.
+fn set_aside(folder: Path, file: DamagedFile) {
+  aside = "{file.name}.damaged-{Clock.now().ms()}"
+  cores.without_blocking(() => io.rename_new("{folder}/{file.name}", "{folder}/{aside}"))
+  Log.line("moved a damaged event to {aside}: {file.message}")
 }

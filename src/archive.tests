@@ -14,9 +14,7 @@ fn event_of(first: Int, last: Int, numbers: [Int]) -> Event {
   }
 }
 
-fn saved_events() -> List<Event> {
-  list("events").map(entry => read_event("events/{entry.name}", entry.window))
-}
+fn saved_events() -> List<Event> { list("events").map(entry => load("events", entry)) }
 
 fn store_two_apart() {
   io.make_folders("events")
@@ -47,6 +45,15 @@ test "a damaged file is kept aside, and doesn't stop a save" {
   _ = store("events", event_of(50, 70, [6]))
   expect saved_events()[1] == event_of(50, 70, [6])
   expect io.list_names("events").any(name => io.read_text("events/{name}") == "damaged")
+}
+
+test "a damaged leftover is kept aside, and so is a file under another window's name" {
+  store_two_apart()
+  name = event_file.name_for(Window { first: 60, last: 90 })
+  io.save("events/{name}", each("damaged", event_file.encode(event_of(60, 80, [6]))))
+  merge_leftovers("events")
+  expect saved_events() == [event_of(0, 20, [0, 1, 2]), event_of(50, 70, [5, 7])]
+  expect io.list_names("events").count(each => each.starts_with("{name}.damaged-")) == 1
 }
 
 test "whenever the power fails, each saved sample is still there once" {

@@ -8,6 +8,7 @@ import sockets
 import tls
 import ./archive
 import ./config { Link, Options }
+import ./log { DroppingLog }
 import ./worker
 
 fn collect(links: [Link], options: Options) -> u8 {
@@ -44,5 +45,7 @@ fn main() -> u8 {
     return io.report(2, "strain-collector: {e}")
   }
 
-  collect(links, options) catch e { io.report(1, "strain-collector: {e}") }
+  with Log = DroppingLog.new() {
+    collect(links, options) catch e { io.report(1, "strain-collector: {e}") }
+  }
 }

@@ -1,6 +1,5 @@
 // The tasks: one for each logger, so that none waits for another, and one that saves events.
 import backoff
-import cores
 import io
 import tasks
 import ./archive
@@ -93,9 +92,9 @@ fn save(folder: Path, take events: List<Event>) -> List<Event> {
   unsaved
 }
 
-// A stop doesn't interrupt a save, and a disk that hangs doesn't interrupt the fetching.
+// A stop doesn't interrupt a save.
 fn store(folder: Path, finished: Event) -> archive.Stored {
-  tasks.uncanceled(forever, () => cores.without_blocking(() => archive.store(folder, finished)))
+  tasks.uncanceled(forever, () => archive.store(folder, finished))
 }
 
 // A reader that has gone or stalled mustn't keep later events from being saved.

@@ -1,4 +1,4 @@
-"""Pretend loggers on this machine, for trying the worker and for collect.py.
+"""Pretend loggers on this machine, for trying the worker and for the scripts here.
 
 `python3 test/loggers.py FILE` lists three of them in FILE, and serves them for five minutes.
 """

@@ -1,0 +1,56 @@
+"""Runs the built program, $PROGRAM, for the scripts here, and checks the files that it saves."""
+import contextlib
+import glob
+import json
+import os
+import signal
+import subprocess
+import time
+
+from loggers import reading, serve
+
+
+@contextlib.contextmanager
+def running(loggers, folder, *options, stdout=subprocess.PIPE, stderr=None):
+    serve(loggers, "loggers.json")
+    command = [os.environ["PROGRAM"], "loggers.json", folder, *options]
+    worker = subprocess.Popen(command, stdout=stdout, stderr=stderr, text=True)
+    signal.signal(signal.SIGALRM, lambda *_: worker.kill())
+    signal.alarm(120)
+    try:
+        yield worker
+    finally:
+        worker.kill()
+        worker.wait()
+
+
+def stop(worker):
+    worker.terminate()
+    report = worker.communicate()[0]
+    assert worker.returncode == 0, worker.returncode
+    return report
+
+
+def wait_until(is_so, what):
+    deadline = time.monotonic() + 40
+    while not is_so():
+        assert time.monotonic() < deadline, f"gave up waiting for {what}"
+        time.sleep(0.05)
+
+
+def checked_events(folder):
+    """Returns each event's reasons for missing samples, once it has checked that they add up."""
+    events = []
+    for path in sorted(glob.glob(f"{folder}/*.json")):
+        with open(path) as file:
+            event = json.load(file)
+        for logger in event["loggers"]:
+            listed = [sample["number"] for sample in logger["samples"]]
+            assert [s["microstrain"] for s in logger["samples"]] == [reading(n) for n in listed]
+            for gap in logger["missing"]:
+                listed += range(gap["first"], gap["last"] + 1)
+            period = logger["period_us"]
+            taken = range(-(-event["from_us"] // period), event["to_us"] // period + 1)
+            assert sorted(listed) == list(taken), logger["name"]
+        events.append([[gap["reason"] for gap in each["missing"]] for each in event["loggers"]])
+    return events

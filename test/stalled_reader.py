@@ -1,0 +1,69 @@
+#!/usr/bin/env python3
+"""Checks that events are still fetched and saved while nobody reads what the worker prints."""
+import contextlib
+import glob
+import os
+import subprocess
+import sys
+
+sys.dont_write_bytecode = True
+from harness import checked_events, running, stop, wait_until
+from loggers import Logger
+
+
+class Pipe:
+    """A named pipe, so that the test can fill it without changing how the worker's end blocks."""
+
+    def __init__(self, path):
+        os.mkfifo(path)
+        self.own_end = os.open(path, os.O_RDWR | os.O_NONBLOCK)
+        self.workers_end = os.open(path, os.O_WRONLY)
+        self.printed = b""
+
+    def fill(self):
+        with contextlib.suppress(BlockingIOError):
+            while True:
+                os.write(self.own_end, b".")
+
+    def has_printed(self, text):
+        with contextlib.suppress(BlockingIOError):
+            while True:
+                self.printed += os.read(self.own_end, 1 << 16)
+        return text in self.printed
+
+
+def stall(folder, stderr):
+    north = Logger("north", 10_000, ring_seconds=600)
+    pipe = Pipe(f"{folder}.pipe")
+    options = ["--before", "100ms", "--after", "100ms"]
+
+    def save_an_event():
+        count = len(glob.glob(f"{folder}/*.json"))
+        north.trip()
+        wait_until(lambda: len(glob.glob(f"{folder}/*.json")) > count, f"event {count + 1}")
+
+    with running([north], folder, *options, stdout=pipe.workers_end, stderr=stderr) as worker:
+        save_an_event()
+        wait_until(lambda: pipe.has_printed(b"21 of 21 samples"), "the first report")
+
+        # The third event is saved after the second one's report has been given up on.
+        pipe.fill()
+        save_an_event()
+        save_an_event()
+
+        pipe.printed = b""
+        wait_until(lambda: pipe.has_printed(b"21 of 21 samples"), "the reports to resume")
+
+        pipe.fill()
+        save_an_event()
+        stop(worker)
+    assert checked_events(folder) == [[[]]] * 4
+
+
+with open("log", "w") as log:
+    stall("reports", stderr=log)
+with open("log") as log:
+    assert "couldn't print a report" in log.read()
+
+# As with `2>&1 | less`, the log is stuck behind the same reader.
+stall("reports_and_log", stderr=subprocess.STDOUT)
