@@ -43,8 +43,6 @@ pub fn Agenda.add(edit self, added: OpenEvent) {
   @events.append(later)
 }
 
-// A long event's triggers are moved and not copied, or each new trigger would cost more than the
-// last.
 fn merge(first: OpenEvent, take others: List<OpenEvent>) -> OpenEvent {
   claim result.includes(first)
   claim every other in old others { result.includes(other) }
@@ -57,16 +55,22 @@ fn merge(first: OpenEvent, take others: List<OpenEvent>) -> OpenEvent {
   for at, other in take others {
     invariant every i in 0..at { merged.includes((old others)[i]) }
 
-    var triggers = take other.triggers
-    triggers.extend(merged.triggers)
     merged = OpenEvent {
       window: merged.window.joined(other.window),
-      triggers,
+      triggers: combined(take merged.triggers, take other.triggers),
       heard_at: max(merged.heard_at, other.heard_at),
     }
   }
 
   merged
+}
+
+// The shorter list goes on the end of the longer, or each new trigger in a long event would cost
+// more than the last.
+fn combined(take triggers: List<Trigger>, take others: List<Trigger>) -> List<Trigger> {
+  if triggers.size < others.size { swap(edit triggers, edit others) }
+  triggers.append(others)
+  triggers
 }
 
 pub fn Agenda.remove(edit self, at: Int) -> OpenEvent {
