@@ -21,7 +21,19 @@ pub spec fn OpenEvent.includes(self, other: OpenEvent) -> Bool {
   @window.covers(other.window) and every trigger in other.triggers { @triggers.has(trigger) }
 }
 
-pub fn Agenda.new() -> Agenda { Agenda {} }
+pub spec fn Agenda.has_time(self, time: Int) -> Bool {
+  any event in @events { event.window.has(time) }
+}
+
+pub spec fn Agenda.has_trigger(self, trigger: Trigger) -> Bool {
+  any event in @events { event.triggers.has(trigger) }
+}
+
+pub fn Agenda.new() -> Agenda {
+  claim result.events.is_empty()
+
+  Agenda {}
+}
 
 // Adds an event, and merges it with those that it overlaps.
 pub fn Agenda.add(edit self, added: OpenEvent) {
@@ -33,6 +45,15 @@ pub fn Agenda.add(edit self, added: OpenEvent) {
   // An event that it doesn't overlap stays as it was.
   claim every earlier in old @events {
     if not earlier.window.overlaps(added.window) { @events.has(earlier) }
+  }
+
+  // No other time is covered, and no trigger is made up.
+  claim every time: Int {
+    @has_time(time) == ((old self).has_time(time) or added.window.has(time))
+  }
+
+  claim every trigger: Trigger {
+    @has_trigger(trigger) == ((old self).has_trigger(trigger) or added.triggers.has(trigger))
   }
 
   from = @events.partition_point(event => event.window.last < added.window.first)
@@ -50,6 +71,9 @@ fn merge(first: OpenEvent, take others: List<OpenEvent>) -> OpenEvent {
     or any other in old others { result.window.first == other.window.first }
   claim result.window.last == first.window.last
     or any other in old others { result.window.last == other.window.last }
+  claim every trigger in result.triggers {
+    first.triggers.has(trigger) or any other in old others { other.triggers.has(trigger) }
+  }
 
   var merged = first
   for at, other in take others {
