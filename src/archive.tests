@@ -7,11 +7,11 @@ with Fs, Disk, FileInfo, FileControl = FakeDisk.new(), Log = FakeLog.new()
 
 // North takes a sample every 10 us.
 fn event_of(first: Int, last: Int, numbers: [Int]) -> Event {
-  Event {
-    window: Window { first, last },
-    triggers: [],
-    recordings: [Recording { logger: north, track: track_of(numbers), oldest: 0 }],
-  }
+  Event.new(
+    Window { first, last },
+    [],
+    [Recording { logger: north, track: track_of(numbers), oldest: 0 }],
+  )
 }
 
 fn saved_events() -> List<Event> { list("events").map(entry => load("events", entry)) }

@@ -4,7 +4,7 @@ import ./agenda { Agenda, OpenEvent }
 import ./event { Event, Logger, Recording, Trigger }
 import ./protocol { Reply, Request }
 import ./timeline { Bound, Margins, Span, Window }
-import ./track { Track }
+import ./track { Sample, Track }
 
 // What the worker has from one logger.
 type Source {
@@ -28,9 +28,17 @@ pub type Collector {
   // The windows of the events that were closed with samples unfetched.
   given_up: List<Window> = [],
 }
+  // No logger is listed twice.
+  claim every i in 0..@sources.size {
+    every j in 0..i { @sources[j].logger != @sources[i].logger }
+  }
 
 // `patience` is how long an event waits for a logger that has stopped sending its samples.
 pub fn Collector.new(loggers: [Logger], margins: Margins, patience: Duration) -> Collector {
+  proved require every i in 0..loggers.size {
+    every j in 0..i { loggers[j] != loggers[i] }
+  }
+
   sources = loggers.map(logger => Source { logger })
   Collector { margins, patience, sources, agenda: Agenda.new() }
 }
@@ -184,7 +192,7 @@ fn Collector.close(edit self, at: Int) -> Event {
   var recordings = List<Recording>()
   for i in 0..@sources.size { recordings.push(@sources[i].hand_over(window)) }
 
-  Event { window, triggers: event.in_order(triggers), recordings }
+  Event.new(window, triggers, recordings)
 }
 
 fn Source.hand_over(edit self, window: Window) -> Recording {
@@ -205,8 +213,11 @@ spec fn is_handed_over(
 ) -> Bool {
   recording.logger == before.logger
     and recording.oldest == before.memory.start
-    and every sample in before.track.samples {
-      recording.track.samples.has(sample) == window.has(sample.number * before.logger.period)
-        and after.track.samples.has(sample) != recording.track.samples.has(sample)
+    and identical(after, Source { ..before, track: after.track })
+    and every sample: Sample {
+      is_held = before.track.samples.has(sample)
+      is_inside = window.has(sample.number * before.logger.period)
+      recording.track.samples.has(sample) == (is_held and is_inside)
+        and after.track.samples.has(sample) == (is_held and not is_inside)
     }
 }

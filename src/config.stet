@@ -33,7 +33,15 @@ pub data Link { logger: Logger, client: web.Client }
 data LoggerFile is Json { loggers: List<Entry> }
 data Entry { name: Name, url: system.Setting, period_us: Period }
 
+pub spec fn are_distinct(links: [Link]) -> Bool {
+  every i in 0..links.size {
+    every j in 0..i { links[j].logger.name != links[i].logger.name }
+  }
+}
+
 pub fn read_links(timeout: Duration) -> List<Link> {
+  claim if succeeds { are_distinct(result) }
+
   file = settings.load(() => settings.read_json<LoggerFile>(cli.given<Options>().loggers.path()))
   if file.loggers.is_empty() { fail error.other("no loggers are listed") }
 

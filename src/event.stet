@@ -1,6 +1,6 @@
 // A finished event: what was collected from each logger for one window.
 import ./timeline { Bound, Period, Span, Time, Window }
-import ./track { Gap, Track }
+import ./track { Gap, Sample, Track }
 
 // A name goes in reports and logs, so it's one printable line.
 pub type Name = Text where is_name(it), "has to be one line of text that isn't blank"
@@ -18,7 +18,33 @@ pub data Trigger { time: Time, logger: Name }
 // `oldest` is where the logger's memory began when it last answered, or 0 if it never has.
 pub data Recording { logger: Logger, track: Track, oldest: Bound }
 
-pub data Event { window: Window, triggers: List<Trigger>, recordings: List<Recording> }
+pub type Event {
+  pub readonly window: Window,
+  pub readonly triggers: List<Trigger>,
+  pub readonly recordings: List<Recording>,
+}
+  // No sample is outside the window, and no logger is listed twice.
+  claim every recording in @recordings { recording.is_within(@window) }
+  claim are_distinct(@recordings)
+
+pub spec fn Recording.is_within(self, window: Window) -> Bool {
+  every sample in @track.samples { window.has(sample.number * @logger.period) }
+}
+
+pub spec fn are_distinct(recordings: [Recording]) -> Bool {
+  every i in 0..recordings.size {
+    every j in 0..i { recordings[j].logger != recordings[i].logger }
+  }
+}
+
+pub fn Event.new(window: Window, triggers: [Trigger], take recordings: List<Recording>) -> Event {
+  proved require every recording in recordings { recording.is_within(window) }
+  proved require are_distinct(recordings)
+  claim result.window == window and result.recordings == old recordings
+  claim every trigger: Trigger { result.triggers.has(trigger) == triggers.has(trigger) }
+
+  Event { window, triggers: in_order(triggers), recordings }
+}
 
 pub fn Recording.numbers(self, window: Window) -> Span { window.numbers(@logger.period) }
 
@@ -36,31 +62,103 @@ pub fn Recording.gaps(self, window: Window) -> List<Gap> {
   @track.gaps(@numbers(window), @oldest)
 }
 
-// The event has every sample number that `recording` has, under the same logger.
-pub spec fn Event.includes(self, recording: Recording) -> Bool {
-  any own in @recordings { own.includes(recording) }
+// The event has this sample from this logger, with this reading.
+pub spec fn Event.holds(self, logger: Logger, sample: Sample) -> Bool {
+  any own in @recordings { own.logger == logger and own.track.samples.has(sample) }
 }
 
-spec fn Recording.includes(self, other: Recording) -> Bool {
-  @logger == other.logger and every sample in other.track.samples { @track.has(sample.number) }
+// The event has this logger's sample of this number, whatever its reading.
+pub spec fn Event.has_number(self, logger: Logger, number: Int) -> Bool {
+  any own in @recordings { own.logger == logger and own.track.has(number) }
+}
+
+// The event lists this logger, with this `oldest`.
+pub spec fn Event.has_oldest(self, logger: Logger, oldest: Int) -> Bool {
+  any own in @recordings { own.logger == logger and own.oldest == oldest }
+}
+
+// The event has the other's time, triggers, loggers and sample numbers.
+pub spec fn Event.includes(self, other: Event) -> Bool {
+  @window.covers(other.window)
+    and (every trigger in other.triggers { @triggers.has(trigger) })
+    and every recording in other.recordings { @includes_recording(recording) }
+}
+
+spec fn Event.includes_recording(self, other: Recording) -> Bool {
+  any own in @recordings {
+    own.logger == other.logger
+      and own.oldest >= other.oldest
+      and every sample in other.track.samples { own.track.has(sample.number) }
+  }
+}
+
+// The event has each of the other's samples, with its reading unchanged.
+pub spec fn Event.has_readings_of(self, other: Event) -> Bool {
+  every recording in other.recordings {
+    every sample in recording.track.samples { @holds(recording.logger, sample) }
+  }
 }
 
 // Makes one event of this one and another, whose window overlaps it.
 pub fn Event.absorb(edit self, other: Event) {
   claim @window == (old @window).joined(other.window)
-  claim every recording in old @recordings { @includes(recording) }
-  claim every recording in other.recordings { @includes(recording) }
+  claim @includes(old self) and @includes(other)
+
+  // The readings are this event's, and the other's wherever this one had none.
+  claim every logger: Logger {
+    every sample: Sample {
+      @holds(logger, sample)
+        == ((old self).holds(logger, sample)
+          or (other.holds(logger, sample) and not (old self).has_number(logger, sample.number)))
+    }
+  }
+
+  // No trigger is made up, and no logger is given another's `oldest`.
+  claim every trigger in @triggers { (old @triggers).has(trigger) or other.triggers.has(trigger) }
+  claim every own in @recordings {
+    (old self).has_oldest(own.logger, own.oldest) or other.has_oldest(own.logger, own.oldest)
+  }
 
   @window = @window.joined(other.window)
   @triggers = in_order(@triggers + other.triggers)
-  for recording in other.recordings { @add_recording(recording) }
+  for at, recording in other.recordings {
+    invariant every logger: Logger {
+      every sample: Sample {
+        is_added = any i in 0..at {
+          other.recordings[i].logger == logger and other.recordings[i].track.samples.has(sample)
+        }
+
+        @holds(logger, sample)
+          == ((old self).holds(logger, sample)
+            or (is_added and not (old self).has_number(logger, sample.number)))
+      }
+    }
+
+    @add_recording(recording)
+  }
 }
 
 fn Event.add_recording(edit self, recording: Recording) {
-  claim @window == old @window
-  claim @includes(recording)
+  proved require recording.is_within(@window)
+  claim @window == old @window and @triggers == old @triggers
+  claim @includes_recording(recording)
   claim every other: Recording {
-    if (old self).includes(other) { @includes(other) }
+    if (old self).includes_recording(other) { @includes_recording(other) }
+  }
+
+  claim every logger: Logger {
+    every sample: Sample {
+      @holds(logger, sample)
+        == ((old self).holds(logger, sample)
+          or (logger == recording.logger
+            and recording.track.samples.has(sample)
+            and not (old self).has_number(logger, sample.number)))
+    }
+  }
+
+  claim every own in @recordings {
+    (old self).has_oldest(own.logger, own.oldest)
+      or (own.logger == recording.logger and own.oldest == recording.oldest)
   }
 
   at = @recordings.find_where(own => own.logger == recording.logger) else {
@@ -73,7 +171,9 @@ fn Event.add_recording(edit self, recording: Recording) {
 }
 
 // Sorts triggers by time, and drops those that were heard of twice.
-pub fn in_order(triggers: [Trigger]) -> List<Trigger> {
+fn in_order(triggers: [Trigger]) -> List<Trigger> {
+  claim every trigger: Trigger { result.has(trigger) == triggers.has(trigger) }
+
   var sorted = triggers.sorted_by(trigger => (trigger.time, trigger.logger[..]))
   sorted.dedup()
   sorted

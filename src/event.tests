@@ -4,7 +4,7 @@ pub const north = Logger { name: "north", period: 10 }
 pub const south = Logger { name: "south", period: 20 }
 
 fn event_of(first: Time, last: Time, triggers: [Trigger], recordings: [Recording]) -> Event {
-  Event { window: Window { first, last }, triggers, recordings }
+  Event.new(Window { first, last }, triggers, recordings)
 }
 
 expect Name.of("pier 3") is not none
@@ -36,6 +36,14 @@ test "events that overlap become one, with each sample and trigger once" {
     Gap { numbers: Span { start: 10, end: 11 }, reason: :overwritten },
     Gap { numbers: Span { start: 14, end: 15 }, reason: :unfetched },
   ]
+}
+
+test "where both events have a sample, the one that absorbs keeps its reading" {
+  var event = event_of(0, 20, [], [Recording { logger: north, track: track_of([1], 5), oldest: 0 }])
+  event.absorb(
+    event_of(0, 20, [], [Recording { logger: north, track: track_of([1, 2], 6), oldest: 0 }])
+  )
+  expect event.recordings[0].track.samples.map(sample => sample.microstrain) == [5, 6]
 }
 
 test "a logger that's in only one of the events is accounted for over the whole window" {

@@ -104,14 +104,23 @@ spec fn SavedLogger.has(self, number: Int) -> Bool {
 pub fn decode(contents: [u8]) -> Event {
   saved = json.decode_saved<SavedEvent>(contents) catch e { fail Damaged { message: "{e}" } }
   window = Window { first: saved.from_us, last: saved.to_us }
-  Event {
-    window,
-    triggers: saved.triggers.map(each => Trigger { time: each.time_us, logger: each.logger }),
-    recordings: saved.loggers.map(logger => read_recording(logger, window)),
+  var recordings = List<Recording>()
+  for logger in saved.loggers {
+    recording = read_recording(logger, window)
+    if recordings.any(other => other.logger == recording.logger) {
+      fail Damaged { message: "{logger.name} is listed twice" }
+    }
+
+    recordings.push(recording)
   }
+
+  triggers = saved.triggers.map(each => Trigger { time: each.time_us, logger: each.logger })
+  Event.new(window, triggers, recordings)
 }
 
 fn read_recording(saved: SavedLogger, window: Window) -> Recording {
+  claim if succeeds { result.is_within(window) }
+
   numbers = window.numbers(saved.period_us)
   var track = Track.new()
   for SavedSample { number, microstrain, .. } in saved.samples {

@@ -2,11 +2,11 @@ import ./event { north }
 import ./track { track_of }
 
 fn sample_event() -> Event {
-  Event {
-    window: Window { first: 100, last: 150 },
-    triggers: [Trigger { time: 120, logger: "north" }],
-    recordings: [Recording { logger: north, track: track_of([12, 13], -7), oldest: 12 }],
-  }
+  Event.new(
+    Window { first: 100, last: 150 },
+    [Trigger { time: 120, logger: "north" }],
+    [Recording { logger: north, track: track_of([12, 13], -7), oldest: 12 }],
+  )
 }
 
 const sample_json = `{"from_us":100,"to_us":150,"triggers":[{"time_us":120,"logger":"north"}],`
@@ -28,6 +28,13 @@ test "a file with a sample that's repeated or outside the window is refused" {
   expect decode(
     sample_json.replace(`"number":13`, each(`"number":12`, `"number":16`))
   ) fails Damaged { .. }
+}
+
+test "a file that lists a logger twice is refused" {
+  entry = `{"name":"north","period_us":10,"oldest":0,"missing":[],"samples":[]},`
+  expect decode(sample_json.replace(`"loggers":[`, `"loggers":[` + entry)) fails Damaged {
+    message: "north is listed twice",
+  }
 }
 
 expect name_for(Window { first: 1_803_891_600_000_000, last: 1_803_891_615_000_001 })

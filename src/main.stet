@@ -12,6 +12,8 @@ import ./log { DroppingLog }
 import ./worker
 
 fn collect(links: [Link], options: Options) -> u8 {
+  proved require config.are_distinct(links)
+
   folder = options.events.path()
   io.make_folders(folder)
 

@@ -4,14 +4,14 @@ import ./track { track_of }
 fn sample_event() -> Event {
   north = Logger { name: "north", period: 1_000_000 }
   south = Logger { name: "south", period: 2_000_000 }
-  Event {
-    window: Window { first: 10_000_000, last: 15_000_000 },
-    triggers: [Trigger { time: 12_000_000, logger: "north" }],
-    recordings: [
+  Event.new(
+    Window { first: 10_000_000, last: 15_000_000 },
+    [Trigger { time: 12_000_000, logger: "north" }],
+    [
       Recording { logger: north, track: track_of([12, 13]), oldest: 12 },
       Recording { logger: south, track: track_of([5, 6, 7]), oldest: 0 },
     ],
-  }
+  )
 }
 
 test "a report gives each missing range, by number and by time" {

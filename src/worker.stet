@@ -25,6 +25,8 @@ shared port State = Collector { next_request, has_backlog, receive, close_finish
 // Collects events until the task is canceled, and then saves the open ones as they stand. Returns
 // how many couldn't be saved.
 pub fn run(links: [Link], folder: Path, options: Options) -> Int {
+  proved require config.are_distinct(links)
+
   margins = Margins { before: options.before, after: options.after }
   with State = Collector.new(links.map(link => link.logger), margins, options.patience) {
     (waiting, _) = tasks.all(
