@@ -32,8 +32,24 @@ data Missing { first: Number, last: Number, reason: Reason }
 data SavedSample { number: Number, time_us: Time, microstrain: Int }
 
 pub fn encode(collected: Event) -> Text {
+  // It's one line, which any reader of JSON takes to mean the saved event.
+  claim result.ends_with("\n")
+    and json.spells(result.bytes[..result.size - 1], saved_event(collected))
+
+  json.encode(saved_event(collected)) + "\n"
+}
+
+fn saved_event(collected: Event) -> SavedEvent {
+  claim result.matches(collected)
+
+  // Each logger's samples are accounted for over the window that the file gives.
+  claim every i, recording in collected.recordings {
+    result.loggers[i]
+      == saved_logger(recording, Window { first: result.from_us, last: result.to_us })
+  }
+
   window = collected.window
-  saved = SavedEvent {
+  SavedEvent {
     from_us: window.first,
     to_us: window.last,
     triggers: collected.triggers.map(each => SavedTrigger {
@@ -42,11 +58,40 @@ pub fn encode(collected: Event) -> Text {
     }),
     loggers: collected.recordings.map(recording => saved_logger(recording, window)),
   }
+}
 
-  json.encode(saved) + "\n"
+// They have the same window, triggers and loggers.
+spec fn SavedEvent.matches(self, collected: Event) -> Bool {
+  @from_us == collected.window.first
+    and @to_us == collected.window.last
+    and (every trigger: Trigger {
+      collected.triggers.has(trigger) == any each in @triggers {
+        each.time_us == trigger.time and each.logger == trigger.logger
+      }
+    })
+    and @loggers.size == collected.recordings.size
+    and every i, logger in @loggers { logger.matches(collected.recordings[i]) }
+}
+
+// They have the same logger, `oldest` and readings.
+spec fn SavedLogger.matches(self, recording: Recording) -> Bool {
+  @name == recording.logger.name
+    and @period_us == recording.logger.period
+    and @oldest == recording.oldest
+    and @samples.size == recording.track.samples.size
+    and every i, sample in recording.track.samples {
+      @samples[i].number == sample.number and @samples[i].microstrain == sample.microstrain
+    }
 }
 
 fn saved_logger(recording: Recording, window: Window) -> SavedLogger {
+  proved require recording.is_within(window)
+
+  // Each saved sample has the time that it was taken at, which is in the window.
+  claim every sample in result.samples {
+    sample.time_us == sample.number * result.period_us and window.has(sample.time_us)
+  }
+
   // Each sample of the window is listed as saved or as missing, and never as both.
   claim every number: Int {
     (any range in result.missing { range.first <= number <= range.last })
@@ -62,21 +107,18 @@ fn saved_logger(recording: Recording, window: Window) -> SavedLogger {
     every j in 0..i { result.missing[j].last < result.missing[i].first }
   }
 
+  claim every range in result.missing { range.first <= range.last }
+
   // What's called overwritten had left the logger's memory, and what's called unfetched hadn't.
   claim every range in result.missing {
     match range.reason {
-      :overwritten => range.last < recording.oldest
-      :unfetched => range.first >= recording.oldest
+      :overwritten => range.last < result.oldest
+      :unfetched => range.first >= result.oldest
     }
   }
 
   // Nothing that was fetched is left out or changed.
-  claim result.name == recording.logger.name and result.period_us == recording.logger.period
-  claim result.samples.size == recording.track.samples.size
-  claim every i, sample in recording.track.samples {
-    result.samples[i].number == sample.number
-      and result.samples[i].microstrain == sample.microstrain
-  }
+  claim result.matches(recording)
 
   Logger { name, period } = recording.logger
   SavedLogger {
@@ -102,7 +144,42 @@ spec fn SavedLogger.has(self, number: Int) -> Bool {
 
 // The missing ranges aren't read, since they follow from the rest.
 pub fn decode(contents: [u8]) -> Event {
-  saved = json.decode_saved<SavedEvent>(contents) catch e { fail Damaged { message: "{e}" } }
+  claim succeeds == (json.decode_saved<SavedEvent>(contents) returns saved and saved.is_sound())
+  claim if succeeds {
+    json.decode_saved<SavedEvent>(contents) returns saved and saved.matches(result)
+  }
+
+  read_event(json.decode_saved<SavedEvent>(contents) catch e { fail Damaged { message: "{e}" } })
+}
+
+// A file reads back as the event that was written.
+pub proof fn reads_back(collected: Event) {
+  claim decode(encode(collected).bytes) returns back
+    and back.window == collected.window
+    and back.recordings == collected.recordings
+    and every trigger: Trigger {
+      back.triggers.has(trigger) == collected.triggers.has(trigger)
+    }
+}
+
+spec fn SavedEvent.is_sound(self) -> Bool {
+  every i, logger in @loggers {
+    logger.is_sound(Window { first: @from_us, last: @to_us }) and every j in 0..i {
+      @loggers[j].name != logger.name or @loggers[j].period_us != logger.period_us
+    }
+  }
+}
+
+spec fn SavedLogger.is_sound(self, window: Window) -> Bool {
+  every i, sample in @samples {
+    window.has(sample.number * @period_us) and (i == 0 or @samples[i - 1].number < sample.number)
+  }
+}
+
+fn read_event(saved: SavedEvent) -> Event {
+  claim succeeds == saved.is_sound()
+  claim if succeeds { saved.matches(result) }
+
   window = Window { first: saved.from_us, last: saved.to_us }
   var recordings = List<Recording>()
   for logger in saved.loggers {
@@ -119,7 +196,8 @@ pub fn decode(contents: [u8]) -> Event {
 }
 
 fn read_recording(saved: SavedLogger, window: Window) -> Recording {
-  claim if succeeds { result.is_within(window) }
+  claim succeeds == saved.is_sound(window)
+  claim if succeeds { result.is_within(window) and saved.matches(result) }
 
   numbers = window.numbers(saved.period_us)
   var track = Track.new()

@@ -31,6 +31,7 @@ pub fn Track.new() -> Track {
 
 // Adds a sample whose number is above all that are held. Returns false if it isn't.
 pub fn Track.push(edit self, sample: Sample) -> Bool {
+  claim result == every held in old @samples { held.number < sample.number }
   claim @samples == if result { old @samples + [sample] } else { old @samples }
 
   if @samples.last() is some(last) and last.number >= sample.number { return false }
