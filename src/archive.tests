@@ -1,6 +1,6 @@
 import sim
 import system { FakeDisk, FakeLog }
-import ./event { Recording, north }
+import ./event { Recording, Trigger, north, south }
 import ./track { track_of }
 
 with Fs, Disk, FileInfo, FileControl = FakeDisk.new(), Log = FakeLog.new()
@@ -77,4 +77,50 @@ test "whatever the disk does, a save that's tried again ends with one file" {
 
   _ = store("events", late)
   expect saved_events() == [event_of(0, 70, [0, 1, 2, 3, 5, 6, 7])]
+}
+
+type Step = Int where 0 <= it <= 12
+type Length = Int where 0 <= it <= 4
+data Save { start: Step, length: Length, is_north: Bool, skipped: Length }
+type Saves = List<Save> where it.size <= 6
+
+// Each save's readings are its position, so a file shows which save a sample came from.
+test "after any saves, the files cover just their windows, with each sample's first reading" (
+  saves: Saves,
+) {
+  io.make_folders("events")
+  var first_readings = Map<(Text, Int), Int>(), times = Set<Int>()
+  for at, save in saves {
+    logger = if save.is_north { north } else { south }
+    window = Window { first: save.start * 20, last: (save.start + save.length) * 20 }
+    var numbers = List<Int>()
+    for time in window.first..=window.last {
+      _ = times.add(time)
+      if time % logger.period == 0 and time != (save.start + save.skipped) * 20 {
+        numbers.push(time / logger.period)
+        _ = first_readings.get_or_insert((copy logger.name, time / logger.period), at)
+      }
+    }
+
+    trigger = Trigger { time: window.first, logger: "gauge {at}" }
+    recording = Recording { logger, track: track_of(numbers, at), oldest: 0 }
+    _ = store("events", Event.new(window, [trigger], [recording]))
+  }
+
+  events = saved_events()
+  for time in 0..=340 {
+    expect events.count(each => each.window.first <= time <= each.window.last)
+      == if times.has(time) { 1 } else { 0 }
+  }
+
+  var readings = Map<(Text, Int), Int>()
+  for recording in events.flat_map(each => each.recordings) {
+    for sample in recording.track.samples {
+      readings[(copy recording.logger.name, Int(sample.number))] = sample.microstrain
+    }
+  }
+
+  expect readings == first_readings
+  expect events.sum(each => each.triggers.size) == saves.size
+  expect io.list_names("events").size == events.size
 }
