@@ -27,6 +27,16 @@ data Reading is Json { number: Number, time_us: Time, microstrain: Int }
 // wanted sample that it still has. If the worker cut the span short instead, a slow link could
 // leave it forever asking for a batch that has just been overwritten.
 pub fn ask(logger: web.Client, period: Period, request: Request, limit: Int) -> Reply {
+  // The reply is read from what this logger's address sent.
+  claim if succeeds {
+    any web.Client.send(client, _, _) returned :response(response) {
+      identical(client, logger)
+        and response.status == 200
+        and read_reply(response.body, period, request) returns reply
+        and reply == result
+    }
+  }
+
   Request { wanted, trips_from } = request
   sent = logger.send(
     "/readings?from={wanted.start}&to={wanted.end}&limit={limit}&trips_from={trips_from}",
@@ -46,6 +56,11 @@ pub fn ask(logger: web.Client, period: Period, request: Request, limit: Int) -> 
 // Refuses a reply that contradicts the request or itself, so that no reading is filed under the
 // wrong time, and a request that gets nowhere is followed by a pause.
 fn read_reply(body: [u8], period: Period, request: Request) -> Reply {
+  claim succeeds == (json.decode<Readings>(body) returns sent and sent.is_answer(period, request))
+  claim if succeeds {
+    json.decode<Readings>(body) returns sent and result.matches(sent)
+  }
+
   readings = json.decode<Readings>(body) catch e {
     fail Failure { message: "its reply can't be read: {e}" }
   }
@@ -71,8 +86,46 @@ fn read_reply(body: [u8], period: Period, request: Request) -> Reply {
   Reply { memory, trips, track: read_samples(readings.samples, period, request.wanted, memory) }
 }
 
+// These are the rules in README.md's "What a logger has to do".
+spec fn Readings.is_answer(self, period: Int, request: Request) -> Bool {
+  @period_us == period
+    and @oldest <= @next
+    and @next * period <= end_of_time
+    and (every trip in @trips { request.trips_from <= trip < @next })
+    and is_run(@samples, period, max(request.wanted.start, @oldest), min(request.wanted.end, @next))
+}
+
+// The readings count up from `start` and stop before `end`, with at least one if there can be.
+spec fn is_run(readings: [Reading], period: Int, start: Int, end: Int) -> Bool {
+  (readings.size > 0 or start >= end) and every i, reading in readings {
+    reading.number == start + i
+      and reading.number < end
+      and reading.time_us == reading.number * period
+  }
+}
+
+// Nothing that was sent is dropped or changed, and nothing is added.
+spec fn Reply.matches(self, sent: Readings) -> Bool {
+  @memory.start == sent.oldest
+    and @memory.end == sent.next
+    and @trips.size == sent.trips.size
+    and (every i, number in sent.trips { @trips[i] == number * sent.period_us })
+    and has_readings(@track, sent.samples)
+}
+
+spec fn has_readings(track: Track, readings: [Reading]) -> Bool {
+  track.samples.size == readings.size and every i, reading in readings {
+    track.samples[i].number == reading.number
+      and track.samples[i].microstrain == reading.microstrain
+  }
+}
+
 // The samples have to run on from the first wanted one that's in memory, but may stop early.
 fn read_samples(readings: [Reading], period: Period, wanted: Span, memory: Span) -> Track {
+  claim succeeds
+    == is_run(readings, period, max(wanted.start, memory.start), min(wanted.end, memory.end))
+  claim if succeeds { has_readings(result, readings) }
+
   start = max(wanted.start, memory.start)
   end = min(wanted.end, memory.end)
   if readings.is_empty() and start < end {
