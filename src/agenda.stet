@@ -21,6 +21,12 @@ pub spec fn OpenEvent.includes(self, other: OpenEvent) -> Bool {
   @window.covers(other.window) and every trigger in other.triggers { @triggers.has(trigger) }
 }
 
+pub spec fn Agenda.includes(self, other: Agenda) -> Bool {
+  every earlier in other.events {
+    any event in @events { event.includes(earlier) }
+  }
+}
+
 pub spec fn Agenda.has_time(self, time: Int) -> Bool {
   any event in @events { event.window.has(time) }
 }
@@ -38,9 +44,7 @@ pub fn Agenda.new() -> Agenda {
 // Adds an event, and merges it with those that it overlaps.
 pub fn Agenda.add(edit self, added: OpenEvent) {
   claim any event in @events { event.includes(added) }
-  claim every earlier in old @events {
-    any event in @events { event.includes(earlier) }
-  }
+  claim @includes(old self)
 
   // An event that it doesn't overlap stays as it was.
   claim every earlier in old @events {

@@ -33,10 +33,32 @@ pub type Collector {
     every j in 0..i { @sources[j].logger != @sources[i].logger }
   }
 
+  // Each sample that's held belongs to an open event.
+  claim every source in @sources {
+    every sample in source.track.samples { @agenda.has_time(sample.number * source.logger.period) }
+  }
+
+  // Only a reply changes what's known of a logger, so "overwritten" rests on the logger's word.
+  claim every method except [receive] {
+    @margins == old @margins
+      and @patience == old @patience
+      and @sources.size == (old @sources).size
+      and every i, source in @sources {
+        identical(source, Source { ..(old @sources)[i], track: source.track })
+      }
+  }
+
 // `patience` is how long an event waits for a logger that has stopped sending its samples.
 pub fn Collector.new(loggers: [Logger], margins: Margins, patience: Duration) -> Collector {
   proved require every i in 0..loggers.size {
     every j in 0..i { loggers[j] != loggers[i] }
+  }
+
+  claim result.agenda.events.is_empty() and result.sources.size == loggers.size
+
+  // Until a logger answers, nothing counts as overwritten and all of its trips are asked for.
+  claim every i, source in result.sources {
+    source.logger == loggers[i] and source.memory.start == 0 and source.trips_from == 0
   }
 
   sources = loggers.map(logger => Source { logger })
@@ -80,6 +102,8 @@ pub fn Collector.next_request(self, logger: Int) -> Request {
     any open in @agenda.events { @sources[logger].wants(number, open.window) }
   }
 
+  claim result.trips_from == @sources[logger].trips_from
+
   source = @sources[logger]
   for open in @agenda.events {
     if source.first_wanted(open.window) is some(wanted) {
@@ -97,32 +121,124 @@ pub fn Collector.has_backlog(self, logger: Int) -> Bool {
 }
 
 pub fn Collector.receive(edit self, logger: Int, reply: Reply, now: MonotonicTime) {
+  require 0 <= logger < @sources.size
+
+  // Every trip is in an open event, with all of its window, and the open events lose nothing.
+  claim every time in reply.trips {
+    @is_collecting(Trigger { time, logger: (old @sources)[logger].logger.name })
+  }
+
+  claim @agenda.includes(old @agenda)
+
+  // No trigger is made up, and the only new time is a trip's window or one that was given up on.
+  claim every trigger: Trigger {
+    if @agenda.has_trigger(trigger) {
+      (old @agenda).has_trigger(trigger)
+        or (trigger.logger == (old @sources)[logger].logger.name and reply.trips.has(trigger.time))
+    }
+  }
+
+  claim every time: Int {
+    if @has_asked_for(time) {
+      (old self).has_asked_for(time) or any trip in reply.trips { @margins.around(trip).has(time) }
+    }
+  }
+
+  // Each new sample in an open event is kept with the reading that was sent, and no other changes.
+  claim @sources.size == (old @sources).size and every sample: Sample {
+    before = (old @sources)[logger]
+    is_new = reply.track.samples.has(sample) and not before.track.has(sample.number)
+    @sources[logger].track.samples.has(sample)
+      == (before.track.samples.has(sample)
+        or (is_new and @agenda.has_time(sample.number * before.logger.period)))
+  }
+
+  // The reply is only taken as this logger's word, and the next request skips none of its trips.
+  claim @sources.size == (old @sources).size and every i, source in @sources {
+    if i == logger {
+      source.logger == (old @sources)[i].logger
+        and source.memory == reply.memory
+        and source.trips_from <= reply.memory.end
+    } else {
+      identical(source, (old @sources)[i])
+    }
+  }
+
   for time in reply.trips {
     @add_trigger(Trigger { time, logger: @sources[logger].logger.name }, now)
   }
 
-  edit source = @sources[logger]
+  @sources[logger].receive(reply, @agenda, now)
+}
+
+fn Source.receive(edit self, reply: Reply, agenda: Agenda, now: MonotonicTime) {
+  claim @logger == old @logger and @memory == reply.memory and @trips_from <= reply.memory.end
+  claim every sample: Sample {
+    is_new = reply.track.samples.has(sample) and not (old @track).has(sample.number)
+    @track.samples.has(sample)
+      == ((old @track).samples.has(sample)
+        or (is_new and agenda.has_time(sample.number * @logger.period)))
+  }
 
   // An event may have been closed while the request was under way, and then its samples are
   // dropped.
-  held_before = source.track.samples.size
-  for open in @agenda.events {
-    source.track.add(reply.track.within(open.window.numbers(source.logger.period)))
+  held_before = @track.samples.size
+  for at, open in agenda.events {
+    invariant every sample: Sample {
+      is_new = reply.track.samples.has(sample) and not (old @track).has(sample.number)
+      @track.samples.has(sample)
+        == ((old @track).samples.has(sample)
+          or (is_new
+            and any i in 0..at { agenda.events[i].window.has(sample.number * @logger.period) }))
+    }
+
+    @track.add(reply.track.within(open.window.numbers(@logger.period)))
   }
 
-  if source.track.samples.size > held_before { source.delivered_at = now }
-  source.memory = reply.memory
+  if @track.samples.size > held_before { @delivered_at = now }
+  @memory = reply.memory
 
   // If the logger's clock was set back, its trips since then are below `trips_from`, so it's asked
   // for all of them. Hearing of a trip twice does no harm.
-  source.trips_from = if reply.memory.end < source.trips_from { 0 } else { reply.memory.end }
+  @trips_from = if reply.memory.end < @trips_from { 0 } else { reply.memory.end }
+}
+
+// An open event has the trigger, and all of its window.
+spec fn Collector.is_collecting(self, trigger: Trigger) -> Bool {
+  any open in @agenda.events {
+    open.triggers.has(trigger) and open.window.covers(@margins.around(trigger.time))
+  }
+}
+
+// The time is in an open event, or in one that was given up on.
+spec fn Collector.has_asked_for(self, time: Int) -> Bool {
+  @agenda.has_time(time) or any window in @given_up { window.has(time) }
 }
 
 // An event that was given up on is opened again by a trigger that overlaps it. Such a trigger is
 // likely to come from the logger that was silent, which may still have the samples.
 fn Collector.add_trigger(edit self, trigger: Trigger, now: MonotonicTime) {
+  claim identical(@sources, old @sources)
+  claim @is_collecting(trigger) and @agenda.includes(old @agenda)
+  claim every other: Trigger {
+    @agenda.has_trigger(other) == ((old @agenda).has_trigger(other) or other == trigger)
+  }
+
+  claim every time: Int {
+    @has_asked_for(time)
+      == ((old self).has_asked_for(time) or @margins.around(trigger.time).has(time))
+  }
+
+  claim every closed in @given_up { not closed.overlaps(@margins.around(trigger.time)) }
+
   var window = @margins.around(trigger.time)
   while @given_up.find_where(closed => closed.overlaps(window)) is some(at) {
+    invariant every time: Int {
+      (window.has(time) or any closed in @given_up { closed.has(time) })
+        == (@margins.around(trigger.time).has(time)
+          or any closed in old @given_up { closed.has(time) })
+    }
+
     window = window.joined(@given_up.swap_remove(at))
   }
 
