@@ -247,8 +247,45 @@ fn Collector.add_trigger(edit self, trigger: Trigger, now: MonotonicTime) {
 
 // Removes and returns the events that have nothing left to wait for.
 pub fn Collector.close_finished(edit self, now: MonotonicTime) -> List<Event> {
+  // Every event that's finished is returned, and the others stay open.
+  claim every open in (old @agenda).events {
+    if (old self).is_over(open, now) {
+      not @agenda.events.has(open) and any closed in result { (old self).closes_as(open, closed) }
+    } else {
+      @agenda.events.has(open)
+    }
+  }
+
+  claim every open in @agenda.events { (old @agenda).events.has(open) }
+  claim result.size + @agenda.events.size == (old @agenda).events.size
+
+  // The events that stay open keep their samples.
+  claim @has_open_samples_of(old self)
+
   var closed = List<Event>(), at = 0
+  spec var done = 0
   while at < @agenda.events.size {
+    invariant 0 <= at <= @agenda.events.size and done == at + closed.size
+    invariant closed.size + @agenda.events.size == (old @agenda).events.size
+    invariant @agenda.events[at..] == (old @agenda).events[done..]
+    invariant @margins == old @margins and @patience == old @patience
+    invariant @has_open_samples_of(old self)
+    invariant every i in 0..at {
+      (old @agenda).events.has(@agenda.events[i]) and not (old self).is_over(@agenda.events[i], now)
+    }
+
+    invariant every i in 0..done {
+      open = (old @agenda).events[i]
+      if (old self).is_over(open, now) {
+        any each in closed { (old self).closes_as(open, each) }
+      } else {
+        @agenda.events.has(open)
+      }
+    }
+
+    prove @agenda.events[at] == (old @agenda).events[done]
+    prove @is_over(@agenda.events[at], now) == (old self).is_over(@agenda.events[at], now)
+    spec done += 1
     if not @is_finished(@agenda.events[at], now) {
       at += 1
       continue
@@ -265,15 +302,74 @@ pub fn Collector.close_finished(edit self, now: MonotonicTime) -> List<Event> {
 // Removes and returns every event, as it stands.
 pub fn Collector.close_all(edit self) -> List<Event> {
   claim @agenda.events.is_empty() and result.size == (old @agenda).events.size
-  claim every i in 0..result.size { result[i].window == (old @agenda).events[i].window }
+  claim every i, open in (old @agenda).events { (old self).closes_as(open, result[i]) }
+
+  // No sample that was fetched is left behind.
+  claim every source in old @sources {
+    every sample in source.track.samples {
+      any closed in result { closed.holds(source.logger, sample) }
+    }
+  }
 
   var closed = List<Event>()
-  while not @agenda.events.is_empty() { closed.push(@close(0)) }
+  while not @agenda.events.is_empty() {
+    invariant closed.size <= (old @agenda).events.size
+      and @agenda.events == (old @agenda).events[closed.size..]
+    invariant @has_open_samples_of(old self)
+    invariant every i in 0..closed.size { (old self).closes_as((old @agenda).events[i], closed[i]) }
+
+    closed.push(@close(0))
+  }
 
   closed
 }
 
+// The closed event has the open one's window and triggers, and a recording of every logger, whether
+// or not it has ever answered.
+spec fn Collector.closes_as(self, open: OpenEvent, closed: Event) -> Bool {
+  closed.window == open.window
+    and (every trigger: Trigger { closed.triggers.has(trigger) == open.triggers.has(trigger) })
+    and closed.recordings.size == @sources.size
+    and every i, source in @sources { source.is_recorded_as(open.window, closed.recordings[i]) }
+}
+
+spec fn Source.is_recorded_as(self, window: Window, recording: Recording) -> Bool {
+  recording.logger == @logger and recording.oldest == @memory.start and every sample: Sample {
+    recording.track.samples.has(sample)
+      == (@track.samples.has(sample) and window.has(sample.number * @logger.period))
+  }
+}
+
+// The sources are as they were, without the samples of the events that are no longer open.
+spec fn Collector.has_open_samples_of(self, earlier: Collector) -> Bool {
+  @sources.size == earlier.sources.size and every i, source in @sources {
+    identical(source, Source { ..earlier.sources[i], track: source.track })
+      and every sample: Sample {
+        source.track.samples.has(sample)
+          == (earlier.sources[i].track.samples.has(sample)
+            and @agenda.has_time(sample.number * source.logger.period))
+      }
+  }
+}
+
+// Each logger has nothing more for the event, or has been waited for long enough.
+spec fn Collector.is_over(self, open: OpenEvent, now: MonotonicTime) -> Bool {
+  every source in @sources {
+    source.has_no_more_for(open.window, @margins)
+      or (now >= open.heard_at + @margins.after + @margins.before + @patience
+        and now >= source.delivered_at + @patience)
+  }
+}
+
+// No sample is wanted, and the window of any trip that's yet to be heard of begins after this one.
+spec fn Source.has_no_more_for(self, window: Window, margins: Margins) -> Bool {
+  @trips_from * @logger.period - margins.before.micros() > window.last
+    and every number: Int { not @wants(number, window) }
+}
+
 fn Collector.is_finished(self, open: OpenEvent, now: MonotonicTime) -> Bool {
+  claim result == @is_over(open, now)
+
   // The latest trigger came before it was heard of. So by this time, the trailing samples have been
   // taken and no new trigger can overlap. That needs no agreement between the clocks.
   settled_at = open.heard_at + @margins.after + @margins.before
@@ -285,9 +381,7 @@ fn Collector.is_finished(self, open: OpenEvent, now: MonotonicTime) -> Bool {
 
 // The logger has no more samples for the window, and it's too late for it to trip and extend it.
 fn Source.is_done_with(self, window: Window, margins: Margins) -> Bool {
-  claim if result {
-    every number: Int { not @wants(number, window) }
-  }
+  claim result == @has_no_more_for(window, margins)
 
   last_overlapping_trip = (window.last + margins.before.micros()) / @logger.period
   @trips_from > last_overlapping_trip and @first_wanted(window) is none
@@ -295,14 +389,9 @@ fn Source.is_done_with(self, window: Window, margins: Margins) -> Bool {
 
 fn Collector.close(edit self, at: Int) -> Event {
   require 0 <= at < @agenda.events.size
-  claim result.window == (old @agenda).events[at].window
+  claim (old self).closes_as((old @agenda).events[at], result)
   claim @agenda.events == (old @agenda).events.without(at)
-
-  // Every logger is in the event, whether or not it has ever answered.
-  claim result.recordings.size == (old @sources).size and @sources.size == (old @sources).size
-  claim every i in 0..@sources.size {
-    is_handed_over((old @sources)[i], result.window, result.recordings[i], @sources[i])
-  }
+  claim @has_open_samples_of(old self)
 
   OpenEvent { window, triggers, .. } = @agenda.remove(at)
   var recordings = List<Recording>()
@@ -312,28 +401,17 @@ fn Collector.close(edit self, at: Int) -> Event {
 }
 
 fn Source.hand_over(edit self, window: Window) -> Recording {
-  claim is_handed_over(old self, window, result, self)
+  claim (old self).is_recorded_as(window, result)
+
+  // The samples outside the window stay for another event.
+  claim identical(self, Source { ..old self, track: @track })
+  claim every sample: Sample {
+    @track.samples.has(sample)
+      == ((old @track).samples.has(sample) and not window.has(sample.number * @logger.period))
+  }
 
   numbers = window.numbers(@logger.period)
   recording = Recording { logger: @logger, track: @track.within(numbers), oldest: @memory.start }
   @track.remove(numbers)
   recording
-}
-
-// Each sample is in the recording if it's in the window, and otherwise stays for another event.
-spec fn is_handed_over(
-  before: Source,
-  window: Window,
-  recording: Recording,
-  after: Source,
-) -> Bool {
-  recording.logger == before.logger
-    and recording.oldest == before.memory.start
-    and identical(after, Source { ..before, track: after.track })
-    and every sample: Sample {
-      is_held = before.track.samples.has(sample)
-      is_inside = window.has(sample.number * before.logger.period)
-      recording.track.samples.has(sample) == (is_held and is_inside)
-        and after.track.samples.has(sample) == (is_held and not is_inside)
-    }
 }

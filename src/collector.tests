@@ -128,6 +128,25 @@ test "a slow logger is waited for as long as it keeps sending samples" {
   expect gaps_of(collector.finished_after(0s)[0], south) == []
 }
 
+test "the wait for a silent logger starts again with each trigger that joins the event" {
+  var collector = new_collector()
+  collector.hear(north, span(50, 101), trips: [100])
+  expect collector.finished_after(20s).is_empty()
+  collector.hear(north, span(50, 121), trips: [each(95, 105)])
+  expect collector.finished_after(39s).is_empty()
+  expect collector.finished_after(1s).size == 1
+}
+
+test "a logger that answers, but has stopped taking samples, doesn't keep an event open" {
+  var collector = new_collector()
+  collector.hear(north, span(50, 111), trips: [100], sent: span(96, 107))
+  collector.hear(south, span(0, 50), sent: span(48, 50))
+  expect collector.finished_after(39s).is_empty()
+  collector.hear(south, span(0, 50), sent: each(span(0, 0), span(48, 50)))
+  expect gaps_of(collector.finished_after(1s)[0], south)
+    == [Gap { numbers: span(50, 54), reason: :unfetched }]
+}
+
 test "closing one event leaves the samples of the next" {
   var collector = with_whole_window()
   collector.hear(north, span(50, 113), trips: [111], sent: span(107, 113))
