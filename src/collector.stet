@@ -104,19 +104,20 @@ pub fn Collector.next_request(self, logger: Int) -> Request {
 
   claim result.trips_from == @sources[logger].trips_from
 
-  source = @sources[logger]
+  Request { wanted: @next_wanted(logger), trips_from: @sources[logger].trips_from }
+}
+
+fn Collector.next_wanted(self, logger: Int) -> Span {
   for open in @agenda.events {
-    if source.first_wanted(open.window) is some(wanted) {
-      return Request { wanted, trips_from: source.trips_from }
-    }
+    if @sources[logger].first_wanted(open.window) is some(wanted) { return wanted }
   }
 
-  Request { wanted: Span { start: 0, end: 0 }, trips_from: source.trips_from }
+  Span { start: 0, end: 0 }
 }
 
 // Whether the logger is known to have a wanted sample, so that there's no reason to pause.
 pub fn Collector.has_backlog(self, logger: Int) -> Bool {
-  wanted = @next_request(logger).wanted
+  wanted = @next_wanted(logger)
   wanted.size() > 0 and wanted.start < @sources[logger].memory.end
 }
 

@@ -26,22 +26,56 @@ shared port State = Collector { next_request, has_backlog, receive, close_finish
 // how many couldn't be saved.
 pub fn run(links: [Link], folder: Path, options: Options) -> Int {
   proved require config.are_distinct(links)
+  claim before follow(at, link, _) { 0 <= at < links.size and identical(link, links[at]) }
+  claim before Collector.new(loggers, _, _) { loggers == links.map(link => link.logger) }
 
   margins = Margins { before: options.before, after: options.after }
   with State = Collector.new(links.map(link => link.logger), margins, options.patience) {
-    (waiting, _) = tasks.all(
-      () => save_events(folder, options.poll),
-      () => tasks.each_index(links.size, at => follow(at, links[at], options)),
-    )
-
-    lost = save(folder, waiting + State.close_all())
-    print(lost.map(each => report.not_saved(each)).join(""))
-    lost.size
+    collect(links, folder, options)
   }
 }
 
+fn collect(links: [Link], folder: Path, options: Options) -> Int {
+  // The open events are closed at the stop, and no reply is taken in after that.
+  claim State.close_all returned _
+  claim before State.receive(_, _, _) { State.close_all never called }
+
+  // Each event that's closed is stored, or else is reported as not saved.
+  claim after State.close_finished(_) returned closed { are_stored_or_reported(closed) }
+  claim after State.close_all() returned closed { are_stored_or_reported(closed) }
+
+  (waiting, _) = tasks.all(
+    () => save_events(folder, options.poll),
+    () => tasks.each_index(links.size, at => follow(at, links[at], options)),
+  )
+
+  lost = save(folder, waiting + State.close_all())
+  print_lost(lost)
+  lost.size
+}
+
+spec fn are_stored_or_reported(events: [Event]) -> Bool {
+  any print_lost(lost) returned _ { are_stored_or_in(events, lost) }
+}
+
+spec fn are_stored_or_in(events: [Event], unsaved: [Event]) -> Bool {
+  every each in events { archive.store(_, each) returned _ or unsaved.has(each) }
+}
+
+fn print_lost(lost: [Event]) { print(lost.map(each => report.not_saved(each)).join("")) }
+
 // Each try asks afresh what's most urgent, since a trigger may have come in the meantime.
 fn follow(at: Int, link: Link, options: Options) {
+  // Each request is the collector's latest for this logger, and each reply is filed under it.
+  claim before protocol.ask(client, period, request, _) {
+    identical(client, link.client)
+      and period == link.logger.period
+      and last State.next_request(at) returned request
+  }
+
+  claim before State.receive(logger, reply, _) { logger == at and last protocol.ask returned reply }
+  claim after protocol.ask(_, _, _, _) returned reply { State.receive(at, reply) called }
+
   name = link.logger.name
   var failures = 0
   while not tasks.is_canceled() {
@@ -68,8 +102,12 @@ fn follow(at: Int, link: Link, options: Options) {
 // Saves events as they finish, until the task is canceled. Returns those that are waiting for the
 // disk to work again.
 fn save_events(folder: Path, poll: Duration) -> List<Event> {
+  claim after State.close_finished(_) returned closed { are_stored_or_in(closed, result) }
+
   var waiting = List<Event>()
   while tasks.sleep(if waiting.is_empty() { poll } else { save_retry_delay }) is :woke {
+    invariant after State.close_finished(_) returned closed { are_stored_or_in(closed, waiting) }
+
     waiting.append(State.close_finished(Clock.monotonic()))
     waiting = save(folder, waiting)
   }
@@ -79,8 +117,12 @@ fn save_events(folder: Path, poll: Duration) -> List<Event> {
 
 // Returns the events that couldn't be saved.
 fn save(folder: Path, take events: List<Event>) -> List<Event> {
+  claim are_stored_or_in(old events, result)
+
   var reports = "", unsaved = List<Event>()
-  for each in take events {
+  for at, each in take events {
+    invariant are_stored_or_in((old events)[..at], unsaved)
+
     stored = store(folder, each) catch e {
       Log.line("couldn't save the event from {timeline.moment(each.window.first)}: {e}")
       unsaved.push(each)
