@@ -65,6 +65,13 @@ pub fn Collector.new(loggers: [Logger], margins: Margins, patience: Duration) ->
   Collector { margins, patience, sources, agenda: Agenda.new() }
 }
 
+// The tasks reach this through a port, so a proof can't follow their positions here.
+fn Collector.check_position(self, logger: Int) {
+  claim 0 <= logger < @sources.size
+
+  if not (0 <= logger < @sources.size) { panic("each task was given a listed logger's position") }
+}
+
 // The sample is in the window, isn't held, and isn't known to be overwritten.
 spec fn Source.wants(self, number: Int, window: Window) -> Bool {
   window.has(number * @logger.period) and not @track.has(number) and number >= @memory.start
@@ -86,7 +93,7 @@ fn Source.first_wanted(self, window: Window) -> Span? {
 }
 
 pub fn Collector.next_request(self, logger: Int) -> Request {
-  require 0 <= logger < @sources.size
+  claim 0 <= logger < @sources.size
 
   // A ring overwrites its oldest sample first, so no wanted sample is older than those asked for.
   claim every open in @agenda.events {
@@ -104,10 +111,13 @@ pub fn Collector.next_request(self, logger: Int) -> Request {
 
   claim result.trips_from == @sources[logger].trips_from
 
+  @check_position(logger)
   Request { wanted: @next_wanted(logger), trips_from: @sources[logger].trips_from }
 }
 
 fn Collector.next_wanted(self, logger: Int) -> Span {
+  require 0 <= logger < @sources.size
+
   for open in @agenda.events {
     if @sources[logger].first_wanted(open.window) is some(wanted) { return wanted }
   }
@@ -117,12 +127,13 @@ fn Collector.next_wanted(self, logger: Int) -> Span {
 
 // Whether the logger is known to have a wanted sample, so that there's no reason to pause.
 pub fn Collector.has_backlog(self, logger: Int) -> Bool {
+  @check_position(logger)
   wanted = @next_wanted(logger)
   wanted.size() > 0 and wanted.start < @sources[logger].memory.end
 }
 
 pub fn Collector.receive(edit self, logger: Int, reply: Reply, now: MonotonicTime) {
-  require 0 <= logger < @sources.size
+  claim 0 <= logger < (old @sources).size
 
   // Every trip is in an open event, with all of its window, and the open events lose nothing.
   claim every time in reply.trips {
@@ -165,6 +176,7 @@ pub fn Collector.receive(edit self, logger: Int, reply: Reply, now: MonotonicTim
     }
   }
 
+  @check_position(logger)
   for time in reply.trips {
     @add_trigger(Trigger { time, logger: @sources[logger].logger.name }, now)
   }

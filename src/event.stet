@@ -56,6 +56,7 @@ pub fn Recording.gaps(self, window: Window) -> List<Gap> {
       == (window.has(number * @logger.period) and not @track.has(number))
   }
 
+  claim every gap in result { gap.numbers.end <= @numbers(window).end }
   claim track.are_apart(result)
   claim every gap in result { gap.is_true_to(@oldest) }
 

@@ -1,6 +1,10 @@
 // strain-collector LOGGERS EVENTS [OPTION]...
 //
 // Watches the loggers that the file LOGGERS lists, and saves each event in the folder EVENTS.
+
+// A panic would lose the open events without a report.
+must only panic explicitly
+
 import cli
 import client
 import io

@@ -32,9 +32,30 @@ pub fn not_saved(collected: Event) -> Text {
 }
 
 fn fetched_runs(recording: Recording, window: Window) -> List<Span> {
+  // With the gaps, these account for every sample of the window.
+  claim every number: Int {
+    (any run in result { run.has(number) })
+      == (window.has(number * recording.logger.period) and recording.track.has(number))
+  }
+
+  claim every run in result { run.start < run.end <= recording.numbers(window).end }
+
   numbers = recording.numbers(window)
   var runs = List<Span>(), start = numbers.start
-  for gap in recording.gaps(window) {
+  gaps = recording.gaps(window)
+  prove every gap in gaps {
+    numbers.has(gap.numbers.start) and numbers.has(gap.numbers.end - 1)
+  } by {
+    prove gap.numbers.has(gap.numbers.start) and gap.numbers.has(gap.numbers.end - 1)
+  }
+
+  for at, gap in gaps {
+    invariant start == if at == 0 { numbers.start } else { gaps[at - 1].numbers.end }
+    invariant every number: Int {
+      (any run in runs { run.has(number) })
+        == (numbers.start <= number < start and not any each in gaps { each.numbers.has(number) })
+    }
+
     runs.push(Span { start, end: gap.numbers.start })
     start = gap.numbers.end
   }
@@ -49,6 +70,8 @@ fn gap_lines(recording: Recording, window: Window) -> Text {
 }
 
 fn range_line(label: Str, numbers: Span, period: Period) -> Text {
+  require numbers.size() > 0 and numbers.end - 1 <= timeline.end_of_time / period
+
   first = numbers.start
   last = numbers.end - 1
   "    {label}: {first} to {last} ({moment(first * period)} to {moment(last * period)})\n"

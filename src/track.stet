@@ -167,7 +167,7 @@ pub fn Track.gaps(self, span: Span, oldest: Bound) -> List<Gap> {
     (any gap in result { gap.numbers.has(number) }) == (span.has(number) and not @has(number))
   }
 
-  claim every gap in result { gap.is_true_to(oldest) }
+  claim every gap in result { gap.is_true_to(oldest) and gap.numbers.end <= span.end }
   claim are_apart(result)
 
   var gaps = List<Gap>(), start = span.start
