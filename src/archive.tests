@@ -7,6 +7,8 @@ with Fs, Disk, FileInfo, FileControl = FakeDisk.new(), Log = FakeLog.new()
 
 // North takes a sample every 10 us.
 fn event_of(first: Int, last: Int, numbers: [Int]) -> Event {
+  proved require every number in numbers { first <= number * 10 <= last }
+
   Event.new(
     Window { first, last },
     [],

@@ -4,6 +4,9 @@ pub const north = Logger { name: "north", period: 10 }
 pub const south = Logger { name: "south", period: 20 }
 
 fn event_of(first: Time, last: Time, triggers: [Trigger], recordings: [Recording]) -> Event {
+  proved require first <= last and are_distinct(recordings)
+  proved require every recording in recordings { recording.is_within(Window { first, last }) }
+
   Event.new(Window { first, last }, triggers, recordings)
 }
 

@@ -2,7 +2,7 @@
 // bridge.tests. A trigger's window runs from 2 s before it to 3 s after.
 import server/scenarios {
   Behavior, CommandResult, DiskFault, HostProcess, Peers, run_command, set_disk_fault, set_peer,
-  set_peer_behavior, wait, write_file,
+  set_peer_behavior, wait, checkpoint, write_file,
 }
 import ./bridge {
   Bridge, Range, Saved, trip_time, number_at, loggers_file, read_and_check_events, start_worker,
@@ -143,6 +143,22 @@ test "a stalled request is tried again, and only what was overwritten meanwhile 
   })
 }
 
+test "the pause between tries doubles from 0.1 s up to 2 s, and starts again after an answer" {
+  on_bridge([], () => {
+    _ = start_worker()
+    for start in [1, 15] {
+      wait_until_second(start)
+      set_peer("south", :status(500))
+      outage = checkpoint()
+      wait_until_second(start + 9)
+      times = outage.outgoing_calls("").filter(call => call.peer == "south").map(call => call.at)
+      tenths = List.filled_by(times.size - 1, i => (times[i + 1] - times[i]) / 100)
+      expect tenths == [1, 2, 4, 8, 16, 20, 20]
+      set_peer("south", :ok)
+    }
+  })
+}
+
 test "a reply that stalls partway is timed out and asked for again" {
   on_bridge([("north", 1)], () => {
     set_peer_behavior("south", Behavior { send_duration: 1m })
@@ -216,6 +232,32 @@ test "whenever it's stopped, every sample that was sent is saved and the rest ar
 
     [saved] = checked_events() else panic("there's one event")
     expect saved.loggers[2].samples.map(sample => sample.number).starts_with(sent)
+  })
+}
+
+test "a stop saves each of several open events, with its own triggers and samples" {
+  on_bridge([("north", -20), ("deck", -19), ("north", -10), ("north", 1)], () => {
+    set_peer("south", :stall)
+    worker = start_worker()
+    wait_until_second(5)
+    expect checked_events() == [] and stop(worker) == 0
+
+    events = checked_events()
+    expect events.map(saved => saved.triggers.map(trip => trip.logger))
+      == [["north", "deck"], ["north"], ["north"]]
+    for saved in events {
+      expect saved.loggers.map(account => account.reasons()) == [[], ["unfetched"], []]
+    }
+  })
+}
+
+test "a damaged file that's in the way is logged and kept, and the event is saved" {
+  on_bridge([("north", -10)], () => {
+    write_file("events/2027-03-01T08-59-48.000000Z_2027-03-01T08-59-53.000000Z.json", "damaged")
+    worker = start_worker()
+    wait_until_second(2)
+    expect checked_events().map(saved => saved.is_whole()) == [true]
+    expect worker.stderr().count("moved a damaged event") == 1
   })
 }
 

@@ -38,3 +38,43 @@ test "an event that wasn't saved has every sample reported" {
 
     """
 }
+
+// Returns the label of each printed range that has this number.
+fn labels_for(number: Int, report: Str) -> List<Text> {
+  report.lines().filter_map(line => {
+    (label, some(range)) = (try line.strip_prefix("    ")).cut_text(": ") else return none
+    words = range.words().list()
+    if (try words[0].to_int()) <= number <= (try words[2].to_int()) { copy label } else { none }
+  })
+}
+
+type Small = Int where 0 <= it <= 24
+
+test "the printed ranges match a look at each number" (
+  held: [Small],
+  start: Small,
+  size: Small,
+  oldest: Small,
+) {
+  window = Window { first: start * 5, last: (start + size) * 5 }
+  is_taken = List.filled_by(30, number => window.first <= number * 10 <= window.last)
+  numbers = held.map(number => Int(number)).filter(number => is_taken[number])
+  north = Logger { name: "north", period: 10 }
+  collected = Event.new(window, [], [Recording { logger: north, track: track_of(numbers), oldest }])
+  when_saved = saved(Stored { name: "new.json", event: collected, replaced: [] })
+  when_lost = not_saved(collected)
+  for number in 0..30 {
+    is_held = numbers.has(number)
+    missing: List<Text> = if is_held or not is_taken[number] {
+      []
+    } else if number < oldest {
+      ["overwritten"]
+    } else {
+      ["unfetched"]
+    }
+
+    expect labels_for(number, when_saved) == missing
+    expect labels_for(number, when_lost)
+      == if is_held { ["fetched but not saved"] } else { missing }
+  }
+}
