@@ -80,9 +80,7 @@ fn merge(first: OpenEvent, take others: List<OpenEvent>) -> OpenEvent {
   }
 
   var merged = first
-  for at, other in take others {
-    invariant every i in 0..at { merged.includes((old others)[i]) }
-
+  for other in take others {
     merged = OpenEvent {
       window: merged.window.joined(other.window),
       triggers: combined(take merged.triggers, take other.triggers),

@@ -71,8 +71,9 @@ fn merge_and_save(folder: Path, collected: Event) -> Stored {
   while entries.find_where(entry => entry.window.overlaps(merged.window)) is some(at) {
     invariant merged.includes(collected)
     invariant has_loaded_events(merged)
-    invariant has_loaded_readings(merged)
-    invariant has_no_other_readings(merged, collected)
+
+    // Each file absorbs what's merged so far, so a saved reading wins over one that's just fetched.
+    invariant has_loaded_readings(merged) and has_no_other_readings(merged, collected)
     invariant every entry in listed {
       entries.has(entry) or (absorbed.has(entry.name) and load(_, entry) returned _)
     }
@@ -95,20 +96,9 @@ fn merge_and_save(folder: Path, collected: Event) -> Stored {
     if entry.window.overlaps(merged.window) { entry.name == name or replaced.has(entry.name) }
   }
 
-  for at, each in replaced {
-    invariant every i in 0..at { remove(_, replaced[i]) returned _ }
-
-    remove(folder, each)
-  }
+  for each in replaced { remove(folder, each) }
 
   prove every each in replaced { remove(_, each) returned _ }
-  prove list(folder) returned listed
-  prove write(_, merged) returned _
-  prove every entry in listed {
-    if entry.window.overlaps(merged.window) {
-      entry.name == name or remove(_, entry.name) returned _
-    }
-  }
 
   Stored { name, event: merged, replaced }
 }

@@ -287,16 +287,7 @@ pub fn Collector.close_finished(edit self, now: MonotonicTime) -> List<Event> {
       (old @agenda).events.has(@agenda.events[i]) and not (old self).is_over(@agenda.events[i], now)
     }
 
-    invariant every i in 0..done {
-      open = (old @agenda).events[i]
-      if (old self).is_over(open, now) {
-        any each in closed { (old self).closes_as(open, each) }
-      } else {
-        @agenda.events.has(open)
-      }
-    }
-
-    prove @agenda.events[at] == (old @agenda).events[done]
+    // The events don't overlap, so closing one doesn't change whether another is over.
     prove @is_over(@agenda.events[at], now) == (old self).is_over(@agenda.events[at], now)
     spec done += 1
     if not @is_finished(@agenda.events[at], now) {

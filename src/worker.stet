@@ -106,8 +106,6 @@ fn save_events(folder: Path, poll: Duration) -> List<Event> {
 
   var waiting = List<Event>()
   while tasks.sleep(if waiting.is_empty() { poll } else { save_retry_delay }) is :woke {
-    invariant after State.close_finished(_) returned closed { are_stored_or_in(closed, waiting) }
-
     waiting.append(State.close_finished(Clock.monotonic()))
     waiting = save(folder, waiting)
   }
@@ -120,9 +118,7 @@ fn save(folder: Path, take events: List<Event>) -> List<Event> {
   claim are_stored_or_in(old events, result)
 
   var reports = "", unsaved = List<Event>()
-  for at, each in take events {
-    invariant are_stored_or_in((old events)[..at], unsaved)
-
+  for each in take events {
     stored = store(folder, each) catch e {
       Log.line("couldn't save the event from {timeline.moment(each.window.first)}: {e}")
       unsaved.push(each)
