@@ -31,6 +31,10 @@ pub fn store(folder: Path, collected: Event) -> Stored {
 fn merge_and_save(folder: Path, collected: Event) -> Stored {
   claim never uses files except [files.read, write, remove]
   claim write.calls.size <= 1
+  claim before list(used) { used == folder }
+  claim before load(used, _) { used == folder }
+  claim before write(used, _) { used == folder }
+  claim before remove(used, _) { used == folder }
 
   // The new file holds the collected event, and all of the files that it overlaps.
   claim before write(_, merged) {
@@ -38,6 +42,7 @@ fn merge_and_save(folder: Path, collected: Event) -> Stored {
       and has_loaded_events(merged)
       and has_loaded_readings(merged)
       and has_no_other_readings(merged, collected)
+      and has_no_other_oldest(merged, collected)
       and any list(_) returned entries {
         every entry in entries {
           if entry.window.overlaps(merged.window) { load(_, entry) returned _ }
@@ -70,7 +75,7 @@ fn merge_and_save(folder: Path, collected: Event) -> Stored {
   spec listed = entries
   while entries.find_where(entry => entry.window.overlaps(merged.window)) is some(at) {
     invariant merged.includes(collected)
-    invariant has_loaded_events(merged)
+    invariant has_loaded_events(merged) and has_no_other_oldest(merged, collected)
 
     // Each file absorbs what's merged so far, so a saved reading wins over one that's just fetched.
     invariant has_loaded_readings(merged) and has_no_other_readings(merged, collected)
@@ -129,6 +134,13 @@ spec fn has_no_other_readings(merged: Event, collected: Event) -> Bool {
         or collected.holds(logger, sample)
         or any load(_, _) returned earlier { earlier.holds(logger, sample) }
     }
+  }
+}
+
+spec fn has_no_other_oldest(merged: Event, collected: Event) -> Bool {
+  every own in merged.recordings {
+    collected.has_oldest(own.logger, own.oldest)
+      or any load(_, _) returned earlier { earlier.has_oldest(own.logger, own.oldest) }
   }
 }
 

@@ -272,6 +272,11 @@ pub fn Collector.close_finished(edit self, now: MonotonicTime) -> List<Event> {
   claim every open in @agenda.events { (old @agenda).events.has(open) }
   claim result.size + @agenda.events.size == (old @agenda).events.size
 
+  // Only an event that was just closed is given up on.
+  claim every window in @given_up {
+    (old @given_up).has(window) or any closed in result { closed.window == window }
+  }
+
   // The events that stay open keep their samples.
   claim @has_open_samples_of(old self)
 

@@ -286,6 +286,24 @@ test "the next run finishes an event that was cut short, in the same file" {
   })
 }
 
+test "a start removes a file that a crash left beside its replacement" {
+  on_bridge([("north", -10)], () => {
+    first = start_worker()
+    wait_until_second(1)
+    expect stop(first) == 0
+
+    Peers.trips = []
+    write_file(
+      "events/2027-03-01T08-59-48.000000Z_2027-03-01T08-59-49.000000Z.json",
+      `{"from_us":1803891588000000,"to_us":1803891589000000,"triggers":[],"loggers":[]}`,
+    )
+
+    _ = start_worker()
+    wait_until_second(2)
+    expect checked_events().map(saved => saved.seconds()) == [(-12, -7)]
+  })
+}
+
 test "events are still saved once nobody reads the reports" {
   on_bridge([("north", 1), ("north", 7)], () => {
     worker = start_worker()
