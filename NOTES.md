@@ -25,8 +25,8 @@
 - Samples that a logger lost by restarting count as overwritten, since they're before its `oldest`.
 - If a sample is fetched twice with different readings, the first is kept.
 - If a logger's period changes between runs, an event that spans both lists it once for each period.
-- An event that can't be saved is kept in memory and tried again every 5 s. If it still can't be at a stop, it's printed as NOT SAVED, with all its ranges.
-- A damaged event file that's in the way of a save is renamed to end in `.damaged-` and the time.
-- A report that nobody reads within 5 s is dropped, and the work goes on. If one was cut off partway, the exit code is 101, though the events are saved.
+- An event that can't be saved is kept in memory and tried again every 5 s. If it still can't be at a stop, it's printed as NOT SAVED, with all its ranges. That includes a save that failed after its file was written, so the file may be there all the same.
+- A damaged event file that's in the way of a save is renamed to end in `.damaged-` and the time. One that lists a logger twice counts as damaged.
+- A report that nobody reads within 5 s is dropped, and the work goes on. The events are saved even if the exit code is then 101.
 - A log line is dropped if standard error is full, and the work goes on.
 - Only one worker can use a folder at a time.
