@@ -283,6 +283,7 @@ pub fn Collector.close_finished(edit self, now: MonotonicTime) -> List<Event> {
   var closed = List<Event>(), at = 0
   spec var done = 0
   while at < @agenda.events.size {
+    // Each event that has been looked at was either passed over or closed.
     invariant 0 <= at <= @agenda.events.size and done == at + closed.size
     invariant closed.size + @agenda.events.size == (old @agenda).events.size
     invariant @agenda.events[at..] == (old @agenda).events[done..]

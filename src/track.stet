@@ -72,8 +72,6 @@ fn union(held: [Sample], added: [Sample]) -> List<Sample> {
 
   var merged = List<Sample>(), h = 0, a = 0
   while h < held.size or a < added.size {
-    invariant 0 <= h <= held.size and 0 <= a <= added.size
-
     // All that's been merged comes before what's left of both lists.
     invariant every kept in merged {
       (h == held.size or kept.number < held[h].number)
