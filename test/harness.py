@@ -7,7 +7,29 @@ import signal
 import subprocess
 import time
 
-from loggers import reading, serve
+from loggers import Logger, reading, serve
+
+# The worker polls every 0.25 s. Work that grows with the square of its input takes far longer.
+LONGEST_PAUSE = 3
+
+
+class TimedLogger(Logger):
+    def __init__(self, *args):
+        super().__init__(*args)
+        self.asked_at = []
+
+    def answer(self, query):
+        self.asked_at.append(time.monotonic())
+        return super().answer(query)
+
+    @contextlib.contextmanager
+    def asked_often(self, case):
+        """Checks that the worker keeps asking this logger until the block ends."""
+        self.asked_at = [time.monotonic()]
+        yield
+        times = sorted([*self.asked_at, time.monotonic()])
+        pause = max(later - earlier for earlier, later in zip(times, times[1:]))
+        assert pause < LONGEST_PAUSE, f"{case}: {self.name} wasn't asked for {pause:.1f} s"
 
 
 @contextlib.contextmanager

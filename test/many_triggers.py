@@ -1,26 +1,12 @@
 #!/usr/bin/env python3
 """Checks that an event with tens of thousands of triggers doesn't hold up another logger."""
 import sys
-import time
 
 sys.dont_write_bytecode = True
-from harness import checked_events, running, stop
+from harness import TimedLogger, checked_events, running, stop
 from loggers import Logger
 
 TRIGGERS = 90_000
-
-# The worker polls every 0.25 s. Work that grows with the square of the triggers takes far longer.
-LONGEST_PAUSE = 3
-
-
-class TimedLogger(Logger):
-    def __init__(self, *args):
-        super().__init__(*args)
-        self.asked_at = []
-
-    def answer(self, query):
-        self.asked_at.append(time.monotonic())
-        return super().answer(query)
 
 
 def hear(folder, order):
@@ -30,15 +16,11 @@ def hear(folder, order):
     first = busy.latest() - TRIGGERS - 300
     busy.trips = [first + n for n in order]
     with running([busy, quiet], folder, "--before", "5ms", "--after", "5ms") as worker:
-        quiet.asked_at.append(time.monotonic())
-        line = worker.stdout.readline()
-        quiet.asked_at.append(time.monotonic())
+        with quiet.asked_often(folder):
+            line = worker.stdout.readline()
         stop(worker)
     assert f"({TRIGGERS:,} triggers)" in line, line
     assert checked_events(folder) == [[[], []]]
-    times = sorted(quiet.asked_at)
-    pause = max(later - earlier for earlier, later in zip(times, times[1:]))
-    assert pause < LONGEST_PAUSE, f"{folder}: the quiet logger wasn't asked for {pause:.1f} s"
 
 
 numbers = range(TRIGGERS)
