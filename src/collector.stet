@@ -280,6 +280,9 @@ pub fn Collector.close_finished(edit self, now: MonotonicTime) -> List<Event> {
   // The events that stay open keep their samples.
   claim @has_open_samples_of(old self)
 
+  // No request is made meanwhile, so it goes through each logger's samples at most once.
+  claim Track.remove.calls.size <= (old @sources).size
+
   var closed = List<Event>(), at = 0
   spec var done = 0
   while at < @agenda.events.size {
@@ -320,6 +323,9 @@ pub fn Collector.close_all(edit self) -> List<Event> {
       any closed in result { closed.holds(source.logger, sample) }
     }
   }
+
+  // A stop may not have long, so it goes through each logger's samples at most once.
+  claim Track.remove.calls.size <= (old @sources).size
 
   var closed = List<Event>()
   while not @agenda.events.is_empty() {
