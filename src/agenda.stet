@@ -99,9 +99,23 @@ fn combined(take triggers: List<Trigger>, take others: List<Trigger>) -> List<Tr
   triggers
 }
 
-pub fn Agenda.remove(edit self, at: Int) -> OpenEvent {
-  require 0 <= at < @events.size
-  claim result == (old @events)[at] and @events == (old @events).without(at)
+pub fn Agenda.covers(self, time: Int) -> Bool {
+  claim result == @has_time(time)
 
-  @events.remove(at)
+  at = @events.partition_point(event => event.window.last < time)
+  at < @events.size and @events[at].window.first <= time
+}
+
+pub fn Agenda.filter(self, is_kept: fn(OpenEvent) -> Bool) -> Agenda {
+  Agenda { events: @events.filter(is_kept) }
+}
+
+// Removes the events of `part`.
+pub fn Agenda.remove(edit self, part: Agenda) {
+  proved require every event in part.events { @events.has(event) }
+  claim every event: OpenEvent {
+    @events.has(event) == ((old @events).has(event) and not part.events.has(event))
+  }
+
+  @events.retain(event => not part.covers(event.window.first))
 }

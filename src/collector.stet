@@ -270,7 +270,7 @@ pub fn Collector.close_finished(edit self, now: MonotonicTime) -> List<Event> {
   }
 
   claim every open in @agenda.events { (old @agenda).events.has(open) }
-  claim result.size + @agenda.events.size == (old @agenda).events.size
+  claim result.size == (old @agenda).events.count(open => (old self).is_over(open, now))
 
   // Only an event that was just closed is given up on.
   claim every window in @given_up {
@@ -283,33 +283,15 @@ pub fn Collector.close_finished(edit self, now: MonotonicTime) -> List<Event> {
   // No request is made meanwhile, so it goes through each logger's samples at most once.
   claim Track.remove.calls.size <= (old @sources).size
 
-  var closed = List<Event>(), at = 0
-  spec var done = 0
-  while at < @agenda.events.size {
-    // Each event that has been looked at was either passed over or closed.
-    invariant 0 <= at <= @agenda.events.size and done == at + closed.size
-    invariant closed.size + @agenda.events.size == (old @agenda).events.size
-    invariant @agenda.events[at..] == (old @agenda).events[done..]
-    invariant @margins == old @margins and @patience == old @patience
-    invariant @has_open_samples_of(old self)
-    invariant every i in 0..at {
-      (old @agenda).events.has(@agenda.events[i]) and not (old self).is_over(@agenda.events[i], now)
+  finished = @agenda.filter(open => @is_finished(open, now))
+  if finished.events.is_empty() { return [] }
+  for open in finished.events {
+    if @sources.any(source => source.first_wanted(open.window) is not none) {
+      @given_up.push(open.window)
     }
-
-    // The events don't overlap, so closing one doesn't change whether another is over.
-    prove @is_over(@agenda.events[at], now) == (old self).is_over(@agenda.events[at], now)
-    spec done += 1
-    if not @is_finished(@agenda.events[at], now) {
-      at += 1
-      continue
-    }
-
-    window = @agenda.events[at].window
-    if @sources.any(source => source.first_wanted(window) is not none) { @given_up.push(window) }
-    closed.push(@close(at))
   }
 
-  closed
+  @close(finished)
 }
 
 // Removes and returns every event, as it stands.
@@ -327,17 +309,7 @@ pub fn Collector.close_all(edit self) -> List<Event> {
   // A stop may not have long, so it goes through each logger's samples at most once.
   claim Track.remove.calls.size <= (old @sources).size
 
-  var closed = List<Event>()
-  while not @agenda.events.is_empty() {
-    invariant closed.size <= (old @agenda).events.size
-      and @agenda.events == (old @agenda).events[closed.size..]
-    invariant @has_open_samples_of(old self)
-    invariant every i in 0..closed.size { (old self).closes_as((old @agenda).events[i], closed[i]) }
-
-    closed.push(@close(0))
-  }
-
-  closed
+  @close(copy @agenda)
 }
 
 // The closed event has the open one's window and triggers, and a recording of every logger, whether
@@ -358,13 +330,14 @@ spec fn Source.is_recorded_as(self, window: Window, recording: Recording) -> Boo
 
 // The sources are as they were, without the samples of the events that are no longer open.
 spec fn Collector.has_open_samples_of(self, earlier: Collector) -> Bool {
-  @sources.size == earlier.sources.size and every i, source in @sources {
-    identical(source, Source { ..earlier.sources[i], track: source.track })
-      and every sample: Sample {
-        source.track.samples.has(sample)
-          == (earlier.sources[i].track.samples.has(sample)
-            and @agenda.has_time(sample.number * source.logger.period))
-      }
+  @sources.size == earlier.sources.size
+    and every i, source in @sources { source.has_open_samples_of(earlier.sources[i], @agenda) }
+}
+
+spec fn Source.has_open_samples_of(self, earlier: Source, agenda: Agenda) -> Bool {
+  identical(self, Source { ..earlier, track: @track }) and every sample: Sample {
+    @track.samples.has(sample)
+      == (earlier.track.samples.has(sample) and agenda.has_time(sample.number * @logger.period))
   }
 }
 
@@ -403,31 +376,57 @@ fn Source.is_done_with(self, window: Window, margins: Margins) -> Bool {
   @trips_from > last_overlapping_trip and @first_wanted(window) is none
 }
 
-fn Collector.close(edit self, at: Int) -> Event {
-  require 0 <= at < @agenda.events.size
-  claim (old self).closes_as((old @agenda).events[at], result)
-  claim @agenda.events == (old @agenda).events.without(at)
+fn Collector.close(edit self, closing: Agenda) -> List<Event> {
+  proved require every open in closing.events { @agenda.events.has(open) }
+  claim result.size == closing.events.size
+  claim every i, open in closing.events { (old self).closes_as(open, result[i]) }
+  claim every open: OpenEvent {
+    @agenda.events.has(open) == ((old @agenda).events.has(open) and not closing.events.has(open))
+  }
+
   claim @has_open_samples_of(old self)
+  claim Track.remove.calls.size <= (old @sources).size
 
-  OpenEvent { window, triggers, .. } = @agenda.remove(at)
-  var recordings = List<Recording>()
-  for i in 0..@sources.size { recordings.push(@sources[i].hand_over(window)) }
+  closed = closing.events.map(open => @as_event(open))
+  @agenda.remove(closing)
+  prove every time: Int {
+    @agenda.has_time(time) == ((old @agenda).has_time(time) and not closing.has_time(time))
+  }
 
-  Event.new(window, triggers, recordings)
+  for i in 0..@sources.size {
+    invariant @sources.size == (old @sources).size
+    invariant every j in i..@sources.size { identical(@sources[j], (old @sources)[j]) }
+    invariant every j in 0..i { @sources[j].has_open_samples_of((old @sources)[j], @agenda) }
+
+    @sources[i].drop_samples_of(closing)
+  }
+
+  closed
 }
 
-fn Source.hand_over(edit self, window: Window) -> Recording {
-  claim (old self).is_recorded_as(window, result)
+fn Collector.as_event(self, open: OpenEvent) -> Event {
+  claim @closes_as(open, result)
 
-  // The samples outside the window stay for another event.
+  Event.new(open.window, open.triggers, @sources.map(source => source.recording(open.window)))
+}
+
+fn Source.recording(self, window: Window) -> Recording {
+  claim @is_recorded_as(window, result)
+
+  track = @track.within(window.numbers(@logger.period))
+  Recording { logger: @logger, track, oldest: @memory.start }
+}
+
+fn Source.drop_samples_of(edit self, closed: Agenda) {
+  // The other samples stay for the events that are still open.
   claim identical(self, Source { ..old self, track: @track })
   claim every sample: Sample {
     @track.samples.has(sample)
-      == ((old @track).samples.has(sample) and not window.has(sample.number * @logger.period))
+      == ((old @track).samples.has(sample) and not closed.has_time(sample.number * @logger.period))
   }
 
-  numbers = window.numbers(@logger.period)
-  recording = Recording { logger: @logger, track: @track.within(numbers), oldest: @memory.start }
-  @track.remove(numbers)
-  recording
+  claim Track.remove.calls.size <= 1
+
+  period = @logger.period
+  @track.remove(number => number.checked_mul(period) is some(time) and closed.covers(time))
 }

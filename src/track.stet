@@ -102,15 +102,9 @@ pub fn Track.within(self, span: Span) -> Track {
   Track { samples: copy @samples[@count_below(span.start)..@count_below(span.end)] }
 }
 
-// Drops the samples in `span`.
-pub fn Track.remove(edit self, span: Span) {
-  claim every sample in old @samples {
-    if not span.has(sample.number) { @samples.has(sample) }
-  }
-
-  claim every sample in @samples { not span.has(sample.number) and (old @samples).has(sample) }
-
-  @samples.retain(sample => not span.has(sample.number))
+// Goes through all the samples, however few it drops.
+pub fn Track.remove(edit self, is_dropped: fn(Number) -> Bool) {
+  @samples.retain(sample => not is_dropped(sample.number))
 }
 
 // Returns the first run of numbers in `span` that aren't held, or none if all are.

@@ -25,7 +25,7 @@ test "a span is copied or removed exactly" {
   var track = track_of([1, 4, 5, 9])
   span = Span { start: 4, end: 9 }
   expect numbers_of(track.within(span)) == [4, 5]
-  track.remove(span)
+  track.remove(number => span.has(number))
   expect numbers_of(track) == [1, 9]
 }
 
