@@ -117,6 +117,9 @@ fn save_events(folder: Path, poll: Duration) -> List<Event> {
 fn save(folder: Path, take events: List<Event>) -> List<Event> {
   claim are_stored_or_in(old events, result)
 
+  // The folder may hold years of events, so it's listed once, however many are saved or fail.
+  claim io.list_names.calls.size <= 1
+
   var reports = "", unsaved = List<Event>()
   for each in take events {
     stored = store(folder, each) catch e {
