@@ -13,28 +13,62 @@ pub data Stored { name: Text, event: Event, replaced: List<Text> }
 
 data Entry { name: Text, window: Window }
 
+// The folder as it was listed for one batch of saves, which keep the list up to date. It has every
+// event's file. One that a save failed to write or to remove may be there, so it's listed too. If
+// it isn't there, an event that overlaps it waits for the next batch.
+pub type Archive { folder: Path, entries: List<Entry> }
+
 data DamagedFile { name: Text, message: Text }
 
+pub fn open(folder: Path) -> Archive {
+  claim io.list_names.calls.size <= 1
+  claim if succeeds {
+    result.folder == folder and list(folder) returned result.entries
+  }
+
+  Archive { folder, entries: list(folder) }
+}
+
 // It's safe to try this again after a failure. A disk that hangs holds up only this task.
-pub fn store(folder: Path, collected: Event) -> Stored {
+pub fn Archive.store(edit self, collected: Event) -> Stored {
   claim never uses files except [merge_and_save, io.rename_new]
-  claim if succeeds { merge_and_save(folder, collected) returned result }
+  claim io.list_names never called
+  claim @folder == old @folder
+  claim if succeeds { merge_and_save(@folder, _, collected) returned result }
+
+  // Each save is given the whole list, which a file only leaves when it's gone.
+  claim before merge_and_save(_, listed, _) { has_all_that_are_left(listed, old @entries) }
+  claim has_all_that_are_left(@entries, old @entries)
+  claim if succeeds { @entries.has(entry_for(result.event.window)) }
 
   loop {
-    return cores.without_blocking(() => merge_and_save(folder, collected)) catch DamagedFile(file) {
-      set_aside(folder, file)
+    return merge_and_save(@folder, edit @entries, collected) catch DamagedFile(file) {
+      set_aside(@folder, file)
+      @entries.retain(entry => entry.name != file.name)
       continue
     }
   }
 }
 
-fn merge_and_save(folder: Path, collected: Event) -> Stored {
-  claim never uses files except [files.read, write, remove]
+spec fn has_all_that_are_left(entries: [Entry], earlier: [Entry]) -> Bool {
+  every entry in earlier {
+    entries.has(entry)
+      or remove(_, entry.name) returned _
+      or any set_aside(_, file) returned _ { file.name == entry.name }
+  }
+}
+
+fn merge_and_save(folder: Path, edit entries: List<Entry>, collected: Event) -> Stored {
+  claim never uses files except [io.read, write, remove]
   claim write.calls.size <= 1
-  claim before list(used) { used == folder }
   claim before load(used, _) { used == folder }
   claim before write(used, _) { used == folder }
   claim before remove(used, _) { used == folder }
+
+  // Even after a failure, the list has each file that's left, and any that was being written.
+  claim every entry in old entries { entries.has(entry) or remove(_, entry.name) returned _ }
+  claim every write(_, merged) returned _ { entries.has(entry_for(merged.window)) }
+  claim every write(_, merged) failed _ { entries.has(entry_for(merged.window)) }
 
   // The new file holds the collected event, and all of the files that it overlaps.
   claim before write(_, merged) {
@@ -43,10 +77,8 @@ fn merge_and_save(folder: Path, collected: Event) -> Stored {
       and has_loaded_readings(merged)
       and has_no_other_readings(merged, collected)
       and has_no_other_oldest(merged, collected)
-      and any list(_) returned entries {
-        every entry in entries {
-          if entry.window.overlaps(merged.window) { load(_, entry) returned _ }
-        }
+      and every entry in old entries {
+        if entry.window.overlaps(merged.window) { load(_, entry) returned _ }
       }
   }
 
@@ -62,51 +94,46 @@ fn merge_and_save(folder: Path, collected: Event) -> Stored {
   claim if succeeds {
     write(_, result.event) returned _
       and result.name == event_file.name_for(result.event.window)
-      and any list(_) returned entries {
-        every entry in entries {
-          if entry.window.overlaps(result.event.window) {
-            entry.name == result.name or remove(_, entry.name) returned _
-          }
+      and every entry in old entries {
+        if entry.window.overlaps(result.event.window) {
+          entry.name == result.name or remove(_, entry.name) returned _
         }
       }
   }
 
-  var merged = collected, absorbed = List<Text>(), entries = list(folder)
-  spec listed = entries
-  while entries.find_where(entry => entry.window.overlaps(merged.window)) is some(at) {
+  var merged = collected, absorbed = Set<Entry>()
+  while entries.first_where(
+    entry => entry.window.overlaps(merged.window) and not absorbed.has(entry)
+  ) is some(entry) {
     invariant merged.includes(collected)
     invariant has_loaded_events(merged) and has_no_other_oldest(merged, collected)
 
     // Each file absorbs what's merged so far, so a saved reading wins over one that's just fetched.
     invariant has_loaded_readings(merged) and has_no_other_readings(merged, collected)
-    invariant every entry in listed {
-      entries.has(entry) or (absorbed.has(entry.name) and load(_, entry) returned _)
-    }
+    invariant every each in absorbed { load(_, each) returned _ }
 
-    invariant every name in absorbed {
-      any load(_, entry) returned _ { entry.name == name }
-    }
-
-    entry = entries.remove(at)
     var earlier = load(folder, entry)
     earlier.absorb(merged)
     merged = earlier
-    absorbed.push(entry.name)
+    _ = absorbed.add(entry)
   }
 
+  written = entry_for(merged.window)
+  entries.push_unique(written)
   write(folder, merged)
-  name = event_file.name_for(merged.window)
-  replaced = absorbed.filter(each => each != name)
-  prove every entry in listed {
-    if entry.window.overlaps(merged.window) { entry.name == name or replaced.has(entry.name) }
+
+  replaced = absorbed.keys().map(entry => entry.name).filter(name => name != written.name)
+  for name in replaced {
+    remove(folder, name)
+    entries.retain(entry => entry.name != name)
   }
 
-  for each in replaced { remove(folder, each) }
+  prove every name in replaced { remove(_, name) returned _ }
 
-  prove every each in replaced { remove(_, each) returned _ }
-
-  Stored { name, event: merged, replaced }
+  Stored { name: written.name, event: merged, replaced }
 }
+
+fn entry_for(window: Window) -> Entry { Entry { name: event_file.name_for(window), window } }
 
 spec fn has_loaded_events(merged: Event) -> Bool {
   every load(_, _) returned earlier { merged.includes(earlier) }
@@ -156,7 +183,8 @@ fn write(folder: Path, merged: Event) {
   path = path_of(folder, event_file.name_for(merged.window))
 
   // A long event takes seconds to encode, and the loggers' memory won't wait for that.
-  io.save(path, cores.compute(() => event_file.encode(merged)) else fail io.error(path, :canceled))
+  contents = cores.compute(() => event_file.encode(merged)) else fail io.error(path, :canceled)
+  cores.without_blocking(() => io.save(path, contents))
 }
 
 fn remove(folder: Path, name: Text) {
@@ -164,18 +192,19 @@ fn remove(folder: Path, name: Text) {
   claim if succeeds { io.remove returned _ }
   claim before io.remove(path, _) { path == path_of(folder, name) }
 
-  io.remove(path_of(folder, name))
+  cores.without_blocking(() => io.remove(path_of(folder, name)))
 }
 
 fn path_of(folder: Path, name: Str) -> Path { "{folder}/{name}" }
 
 // A crash in `store` can leave a file beside its replacement. This finishes the job.
 pub fn merge_leftovers(folder: Path) {
-  claim never uses files except [files.read, store, set_aside]
+  claim never uses files except [files.read, Archive.store, set_aside]
   claim if succeeds { last list returned entries and are_apart(entries) }
 
   while first_overlapping(list(folder)) is some(entry) {
-    _ = store(folder, load(folder, entry)) catch DamagedFile(file) {
+    var archive = open(folder)
+    _ = archive.store(load(folder, entry)) catch DamagedFile(file) {
       set_aside(folder, file)
       continue
     }
@@ -216,7 +245,7 @@ fn list(folder: Path) -> List<Entry> {
     }
   }
 
-  entries = io.list_names(folder).filter_map(name => {
+  entries = cores.without_blocking(() => io.list_names(folder)).filter_map(name => {
     event_file.window_named(name).map(window => Entry { name, window })
   })
 
@@ -234,7 +263,7 @@ fn load(folder: Path, entry: Entry) -> Event {
   }
 
   path = path_of(folder, entry.name)
-  contents = io.read(path)
+  contents = cores.without_blocking(() => io.read(path))
   decoded = cores.compute(() => event_file.decode(contents)) catch damage {
     fail DamagedFile { name: entry.name, message: damage.message }
   }

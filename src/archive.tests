@@ -16,6 +16,12 @@ fn event_of(first: Int, last: Int, numbers: [Int]) -> Event {
   )
 }
 
+// Saves a batch of one.
+fn store(folder: Path, collected: Event) -> Stored {
+  var archive = open(folder)
+  archive.store(collected)
+}
+
 fn saved_events() -> List<Event> { list("events").map(entry => load("events", entry)) }
 
 fn store_two_apart() {
@@ -81,9 +87,30 @@ test "whatever the disk does, a save that's tried again ends with one file" {
   expect saved_events() == [event_of(0, 70, [0, 1, 2, 3, 5, 6, 7])]
 }
 
+test "a batch goes on after a failed save, and loses nothing that it may have written" {
+  store_two_apart()
+  var archive = open("events")
+  var has_failed = true
+  simulate(() => {
+    _ = archive.store(event_of(20, 60, [2, 3, 6])) catch _ { return }
+    has_failed = false
+  })
+
+  _ = archive.store(event_of(90, 90, [9]))
+  was_written = saved_events().has(event_of(0, 70, [0, 1, 2, 3, 5, 6, 7]))
+  late = event_of(20, 60, [4])
+  _ = archive.store(late) catch io.Error { reason: :missing, .. } {
+    expect has_failed
+    store("events", late)
+  }
+
+  numbers: List<Int> = if was_written { [0, 1, 2, 3, 4, 5, 6, 7] } else { [0, 1, 2, 4, 5, 7] }
+  expect saved_events() == [event_of(0, 70, numbers), event_of(90, 90, [9])]
+}
+
 type Step = Int where 0 <= it <= 12
 type Length = Int where 0 <= it <= 4
-data Save { start: Step, length: Length, is_north: Bool, skipped: Length }
+data Save { start: Step, length: Length, is_north: Bool, skipped: Length, begins_batch: Bool }
 type Saves = List<Save> where it.size <= 6
 
 // Each save's readings are its position, so a file shows which save a sample came from.
@@ -91,8 +118,9 @@ test "after any saves, the files cover just their windows, with each sample's fi
   saves: Saves,
 ) {
   io.make_folders("events")
-  var first_readings = Map<(Text, Int), Int>(), times = Set<Int>()
+  var first_readings = Map<(Text, Int), Int>(), times = Set<Int>(), archive = open("events")
   for at, save in saves {
+    if save.begins_batch { archive = open("events") }
     logger = if save.is_north { north } else { south }
     window = Window { first: save.start * 20, last: (save.start + save.length) * 20 }
     var numbers = List<Int>()
@@ -106,7 +134,7 @@ test "after any saves, the files cover just their windows, with each sample's fi
 
     trigger = Trigger { time: window.first, logger: "gauge {at}" }
     recording = Recording { logger, track: track_of(numbers, at), oldest: 0 }
-    _ = store("events", Event.new(window, [trigger], [recording]))
+    _ = archive.store(Event.new(window, [trigger], [recording]))
   }
 
   events = saved_events()

@@ -2,7 +2,7 @@
 import backoff
 import io
 import tasks
-import ./archive
+import ./archive { Archive, Stored }
 import ./collector { Collector }
 import ./config { Link, Options }
 import ./event { Event }
@@ -59,7 +59,7 @@ spec fn are_stored_or_reported(events: [Event]) -> Bool {
 }
 
 spec fn are_stored_or_in(events: [Event], unsaved: [Event]) -> Bool {
-  every each in events { archive.store(_, each) returned _ or unsaved.has(each) }
+  every each in events { Archive.store(_, each) returned _ or unsaved.has(each) }
 }
 
 fn print_lost(lost: [Event]) { print(lost.map(each => report.not_saved(each)).join("")) }
@@ -120,9 +120,15 @@ fn save(folder: Path, take events: List<Event>) -> List<Event> {
   // The folder may hold years of events, so it's listed once, however many are saved or fail.
   claim io.list_names.calls.size <= 1
 
+  if events.is_empty() { return [] }
+  var saved = tasks.uncanceled(forever, () => archive.open(folder)) catch e {
+    Log.line("couldn't save any event: {e}")
+    return events
+  }
+
   var reports = "", unsaved = List<Event>()
   for each in take events {
-    stored = store(folder, each) catch e {
+    stored = store(edit saved, each) catch e {
       Log.line("couldn't save the event from {timeline.moment(each.window.first)}: {e}")
       unsaved.push(each)
       continue
@@ -136,8 +142,8 @@ fn save(folder: Path, take events: List<Event>) -> List<Event> {
 }
 
 // A stop doesn't interrupt a save.
-fn store(folder: Path, finished: Event) -> archive.Stored {
-  tasks.uncanceled(forever, () => archive.store(folder, finished))
+fn store(edit saved: Archive, finished: Event) -> Stored {
+  tasks.uncanceled(forever, () => saved.store(finished))
 }
 
 // A reader that has gone or stalled mustn't keep later events from being saved.
