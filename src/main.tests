@@ -171,6 +171,27 @@ test "a reply that stalls partway is timed out and asked for again" {
   })
 }
 
+test "a logger isn't given up on while it's waiting to be asked" {
+  on_bridge([("north", -1)], () => {
+    _ = start_worker("--poll 20s")
+    wait_until_second(45)
+    expect checked_events().map(saved => saved.is_whole()) == [true]
+  })
+}
+
+test "a worker that was suspended asks the loggers before it gives up on them" {
+  Peers.delays_ms["south"] = 500
+  on_bridge([("north", 1)], () => {
+    worker = start_worker()
+    wait_until_second(2)
+    worker.signal(:stop)
+    wait_until_second(30)
+    worker.signal(:cont)
+    wait_until_second(35)
+    expect checked_events().map(saved => saved.is_whole()) == [true]
+  })
+}
+
 test "a trigger that's heard of after its neighbors were saved joins them into one file" {
   Peers.ring_seconds["north"] = 10
   on_bridge([("north", 2), ("south", 6), ("north", 10)], () => {
