@@ -418,3 +418,28 @@ test "with a flaky logger, any trips end up in events that cover just their wind
     expect checked_events().map(saved => (saved.from_us, saved.to_us)) == expected
   })
 }
+
+type Seconds = Int where 0 <= it <= 20
+
+test "loggers that answer every request in time lose nothing, however slow they or the worker are" (
+  trip: Second,
+  poll: Seconds,
+  delay: Seconds,
+  suspended: Seconds,
+) {
+  set_time_limit(120s)
+  for name in ["north", "south", "deck"] { Peers.ring_seconds[name] = 1000 }
+  Peers.delays_ms["south"] = delay * 1000
+  on_bridge([("north", trip - 10)], () => {
+    worker = start_worker("--poll {poll + 1}s --timeout 1m")
+    wait_until_second(2)
+    worker.signal(:stop)
+    wait(suspended * 1s)
+    worker.signal(:cont)
+    for _ in 0..40 {
+      if checked_events().is_empty() { wait(5s) }
+    }
+
+    expect checked_events().map(saved => saved.is_whole()) == [true]
+  })
+}
