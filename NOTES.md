@@ -18,6 +18,7 @@
 - A window includes both of its ends, so two that share only an instant overlap.
 - An event is saved once every logger has sent its samples and has answered from `--before` past the window's end, when no new trigger can overlap it.
 - Otherwise it's saved `--patience` after that should have happened, counting `--after` and `--before` from when its latest trigger was heard of. A logger that's still sending samples gets `--patience` from its latest ones.
+- A logger is only given up on once a request that was sent during that wait has failed or brought nothing. So a long `--poll` or `--timeout`, or a suspended worker, makes the wait longer.
 - A failed request is tried again after 0.1 s, and the pause doubles up to 2 s. The worker never stops trying a logger.
 - An event that was saved with unfetched samples is fetched again only if a later trigger overlaps it, or the worker restarts.
 - At each start, the worker collects every trip that the loggers still list, adds what it gets to the files that are there, and reports those events again. So an event whose file was moved away comes back.

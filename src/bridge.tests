@@ -34,6 +34,8 @@ pub shared type Bridge {
   // How much each ring holds, if it isn't a minute.
   pub ring_seconds: Map<Text, Int> = Map(),
   pub delays_ms: Map<Text, Int> = Map(),
+  // The second after which a logger takes no more samples, though it still answers.
+  pub last_seconds: Map<Text, Int> = Map(),
   pub deliveries: List<Delivery> = [],
   // The oldest sample that each logger has said it has.
   pub oldest: Map<Text, Int> = Map(),
@@ -48,7 +50,7 @@ pub Bridge is Peers {
     expect request.route == ["GET", "readings"]
     name = request.peer
     period = period_of(name)
-    next = request.at.micros() / period + 1
+    next = min(request.at.micros(), micros(@last_seconds.get(name) else 1_000_000)) / period + 1
     oldest = next - (@ring_seconds.get(name) else 60) * 1_000_000 / period
     @oldest[name] = oldest
 

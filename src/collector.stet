@@ -17,6 +17,8 @@ type Source {
   trips_from: Bound = 0,
   // When it last sent a sample that was wanted.
   delivered_at: MonotonicTime = MonotonicTime.distant_past(),
+  // When it was last sent a request that failed, or after which it had nothing more to send.
+  tried_at: MonotonicTime = MonotonicTime.distant_past(),
 }
 
 // A logger is named by its position in the list that `new` was given.
@@ -44,7 +46,11 @@ pub type Collector {
       and @patience == old @patience
       and @sources.size == (old @sources).size
       and every i, source in @sources {
-        identical(source, Source { ..(old @sources)[i], track: source.track })
+        identical(source, Source {
+          ..(old @sources)[i],
+          track: source.track,
+          tried_at: source.tried_at,
+        })
       }
   }
 
@@ -130,6 +136,18 @@ pub fn Collector.has_backlog(self, logger: Int) -> Bool {
   @check_position(logger)
   wanted = @next_wanted(logger)
   wanted.size() > 0 and wanted.start < @sources[logger].memory.end
+}
+
+// Notes that the request sent at `asked_at` has failed, or has left the logger with no backlog.
+pub fn Collector.note_try(edit self, logger: Int, asked_at: MonotonicTime) {
+  claim identical(self, Collector { ..old self, sources: @sources })
+  claim @sources.size == (old @sources).size and every i, source in @sources {
+    earlier = (old @sources)[i]
+    identical(source, if i == logger { Source { ..earlier, tried_at: asked_at } } else { earlier })
+  }
+
+  @check_position(logger)
+  @sources[logger].tried_at = asked_at
 }
 
 pub fn Collector.receive(edit self, logger: Int, reply: Reply, now: MonotonicTime) {
@@ -341,12 +359,15 @@ spec fn Source.has_open_samples_of(self, earlier: Source, agenda: Agenda) -> Boo
   }
 }
 
-// Each logger has nothing more for the event, or has been waited for long enough.
+// Each logger has nothing more for the event, or has been waited for long enough and was asked
+// during that wait.
 spec fn Collector.is_over(self, open: OpenEvent, now: MonotonicTime) -> Bool {
   every source in @sources {
     source.has_no_more_for(open.window, @margins)
       or (now >= open.heard_at + @margins.after + @margins.before + @patience
-        and now >= source.delivered_at + @patience)
+        and now >= source.delivered_at + @patience
+        and source.tried_at >= open.heard_at + @margins.after + @margins.before
+        and source.tried_at >= source.delivered_at)
   }
 }
 
@@ -363,8 +384,10 @@ fn Collector.is_finished(self, open: OpenEvent, now: MonotonicTime) -> Bool {
   // taken and no new trigger can overlap. That needs no agreement between the clocks.
   settled_at = open.heard_at + @margins.after + @margins.before
   @sources.all(source => {
+    // Time alone doesn't show that a logger is silent, since the worker may not have been asking.
+    waiting_since = max(settled_at, source.delivered_at)
     source.is_done_with(open.window, @margins)
-      or now >= max(settled_at, source.delivered_at) + @patience
+      or (now >= waiting_since + @patience and source.tried_at >= waiting_since)
   })
 }
 

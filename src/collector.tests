@@ -77,8 +77,10 @@ test "a logger whose clock was set back is asked for all its trips" {
   expect collector.next_request(north).trips_from == 0
 }
 
+// Both loggers are asked until then, and send nothing.
 fn Collector.finished_after(edit self, time: Duration) -> List<Event> {
   _ = tasks.sleep(time)
+  for logger in [north, south] { @note_try(logger, Clock.monotonic()) }
   @close_finished(Clock.monotonic())
 }
 
@@ -115,6 +117,16 @@ test "a silent logger is given up on, and its samples are unfetched" {
   closed = collector.finished_after(1s)
   expect gaps_of(closed[0], north) == [Gap { numbers: span(96, 98), reason: :overwritten }]
   expect gaps_of(closed[0], south) == [Gap { numbers: span(48, 54), reason: :unfetched }]
+}
+
+test "a logger is only given up on after a request that was sent during the wait" {
+  var collector = new_collector()
+  collector.hear(north, span(50, 111), trips: [100], sent: span(96, 107))
+  heard_at = Clock.monotonic()
+  collector.note_try(south, heard_at + 9s)
+  expect collector.close_finished(heard_at + 1h).is_empty()
+  collector.note_try(south, heard_at + 10s)
+  expect collector.close_finished(heard_at + 1h).size == 1
 }
 
 test "a slow logger is waited for as long as it keeps sending samples" {

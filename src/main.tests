@@ -179,6 +179,17 @@ test "a logger isn't given up on while it's waiting to be asked" {
   })
 }
 
+test "a logger that answers, but has stopped taking samples, is given up on" {
+  Peers.last_seconds["south"] = 5
+  on_bridge([("north", 4)], () => {
+    _ = start_worker()
+    wait_until_second(18)
+    expect checked_events()[0].loggers[1].missing == [
+      Range { first: number_at("south", 5) + 1, last: number_at("south", 7), reason: "unfetched" },
+    ]
+  })
+}
+
 test "a worker that was suspended asks the loggers before it gives up on them" {
   Peers.delays_ms["south"] = 500
   on_bridge([("north", 1)], () => {

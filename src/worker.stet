@@ -20,7 +20,14 @@ const print_timeout = 5s
 
 const trigger_heard = tasks.Notify.new()
 
-shared port State = Collector { next_request, has_backlog, receive, close_finished, close_all }
+shared port State = Collector {
+  next_request,
+  has_backlog,
+  receive,
+  note_try,
+  close_finished,
+  close_all,
+}
 
 // Collects events until the task is canceled, and then saves the open ones as they stand. Returns
 // how many couldn't be saved.
@@ -75,17 +82,20 @@ fn follow(at: Int, link: Link, options: Options) {
 
   claim before State.receive(logger, reply, _) { logger == at and last protocol.ask returned reply }
   claim after protocol.ask(_, _, _, _) returned reply { State.receive(at, reply) called }
+  claim before State.note_try(logger, _) { logger == at }
 
   name = link.logger.name
   var failures = 0
   while not tasks.is_canceled() {
     request = State.next_request(at)
+    asked_at = Clock.monotonic()
     reply = protocol.ask(link.client, link.logger.period, request, options.batch) catch e {
       if tasks.is_canceled() { return }
       if failures == 0 {
         Log.line("{name} failed, and will be tried again: {e.message}")
       }
 
+      State.note_try(at, asked_at)
       failures += 1
       _ = tasks.sleep(backoff.delay_after(failures, first_retry_delay, longest_retry_delay))
       continue
@@ -94,6 +104,7 @@ fn follow(at: Int, link: Link, options: Options) {
     if failures > 0 { Log.line("{name} is answering again") }
     failures = 0
     State.receive(at, reply, Clock.monotonic())
+    if not State.has_backlog(at) { State.note_try(at, asked_at) }
     if not reply.trips.is_empty() { trigger_heard.wake_all() }
     _ = trigger_heard.wait_until(options.poll, () => State.has_backlog(at))
   }
