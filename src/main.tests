@@ -372,6 +372,19 @@ test "a stop with a full disk reports every event that it loses" {
   })
 }
 
+test "a lost event is reported in the log if the report can't be printed" {
+  on_bridge([("north", 1)], () => {
+    worker = start_worker()
+    wait_until_second(1)
+    set_disk_fault(:full)
+    worker.close_output()
+    wait_until_second(9)
+    expect stop(worker) == 1
+    expect worker.stderr().contains("NOT SAVED")
+    expect worker.stderr().contains("fetched but not saved: 7215566396 to 7215566416")
+  })
+}
+
 test "whatever fails, the files keep the rules, and the next run completes the event" {
   set_time_limit(120s)
   on_bridge([("north", -9), ("south", -1)], () => {
