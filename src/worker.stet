@@ -1,6 +1,7 @@
 // The tasks: one for each logger, so that none waits for another, and one that saves events.
 import backoff
 import io
+import system
 import tasks
 import ./archive { Archive, Stored }
 import ./collector { Collector }
@@ -69,7 +70,16 @@ spec fn are_stored_or_in(events: [Event], unsaved: [Event]) -> Bool {
   every each in events { Archive.store(_, each) returned _ or unsaved.has(each) }
 }
 
-fn print_lost(lost: [Event]) { print(lost.map(each => report.not_saved(each)).join("")) }
+fn print_lost(lost: [Event]) { tell(lost.map(each => report.not_saved(each)).join("")) }
+
+// For a report that's the only record of what it says.
+fn tell(reports: Str) {
+  claim reports.is_empty()
+    or io.write_stdout(reports.bytes) returned _
+    or every line in reports.lines() { Log.line(system.unquoted_line(line)) called }
+
+  print(reports)
+}
 
 // Each try asks afresh what's most urgent, since a trigger may have come in the meantime.
 fn follow(at: Int, link: Link, options: Options) {
