@@ -29,5 +29,6 @@
 - An event that can't be saved is kept in memory and tried again every 5 s. If it still can't be at a stop, it's printed as NOT SAVED, with all its ranges. That includes a save that failed after its file was written, so the file may be there all the same.
 - A damaged event file that's in the way of a save is renamed to end in `.damaged-` and the time. One that lists a logger twice counts as damaged.
 - A report that nobody reads within 5 s is dropped, and the work goes on. The events are saved even if the exit code is then 101.
+- A NOT SAVED report that can't be printed goes to the log.
 - A log line is dropped if standard error is full, and the work goes on.
 - Only one worker can use a folder at a time.

@@ -78,7 +78,8 @@ fn tell(reports: Str) {
     or io.write_stdout(reports.bytes) returned _
     or every line in reports.lines() { Log.line(system.unquoted_line(line)) called }
 
-  print(reports)
+  if print(reports) { return }
+  for line in reports.lines() { Log.line(system.unquoted_line(line)) }
 }
 
 // Each try asks afresh what's most urgent, since a trigger may have come in the meantime.
@@ -158,7 +159,7 @@ fn save(folder: Path, take events: List<Event>) -> List<Event> {
     reports.add(report.saved(stored))
   }
 
-  print(reports)
+  _ = print(reports)
   unsaved
 }
 
@@ -167,10 +168,14 @@ fn store(edit saved: Archive, finished: Event) -> Stored {
   tasks.uncanceled(forever, () => saved.store(finished))
 }
 
-// A reader that has gone or stalled mustn't keep later events from being saved.
-fn print(reports: Str) {
-  if reports.is_empty() { return }
+// A reader that has gone or stalled mustn't keep later events from being saved. Returns false if
+// the reports weren't all printed.
+fn print(reports: Str) -> Bool {
+  if reports.is_empty() { return true }
   tasks.uncanceled(print_timeout, () => io.write_stdout(reports)) catch e {
     Log.line("couldn't print a report: {e}")
+    return false
   }
+
+  true
 }
