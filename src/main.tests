@@ -385,6 +385,27 @@ test "a lost event is reported in the log if the report can't be printed" {
   })
 }
 
+test "samples that an earlier run saved aren't reported missing when the disk is full" {
+  Peers.ring_seconds["north"] = 10
+  on_bridge([("north", 1)], () => {
+    first = start_worker()
+    wait_until_second(20)
+    expect stop(first) == 0 and checked_events()[0].is_whole()
+
+    second = start_worker()
+    set_disk_fault(:full)
+    wait_until_second(22)
+    expect stop(second) == 1
+    expect second.stdout() == """
+      NOT SAVED: 2027-03-01T08:59:59.000Z to 2027-03-01T09:00:04.000Z
+        north: 51 of 51 samples are in the folder already
+        south: 21 of 21 samples are in the folder already
+        deck: 72 of 72 samples are in the folder already
+
+      """
+  })
+}
+
 test "whatever fails, the files keep the rules, and the next run completes the event" {
   set_time_limit(120s)
   on_bridge([("north", -9), ("south", -1)], () => {
