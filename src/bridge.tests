@@ -110,15 +110,24 @@ pub fn Saved.is_whole(self) -> Bool { @loggers.all(account => account.missing.is
 
 pub fn Account.reasons(self) -> List<Text> { @missing.map(range => range.reason) }
 
-// Returns the saved events, once it has checked the rules that must always hold of them.
-pub fn read_and_check_events(oldest: Map<Text, Int>) -> List<Saved> {
+fn read_events() -> List<Saved> {
   files = main_host().edit_disk(disk => {
     disk.files.filter_map((path, contents) => {
       if path.contains("events/") and path.ends_with(".json") { copy contents } else { none }
     })
   })
 
-  events = files.map(contents => json.decode<Saved>(contents)).sorted_by(saved => saved.from_us)
+  files.map(contents => json.decode<Saved>(contents)).sorted_by(saved => saved.from_us)
+}
+
+pub fn saved_numbers(logger: Str) -> List<Int> {
+  accounts = read_events().flat_map(saved => saved.loggers).filter(each => each.name == logger)
+  accounts.flat_map(account => account.samples.map(sample => sample.number))
+}
+
+// Returns the saved events, once it has checked the rules that must always hold of them.
+pub fn read_and_check_events(oldest: Map<Text, Int>) -> List<Saved> {
+  events = read_events()
   for at, saved in events {
     expect at == 0 or events[at - 1].to_us < saved.from_us
     expect saved.loggers.map(account => account.name) == gauges.map(gauge => gauge.0)

@@ -5,9 +5,10 @@ import server/scenarios {
   set_peer_behavior, wait, checkpoint, write_file,
 }
 import ./bridge {
-  Bridge, Range, Saved, trip_time, number_at, loggers_file, read_and_check_events, start_worker,
-  wait_until_second,
+  Bridge, Range, Saved, trip_time, number_at, loggers_file, read_and_check_events, saved_numbers,
+  start_worker, wait_until_second,
 }
+import ./report { labels_for }
 
 with scenarios, Peers = Bridge {}
 
@@ -486,5 +487,40 @@ test "loggers that answer every request in time lose nothing, however slow they 
     }
 
     expect checked_events().map(saved => saved.is_whole()) == [true]
+  })
+}
+
+type Syncs = Int where 0 <= it <= 4
+
+// South comes back late with its trip, so one event may be closed twice. Its numbers are far from
+// the other loggers', so they tell its ranges apart in the report.
+test "after a stop on a failing disk, each sample is in a file or reported, and only once" (
+  first_run: Second,
+  late_trip: Second,
+  outage: Seconds,
+  good_syncs: Syncs,
+) {
+  set_time_limit(120s)
+  on_bridge([("north", 1), ("south", late_trip)], () => {
+    first = start_worker("--poll 1s")
+    wait_until_second(first_run + 1)
+    expect stop(first) == 0
+
+    set_peer("south", :down)
+    second = start_worker("--poll 1s")
+    wait(10ms)
+    set_disk_fault(:error_after(good_syncs))
+    wait(outage * 1s)
+    set_peer("south", :ok)
+    wait(20s)
+    expect stop(second) is not none
+
+    lost = second.stdout().cut_text("NOT SAVED").1 else ""
+    saved = saved_numbers("south")
+    for trip in [1, late_trip] {
+      for number in number_at("south", trip - 2)..=number_at("south", trip + 3) {
+        expect labels_for(number, lost).size == if saved.has(number) { 0 } else { 1 }
+      }
+    }
   })
 }

@@ -40,7 +40,7 @@ test "an event that wasn't saved has every sample reported" {
 }
 
 // Returns the label of each printed range that has this number.
-fn labels_for(number: Int, report: Str) -> List<Text> {
+pub fn labels_for(number: Int, report: Str) -> List<Text> {
   report.lines().filter_map(line => {
     (label, some(range)) = (try line.strip_prefix("    ")).cut_text(": ") else return none
     words = range.words().list()
