@@ -26,7 +26,7 @@
 - Samples that a logger lost by restarting count as overwritten, since they're before its `oldest`.
 - If a sample is fetched twice with different readings, the first is kept.
 - If a logger's period changes between runs, an event that spans both lists it once for each period.
-- An event that can't be saved is kept in memory and tried again every 5 s. If it still can't be at a stop, it's printed as NOT SAVED, with all its ranges. That includes a save that failed after its file was written, so the file may be there all the same.
+- An event that can't be saved is kept in memory and tried again every 5 s. If it still can't be at a stop, it's printed as NOT SAVED, with the ranges of all its samples that aren't in a readable file. An earlier run, or a save that failed late, may have left some or all of them there.
 - A damaged event file that's in the way of a save is renamed to end in `.damaged-` and the time. One that lists a logger twice counts as damaged.
 - A report that nobody reads within 5 s is dropped, and the work goes on. The events are saved even if the exit code is then 101.
 - A NOT SAVED report that can't be printed goes to the log.

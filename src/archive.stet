@@ -50,6 +50,19 @@ pub fn Archive.store(edit self, collected: Event) -> Stored {
   }
 }
 
+// Returns the events that overlap the window, as far as their files can be read.
+pub fn Archive.readable_during(self, window: Window) -> List<Event> {
+  claim never uses files except [io.read]
+
+  @entries.filter_map(entry => {
+    if entry.window.overlaps(window) {
+      load(@folder, entry) catch _ { none }
+    } else {
+      none
+    }
+  })
+}
+
 spec fn has_all_that_are_left(entries: [Entry], earlier: [Entry]) -> Bool {
   every entry in earlier {
     entries.has(entry)

@@ -110,6 +110,10 @@ pub fn Saved.is_whole(self) -> Bool { @loggers.all(account => account.missing.is
 
 pub fn Account.reasons(self) -> List<Text> { @missing.map(range => range.reason) }
 
+pub fn Account.is_missing(self, number: Int) -> Bool {
+  @missing.any(range => range.first <= number <= range.last)
+}
+
 fn read_events() -> List<Saved> {
   files = main_host().edit_disk(disk => {
     disk.files.filter_map((path, contents) => {
@@ -120,9 +124,8 @@ fn read_events() -> List<Saved> {
   files.map(contents => json.decode<Saved>(contents)).sorted_by(saved => saved.from_us)
 }
 
-pub fn saved_numbers(logger: Str) -> List<Int> {
-  accounts = read_events().flat_map(saved => saved.loggers).filter(each => each.name == logger)
-  accounts.flat_map(account => account.samples.map(sample => sample.number))
+pub fn accounts_of(logger: Str) -> List<Account> {
+  read_events().flat_map(saved => saved.loggers).filter(each => each.name == logger)
 }
 
 // Returns the saved events, once it has checked the rules that must always hold of them.

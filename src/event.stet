@@ -171,6 +171,34 @@ fn Event.add_recording(edit self, recording: Recording) {
   @recordings[at].oldest = max(@recordings[at].oldest, recording.oldest)
 }
 
+// Makes one event of any that overlap.
+pub fn joined(events: [Event]) -> List<Event> {
+  claim every each in events {
+    any whole in result { whole.includes(each) }
+  }
+
+  sorted = events.sorted_by(each => each.window.first)
+  var apart = List<Event>()
+  for at, each in sorted {
+    invariant every i in 0..at {
+      any whole in apart { whole.includes(sorted[i]) }
+    }
+
+    if apart.last() is some(last) and last.window.overlaps(each.window) {
+      spec before = last
+      apart[apart.size - 1].absorb(each)
+      prove every other: Event {
+        if before.includes(other) { apart[apart.size - 1].includes(other) }
+      }
+    } else {
+      apart.push(each)
+      prove apart[apart.size - 1].includes(each)
+    }
+  }
+
+  apart
+}
+
 // Sorts triggers by time, and drops those that were heard of twice.
 fn in_order(triggers: [Trigger]) -> List<Trigger> {
   claim every trigger: Trigger { result.has(trigger) == triggers.has(trigger) }

@@ -5,7 +5,7 @@ import server/scenarios {
   set_peer_behavior, wait, checkpoint, write_file,
 }
 import ./bridge {
-  Bridge, Range, Saved, trip_time, number_at, loggers_file, read_and_check_events, saved_numbers,
+  Bridge, Range, Saved, trip_time, number_at, loggers_file, read_and_check_events, accounts_of,
   start_worker, wait_until_second,
 }
 import ./report { labels_for }
@@ -516,10 +516,17 @@ test "after a stop on a failing disk, each sample is in a file or reported, and 
     expect stop(second) is not none
 
     lost = second.stdout().cut_text("NOT SAVED").1 else ""
-    saved = saved_numbers("south")
+    accounts = accounts_of("south")
     for trip in [1, late_trip] {
       for number in number_at("south", trip - 2)..=number_at("south", trip + 3) {
-        expect labels_for(number, lost).size == if saved.has(number) { 0 } else { 1 }
+        times_reported = labels_for(number, lost).size
+        if accounts.any(account => account.samples.any(sample => sample.number == number)) {
+          expect times_reported == 0
+        } else if accounts.any(account => account.is_missing(number)) {
+          expect times_reported <= 1
+        } else {
+          expect times_reported == 1
+        }
       }
     }
   })

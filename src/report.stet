@@ -1,7 +1,8 @@
 // What's printed about an event.
 import ./archive { Stored }
-import ./event { Event, Recording }
+import ./event { Event, Logger, Recording }
 import ./timeline { Period, Span, Window, moment }
+import ./track { Track }
 
 pub fn saved(stored: Stored) -> Text {
   collected = stored.event
@@ -17,18 +18,39 @@ pub fn saved(stored: Stored) -> Text {
 }
 
 // This is the only record of an event that couldn't be saved, so it also lists what was fetched.
-pub fn not_saved(collected: Event) -> Text {
+// The samples in `files` aren't lost, so they're in none of its ranges.
+pub fn not_saved(collected: Event, files: [Event]) -> Text {
   window = collected.window
   var report = "NOT SAVED: {moment(window.first)} to {moment(window.last)}\n"
   for recording in collected.recordings {
-    report.add("  {recording.logger.name}: 0 of {recording.numbers(window).size()} samples\n")
-    report.add(gap_lines(recording, window))
-    for run in fetched_runs(recording, window) {
+    numbers = recording.numbers(window)
+    kept = saved_samples(recording.logger, numbers, files)
+    report.add("  {recording.logger.name}: {kept.samples.size} of {numbers.size()} samples")
+    report.add(if kept.samples.is_empty() { "\n" } else { " are in the folder already\n" })
+
+    var known = copy recording, unsaved = copy recording
+    known.track.add(kept)
+    unsaved.track.remove(
+      number => kept.first_missing(Span { start: number, end: number + 1 }) is none
+    )
+    report.add(gap_lines(known, window))
+    for run in fetched_runs(unsaved, window) {
       report.add(range_line("fetched but not saved", run, recording.logger.period))
     }
   }
 
   report
+}
+
+fn saved_samples(logger: Logger, numbers: Span, files: [Event]) -> Track {
+  var kept = Track.new()
+  for file in files {
+    for recording in file.recordings {
+      if recording.logger == logger { kept.add(recording.track.within(numbers)) }
+    }
+  }
+
+  kept
 }
 
 fn fetched_runs(recording: Recording, window: Window) -> List<Span> {

@@ -1,4 +1,4 @@
-import ./event { Logger, Trigger }
+import ./event { Trigger }
 import ./track { track_of }
 
 fn sample_event() -> Event {
@@ -27,7 +27,7 @@ test "a report gives each missing range, by number and by time" {
 }
 
 test "an event that wasn't saved has every sample reported" {
-  expect not_saved(sample_event()) == """
+  expect not_saved(sample_event(), []) == """
     NOT SAVED: 1970-01-01T00:00:10.000Z to 1970-01-01T00:00:15.000Z
       north: 0 of 6 samples
         overwritten: 10 to 11 (1970-01-01T00:00:10.000Z to 1970-01-01T00:00:11.000Z)
@@ -37,6 +37,23 @@ test "an event that wasn't saved has every sample reported" {
         fetched but not saved: 5 to 7 (1970-01-01T00:00:10.000Z to 1970-01-01T00:00:14.000Z)
 
     """
+}
+
+test "samples that are in the folder aren't reported with an event that wasn't saved" {
+  north = Logger { name: "north", period: 1_000_000 }
+  file = Event.new(
+    Window { first: 8_000_000, last: 14_000_000 },
+    [],
+    [Recording { logger: north, track: track_of([9, 10, 12, 14]), oldest: 0 }],
+  )
+
+  expect not_saved(sample_event(), [file]).contains("""
+      north: 3 of 6 samples are in the folder already
+        overwritten: 11 to 11 (1970-01-01T00:00:11.000Z to 1970-01-01T00:00:11.000Z)
+        unfetched: 15 to 15 (1970-01-01T00:00:15.000Z to 1970-01-01T00:00:15.000Z)
+        fetched but not saved: 13 to 13 (1970-01-01T00:00:13.000Z to 1970-01-01T00:00:13.000Z)
+      south: 0 of 3 samples
+    """)
 }
 
 // Returns the label of each printed range that has this number.
@@ -62,7 +79,7 @@ test "the printed ranges match a look at each number" (
   north = Logger { name: "north", period: 10 }
   collected = Event.new(window, [], [Recording { logger: north, track: track_of(numbers), oldest }])
   when_saved = saved(Stored { name: "new.json", event: collected, replaced: [] })
-  when_lost = not_saved(collected)
+  when_lost = not_saved(collected, [])
   for number in 0..30 {
     is_held = numbers.has(number)
     missing: List<Text> = if is_held or not is_taken[number] {

@@ -58,19 +58,32 @@ fn collect(links: [Link], folder: Path, options: Options) -> Int {
   )
 
   lost = save(folder, waiting + State.close_all())
-  print_lost(lost)
-  lost.size
+  print_lost(folder, lost)
 }
 
 spec fn are_stored_or_reported(events: [Event]) -> Bool {
-  any print_lost(lost) returned _ { are_stored_or_in(events, lost) }
+  any print_lost(_, lost) returned _ { are_stored_or_in(events, lost) }
 }
 
 spec fn are_stored_or_in(events: [Event], unsaved: [Event]) -> Bool {
   every each in events { Archive.store(_, each) returned _ or unsaved.has(each) }
 }
 
-fn print_lost(lost: [Event]) { tell(lost.map(each => report.not_saved(each)).join("")) }
+// An earlier run, or a save that failed late, may have left some of the samples in the folder. Any
+// that can't be read there count as lost. Returns how many events it reported.
+fn print_lost(folder: Path, lost: [Event]) -> Int {
+  if lost.is_empty() { return 0 }
+  events = event.joined(lost)
+  reports = tasks.uncanceled(forever, () => {
+    saved: Archive? = archive.open(folder) catch _ { none }
+    events.map(each => {
+      report.not_saved(each, saved.map(files => files.readable_during(each.window)) else [])
+    })
+  })
+
+  tell(reports.join(""))
+  events.size
+}
 
 // For a report that's the only record of what it says.
 fn tell(reports: Str) {
