@@ -1,6 +1,7 @@
 #!/usr/bin/env python3
 """Checks that events are still fetched and saved while nobody reads what the worker prints."""
 import contextlib
+import fcntl
 import glob
 import os
 import subprocess
@@ -60,6 +61,24 @@ def stall(folder, stderr):
     assert checked_events(folder) == [[[]]] * 4
 
 
+def cut_off(folder):
+    """The reports of a backlog are more than the pipe holds, so only their start is printed."""
+    north = Logger("north", 10_000, ring_seconds=1)
+    pipe = Pipe(f"{folder}.pipe")
+    fcntl.fcntl(pipe.own_end, fcntl.F_SETPIPE_SZ, 4096)
+
+    # The worker would enlarge the pipe for a much longer write.
+    for seconds in range(100):
+        north.trip(seconds_ago=10 + seconds)
+    options = ["--before", "100ms", "--after", "100ms"]
+    with running([north], folder, *options, stdout=pipe.workers_end) as worker:
+        wait_until(lambda: len(glob.glob(f"{folder}/*.json")) == 100, "the events")
+        worker.terminate()
+        assert worker.wait() == 101, worker.returncode
+    assert pipe.has_printed(b"saved ") and pipe.printed.count(b"saved ") < 100
+    assert checked_events(folder) == [[["overwritten"]]] * 100
+
+
 with open("log", "w") as log:
     stall("reports", stderr=log)
 with open("log") as log:
@@ -67,3 +86,5 @@ with open("log") as log:
 
 # As with `2>&1 | less`, the log is stuck behind the same reader.
 stall("reports_and_log", stderr=subprocess.STDOUT)
+
+cut_off("cut_off")
