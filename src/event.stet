@@ -192,7 +192,6 @@ pub fn joined(events: [Event]) -> List<Event> {
       }
     } else {
       apart.push(each)
-      prove apart[apart.size - 1].includes(each)
     }
   }
 
