@@ -41,7 +41,7 @@ pub shared type Bridge {
   pub oldest: Map<Text, Int> = Map(),
 }
 
-fn parameter(request: PeerRequest, name: Str) -> Int {
+pub fn parameter(request: PeerRequest, name: Str) -> Int {
   (request.query.get(name) else "").to_int() else panic("a parameter is missing")
 }
 

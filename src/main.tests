@@ -9,6 +9,9 @@ import ./bridge {
   start_worker, wait_until_second,
 }
 import ./report { labels_for }
+import ./still_bridge {
+  StillBridge, end_run, event_names, list_loggers, move_all_away, read_event, run_once, start_run,
+}
 
 with scenarios, Peers = Bridge {}
 
@@ -529,5 +532,44 @@ test "after a stop on a failing disk, each sample is in a file or reported, and 
         }
       }
     }
+  })
+}
+
+// From here on, the loggers are those in still_bridge.tests, and a trigger's window runs from 1 s
+// before it to 2 s after.
+fn on_still_bridge(story: fn()) {
+  scenarios.run(main, autostart: false, () => {
+    list_loggers()
+    story()
+  })
+}
+
+// The file for north's trip at sample 10000.
+const first_name = "1970-01-01T00-01-39.000000Z_1970-01-01T00-01-42.000000Z.json"
+
+fn sample_counts(name: Str) -> List<Int> {
+  read_event("events/{name}").loggers.map(account => account.samples.size)
+}
+
+test "an event whose file was moved away doesn't come back" with Peers = StillBridge {} {
+  on_still_bridge(() => {
+    _ = run_once()
+    expect event_names() == [first_name] and sample_counts(first_name) == [301, 301]
+
+    move_all_away()
+    Peers.second = 200
+    expect run_once().stdout() == "" and event_names() == []
+  })
+}
+
+test "a file can be moved away while its event is open again" with Peers = StillBridge {} {
+  on_still_bridge(() => {
+    _ = run_once()
+    Peers.second = 200
+    set_peer("south", :stall)
+    worker = start_run()
+    wait(2s)
+    move_all_away()
+    expect end_run(worker) == 0 and worker.stdout() == "" and event_names() == []
   })
 }
