@@ -5,12 +5,13 @@ import server/scenarios {
   set_peer_behavior, wait, checkpoint, write_file,
 }
 import ./bridge {
-  Bridge, Range, Saved, trip_time, number_at, loggers_file, read_and_check_events, accounts_of,
-  start_worker, wait_until_second,
+  Bridge, Range, Saved, Trip, trip_time, number_at, loggers_file, read_and_check_events,
+  accounts_of, start_worker, wait_until_second,
 }
 import ./report { labels_for }
 import ./still_bridge {
-  StillBridge, end_run, event_names, list_loggers, move_all_away, read_event, run_once, start_run,
+  StillBridge, end_run, event_names, list_loggers, move_all_away, move_away, names_in, read_event,
+  run_once, start_run,
 }
 
 with scenarios, Peers = Bridge {}
@@ -571,5 +572,62 @@ test "a file can be moved away while its event is open again" with Peers = Still
     wait(2s)
     move_all_away()
     expect end_run(worker) == 0 and worker.stdout() == "" and event_names() == []
+  })
+}
+
+// A gauge trips, the worker is run, and then the engineer archives some of the files. Two trips'
+// windows overlap unless they're three steps apart, and they may be the same.
+data Round { is_north: Bool, step: Step, is_south_silent: Bool, archived: Archived }
+type Step = Int where 0 <= it <= 4
+type Archived = nothing | oldest | everything
+type Rounds = List<Round> where it.size <= 5
+
+fn triggers_in(folder: Str) -> List<Trip> {
+  names_in(folder)
+    .filter(name => name.ends_with(".json"))
+    .flat_map(name => read_event("{folder}/{name}").triggers)
+}
+
+test "however files are archived, none comes back or replaces another, and no trip is skipped" (
+  rounds: Rounds,
+) with Peers = StillBridge { second: 200, trips: [] } {
+  set_time_limit(120s)
+  on_still_bridge(() => {
+    for round in rounds {
+      Peers.trips.push((if round.is_north { "north" } else { "south" }, 10_000 + round.step * 150))
+      set_peer("south", if round.is_south_silent { :stall } else { :ok })
+      archived = triggers_in("archive")
+      left = event_names().map(name => (copy name, read_event("events/{name}")))
+      report = run_once().stdout()
+
+      // Each file has grown from one that was left, or has a trigger that the archive lacks.
+      for name in event_names() {
+        saved = read_event("events/{name}")
+        expect left.any(((_, earlier)) => saved.from_us <= earlier.from_us <= saved.to_us)
+          or saved.triggers.any(trigger => not archived.has(trigger))
+        for (earlier_name, earlier) in left {
+          if (earlier.from_us, earlier.to_us) == (saved.from_us, saved.to_us) {
+            expect name == earlier_name
+          }
+        }
+      }
+
+      for name in names_in("archive") {
+        expect not event_names().has(name) and not report.contains(name)
+      }
+
+      kept = archived + triggers_in("events")
+      for (logger, number) in Peers.trips {
+        if logger == "north" or not round.is_south_silent {
+          expect kept.has(Trip { time_us: number * 10_000, logger })
+        }
+      }
+
+      match round.archived {
+        :nothing => {}
+        :oldest => if event_names().first() is some(name) { move_away(name) }
+        :everything => move_all_away()
+      }
+    }
   })
 }
