@@ -214,17 +214,23 @@ fn read_recording(saved: SavedLogger, window: Window) -> Recording {
   }
 }
 
-// Names sort by time, and have no colons, which some disks refuse.
-pub fn name_for(window: Window) -> Text { "{stamp(window.first)}_{stamp(window.last)}.json" }
+// Names sort by time, and have no colons, which some disks refuse. A window's first file has the
+// plain name, and any later editions are numbered from 2.
+pub fn name_for(window: Window, edition: Int = 1) -> Text {
+  suffix = if edition > 1 { "-{edition}" } else { "" }
+  "{stamp(window.first)}_{stamp(window.last)}{suffix}.json"
+}
 
 // Returns none if this isn't the name of an event's file.
 pub fn window_named(name: Str) -> Window? {
-  (from, some(to)) = (try name.strip_suffix(".json")).cut('_') else return none
+  (from, some(rest)) = (try name.strip_suffix(".json")).cut('_') else return none
+  (to, some(suffix)) = rest.cut('Z') else return none
+  edition = if suffix.is_empty() { 1 } else { try suffix.trim_prefix("-").to_int() }
   first = try read_stamp(from)
-  last = try read_stamp(to)
+  last = try read_stamp("{to}Z")
   if first > last { return none }
   window = Window { first, last }
-  if name_for(window) == name { window } else { none }
+  if name_for(window, edition) == name { window } else { none }
 }
 
 fn stamp(at: Time) -> Text {

@@ -40,8 +40,18 @@ test "a file that lists a logger twice is refused" {
 expect name_for(Window { first: 1_803_891_600_000_000, last: 1_803_891_615_000_001 })
   == "2027-03-01T09-00-00.000000Z_2027-03-01T09-00-15.000001Z.json"
 
-test "a file's name gives its window" (window: Window) {
+expect name_for(Window { first: 0, last: 1 }, 12)
+  == "1970-01-01T00-00-00.000000Z_1970-01-01T00-00-00.000001Z-12.json"
+
+test "a file's name gives its window" (window: Window, edition: Int) {
   expect window_named(name_for(window)) == window
+  expect window_named(name_for(window, edition)) == window
+}
+
+test "a name with any other suffix isn't an event's" {
+  suffix = each("-1", "-0", "-02", "-+2", "--2", "2", "-", "-copy", "-2-2")
+  name = name_for(Window { first: 0, last: 1 }).replace(".json", "{suffix}.json")
+  expect window_named(name) is none
 }
 
 test "other files aren't taken for events" {
