@@ -1,0 +1,144 @@
+// What has been saved in a folder, whether or not it's still there: the files' names and their
+// triggers. The ledger's file has a line for each change, with a checksum, so that damage can't
+// make up a trigger.
+import cores
+import crc
+import io
+import json { Json }
+import ./event { Trigger }
+import ./event_file
+
+const file_name = ".ledger"
+
+// With this first line, a file that has been emptied shows as damaged.
+const heading =
+  "# What has been saved in this folder. Leave this file here when you archive events."
+
+type Change =
+  | reserved(name: Text)                        // A file has this name, or is about to.
+  | saved(name: Text, triggers: List<Trigger>)  // It's on the disk, with these new triggers.
+  | released(name: Text)                        // No file got the name after all.
+  | spoiled(name: Text)                         // The file is damaged, so it never counted.
+
+Change is Json { is_saved = true }
+
+pub type Ledger {
+  path: Path,
+  names: Set<Text> = Set(),
+  triggers: Set<Trigger> = Set(),
+  // The files whose triggers are all known.
+  settled: Set<Text> = Set(),
+  // What the ledger's file should hold.
+  lines: Text = "{heading}\n",
+  // How much of that this run has written. It doesn't add to an earlier run's file, whose end may
+  // not have reached the disk.
+  written: Size? = none,
+  has_news: Bool = false,
+}
+
+// Keeps every line that's sound. It writes nothing, so the next `write` mends any damage.
+pub fn read(folder: Path) -> Ledger {
+  var ledger = Ledger { path: "{folder}/{file_name}" }
+  contents = io.read(ledger.path) catch e {
+    if e.reason is not :missing { set_aside(ledger.path, e) }
+    return ledger
+  }
+
+  for line in contents.split('\n') {
+    if decode(line) is some(change) { ledger.apply(change) }
+  }
+
+  is_damaged = contents != ledger.lines.bytes
+  if is_damaged { log_damage() }
+  ledger.has_news = is_damaged
+  ledger
+}
+
+// It may be readable again later, so it isn't written over.
+fn set_aside(path: Path, failure: io.Error) {
+  aside: Path = "{path}.damaged-{Clock.now().ms()}"
+  io.rename_new(path, aside)
+  Log.line("moved a damaged ledger to {aside.display()}: {failure}")
+}
+
+fn log_damage() {
+  Log.line("the folder's .ledger is damaged, so events that were moved away may be saved again")
+}
+
+// Makes the changes so far durable. The other methods only change what's in memory.
+pub fn Ledger.write(edit self) {
+  if not @has_news { return }
+  path = @path
+  lines = @lines.bytes
+  size = cores.without_blocking(() => io.stat(path))?.size
+  if @written is some(written) and size == written {
+    cores.without_blocking(() => io.append_lines(path, lines[written..]))
+  } else {
+    if @written.take() is not none and size is not none { log_damage() }
+    cores.without_blocking(() => io.save(path, lines))
+  }
+
+  @written = lines.size
+  @has_news = false
+}
+
+pub fn Ledger.has_name(self, name: Str) -> Bool { @names.has(name) }
+
+pub fn Ledger.has_trigger(self, trigger: Trigger) -> Bool { @triggers.has(trigger) }
+
+pub fn Ledger.has_triggers_of(self, name: Str) -> Bool { @settled.has(name) }
+
+// Notes that a file has this name, or is about to, and that it may have triggers that aren't known.
+pub fn Ledger.reserve(edit self, name: Str) { @apply(:reserved(name)) }
+
+// Notes that this file is on the disk, with these triggers.
+pub fn Ledger.note_saved(edit self, name: Str, triggers: [Trigger]) {
+  added = triggers.filter(trigger => not @has_trigger(trigger))
+  if not (added.is_empty() and @has_triggers_of(name)) { @apply(:saved(name, added)) }
+}
+
+// Gives back a name that no file got.
+pub fn Ledger.release(edit self, name: Str) {
+  if @has_name(name) { @apply(:released(name)) }
+}
+
+// Forgets a damaged file's name, and the triggers in its window, so that they're saved again.
+pub fn Ledger.forget(edit self, name: Str) { @apply(:spoiled(name)) }
+
+fn Ledger.apply(edit self, change: Change) {
+  match change {
+    :reserved(name) => {
+      _ = @names.add(name)
+      _ = @settled.swap_remove(name)
+    }
+    :saved(name, triggers) => {
+      _ = @names.add(name)
+      _ = @settled.add(name)
+      @triggers.extend(triggers)
+    }
+    :released(name) | :spoiled(name) => {
+      _ = @names.swap_remove(name)
+      _ = @settled.swap_remove(name)
+    }
+  }
+
+  if change is :spoiled(name) and event_file.window_named(name) is some(window) {
+    @triggers.retain(trigger => not (window.first <= trigger.time <= window.last))
+  }
+
+  @lines.add(encode(change))
+  @has_news = true
+}
+
+fn encode(change: Change) -> Text {
+  body = json.encode(change)
+  "{checksum(body)} {body}\n"
+}
+
+fn decode(line: [u8]) -> Change? {
+  (sum, some(body)) = line.cut(' ') else return none
+  if sum != checksum(body).bytes { return none }
+  json.decode_saved<Change>(body) catch _ { none }
+}
+
+fn checksum(body: [u8]) -> Text { Int(crc.crc32(0, body)).hex(8) }
