@@ -1,10 +1,12 @@
 // The folder of saved events, in which no two files overlap. A trigger can be heard of after the
 // event that it overlaps was saved, as when a logger comes back or the worker restarts. So each
-// save takes in the files that it overlaps.
+// save takes in the files that it overlaps. Engineers may move a file away at any time, so a ledger
+// remembers what has been here.
 import cores
 import io
-import ./event { Event, Logger }
+import ./event { Event, Logger, Trigger }
 import ./event_file
+import ./ledger { Ledger }
 import ./timeline { Window }
 import ./track { Sample }
 
@@ -16,38 +18,92 @@ data Entry { name: Text, window: Window }
 // The folder as it was listed for one batch of saves, which keep the list up to date. It has every
 // event's file. One that a save failed to write or to remove may be there, so it's listed too. If
 // it isn't there, an event that overlaps it waits for the next batch.
-pub type Archive { folder: Path, entries: List<Entry> }
+pub type Archive { folder: Path, entries: List<Entry>, ledger: Ledger }
 
 data DamagedFile { name: Text, message: Text }
 
+// This blocks, so it's for the start of a run.
 pub fn open(folder: Path) -> Archive {
-  claim io.list_names.calls.size <= 1
-  claim if succeeds {
-    result.folder == folder and list(folder) returned result.entries
-  }
+  claim if succeeds { result.folder == folder }
 
-  Archive { folder, entries: list(folder) }
+  var archive = Archive { folder, entries: [], ledger: Ledger.read(folder) }
+  archive.begin_batch()
+  archive.adopt_files() catch e { Log.line("couldn't read the saved triggers: {e}") }
+  archive.merge_leftovers()
+  archive.end_batch()
+  archive
 }
 
-// It's safe to try this again after a failure. A disk that hangs holds up only this task.
-pub fn Archive.store(edit self, collected: Event) -> Stored {
-  claim never uses files except [merge_and_save, io.rename_new]
+pub fn Archive.begin_batch(edit self) {
+  claim io.list_names.calls.size <= 1
+  claim @folder == old @folder
+  claim if succeeds { last list(@folder) returned listed and listed == @entries }
+
+  @entries = list(@folder)
+}
+
+// If this fails, the events are still saved, and the next call tries again.
+pub fn Archive.end_batch(edit self) {
+  @ledger.write() catch e { Log.line("couldn't update the ledger: {e}") }
+}
+
+// The files that are there count as saved, even if the ledger has no word of them.
+fn Archive.adopt_files(edit self) {
+  unknown = @entries.filter(entry => not @ledger.has_triggers_of(entry.name))
+  if unknown.is_empty() { return }
+
+  // After a kill, a file's name may not be on the disk yet.
+  io.sync(@folder)
+  for entry in unknown {
+    // A file that can't be read doesn't count. It's dealt with if a save overlaps it.
+    triggers = read_triggers(path_of(@folder, entry.name)) catch _ { continue }
+    @ledger.note_saved(entry.name, triggers)
+  }
+}
+
+// There may be years of files, so this stops short of the samples.
+fn read_triggers(path: Path) -> List<Trigger> {
+  var reader = io.reader(path), wanted = 4096
+  while reader.fill(wanted) >= wanted
+      and not reader.buffered().contains(event_file.end_of_triggers) {
+    wanted = 2 * reader.buffered().size
+  }
+
+  event_file.decode_triggers(reader.buffered())
+}
+
+// Returns none, and writes nothing, if the event has been saved before and moved away. It's safe to
+// try this again after a failure. A disk that hangs holds up only this task.
+pub fn Archive.store(edit self, collected: Event) -> Stored? {
+  claim never uses files except [merge_and_save, io.rename_new, Ledger.write]
   claim io.list_names never called
   claim @folder == old @folder
-  claim if succeeds { merge_and_save(@folder, _, collected) returned result }
+  claim if succeeds and result is some(stored) {
+    merge_and_save(@folder, _, collected) returned stored
+  }
 
   // Each save is given the whole list, which a file only leaves when it's gone.
   claim before merge_and_save(_, listed, _) { has_all_that_are_left(listed, old @entries) }
   claim has_all_that_are_left(@entries, old @entries)
-  claim if succeeds { @entries.has(entry_for(result.event.window)) }
+  claim if succeeds and result is some(stored) { @entries.has(entry_for(stored.event.window)) }
 
   loop {
-    return merge_and_save(@folder, edit @entries, collected) catch DamagedFile(file) {
-      set_aside(@folder, file)
+    if @was_moved_away(collected) { return none }
+    stored = merge_and_save(@folder, edit @entries, collected) catch DamagedFile(file) {
+      set_aside(@folder, edit @ledger, file)
       @entries.retain(entry => entry.name != file.name)
       continue
     }
+
+    @ledger.note_saved(stored.name, stored.event.triggers)
+    return stored
   }
+}
+
+fn Archive.was_moved_away(self, collected: Event) -> Bool {
+  not collected.triggers.is_empty()
+    and collected.triggers.all(trigger => @ledger.has_trigger(trigger))
+    and not @entries.any(entry => entry.window.overlaps(collected.window))
 }
 
 // Returns the events that overlap the window, as far as their files can be read.
@@ -67,7 +123,7 @@ spec fn has_all_that_are_left(entries: [Entry], earlier: [Entry]) -> Bool {
   every entry in earlier {
     entries.has(entry)
       or remove(_, entry.name) returned _
-      or any set_aside(_, file) returned _ { file.name == entry.name }
+      or any set_aside(_, _, file) returned _ { file.name == entry.name }
   }
 }
 
@@ -211,14 +267,16 @@ fn remove(folder: Path, name: Text) {
 fn path_of(folder: Path, name: Str) -> Path { "{folder}/{name}" }
 
 // A crash in `store` can leave a file beside its replacement. This finishes the job.
-pub fn merge_leftovers(folder: Path) {
+fn Archive.merge_leftovers(edit self) {
   claim never uses files except [files.read, Archive.store, set_aside]
+  claim @folder == old @folder
   claim if succeeds { last list returned entries and are_apart(entries) }
 
-  while first_overlapping(list(folder)) is some(entry) {
-    var archive = open(folder)
-    _ = archive.store(load(folder, entry)) catch DamagedFile(file) {
-      set_aside(folder, file)
+  loop {
+    @begin_batch()
+    entry = first_overlapping(@entries) else return
+    _ = @store(load(@folder, entry)) catch DamagedFile(file) {
+      set_aside(@folder, edit @ledger, file)
       continue
     }
   }
@@ -290,7 +348,11 @@ fn load(folder: Path, entry: Entry) -> Event {
 }
 
 // A damaged file mustn't keep a new event from being saved.
-fn set_aside(folder: Path, file: DamagedFile) {
+fn set_aside(folder: Path, edit ledger: Ledger, file: DamagedFile) {
+  // This comes first, or after a crash the file would seem to have been archived.
+  ledger.forget(file.name)
+  ledger.write()
+
   aside = "{file.name}.damaged-{Clock.now().ms()}"
   cores.without_blocking(() => io.rename_new(path_of(folder, file.name), path_of(folder, aside)))
   Log.line("moved a damaged event to {aside}: {file.message}")

@@ -19,7 +19,9 @@ fn event_of(first: Int, last: Int, numbers: [Int]) -> Event {
 // Saves a batch of one.
 fn store(folder: Path, collected: Event) -> Stored {
   var archive = open(folder)
-  archive.store(collected)
+  stored = archive.store(collected) else panic("it wasn't moved away")
+  archive.end_batch()
+  stored
 }
 
 fn saved_events() -> List<Event> { list("events").map(entry => load("events", entry)) }
@@ -59,7 +61,7 @@ test "a damaged leftover is kept aside, and so is a file under another window's 
   store_two_apart()
   name = event_file.name_for(Window { first: 60, last: 90 })
   io.save("events/{name}", each("damaged", event_file.encode(event_of(60, 80, [6]))))
-  merge_leftovers("events")
+  _ = open("events")
   expect saved_events() == [event_of(0, 20, [0, 1, 2]), event_of(50, 70, [5, 7])]
   expect io.list_names("events").count(each => each.starts_with("{name}.damaged-")) == 1
 }
@@ -70,7 +72,7 @@ test "whenever the power fails, each saved sample is still there once" {
   _ = store("events", event_of(20, 60, [2, 3, 6])) catch _ { none }
   Disk.restart(each(0..4))
 
-  merge_leftovers("events")
+  _ = open("events")
   events = saved_events()
   expect events == [event_of(0, 20, [0, 1, 2]), event_of(50, 70, [5, 7])]
     or events == [event_of(0, 70, [0, 1, 2, 3, 5, 6, 7])]
@@ -120,7 +122,7 @@ test "after any saves, the files cover just their windows, with each sample's fi
   io.make_folders("events")
   var first_readings = Map<(Text, Int), Int>(), times = Set<Int>(), archive = open("events")
   for at, save in saves {
-    if save.begins_batch { archive = open("events") }
+    if save.begins_batch { archive.begin_batch() }
     logger = if save.is_north { north } else { south }
     window = Window { first: save.start * 20, last: (save.start + save.length) * 20 }
     var numbers = List<Int>()
@@ -152,5 +154,5 @@ test "after any saves, the files cover just their windows, with each sample's fi
 
   expect readings == first_readings
   expect events.sum(each => each.triggers.size) == saves.size
-  expect io.list_names("events").size == events.size
+  expect io.list_names("events").count(name => name != ".ledger") == events.size
 }

@@ -152,6 +152,15 @@ pub fn decode(contents: [u8]) -> Event {
   read_event(json.decode_saved<SavedEvent>(contents) catch e { fail Damaged { message: "{e}" } })
 }
 
+// As `encode` writes a file, this comes after its triggers and before all of its samples.
+pub const end_of_triggers = `],"loggers":[`
+
+// `start` is a whole file, or enough of one to include `end_of_triggers`.
+pub fn decode_triggers(start: [u8]) -> List<Trigger> {
+  (head, some(_)) = start.cut_bytes(end_of_triggers) else return decode(start).triggers
+  decode(concat([head, end_of_triggers, "]}"])).triggers
+}
+
 // A file reads back as the event that was written.
 pub proof fn reads_back(collected: Event) {
   claim decode(encode(collected).bytes) returns back

@@ -20,6 +20,11 @@ test "an event's file lists what's saved and what's missing, and reads back" {
   expect decode(sample_json) == sample_event()
 }
 
+test "the triggers can be read without the samples, or from a file that was reformatted" {
+  start = each(sample_json[..100], sample_json.replace(",", ", "))
+  expect decode_triggers(start) == sample_event().triggers
+}
+
 test "a damaged file is refused" {
   expect decode(sample_json[..each(0..sample_json.size)]) fails Damaged { .. }
 }

@@ -35,12 +35,13 @@ pub type Ledger {
   written: Size? = none,
   has_news: Bool = false,
 }
+  claim if @written is some(end) { end <= @lines.size }
 
 // Keeps every line that's sound. It writes nothing, so the next `write` mends any damage.
-pub fn read(folder: Path) -> Ledger {
+pub fn Ledger.read(folder: Path) -> Ledger {
   var ledger = Ledger { path: "{folder}/{file_name}" }
   contents = io.read(ledger.path) catch e {
-    if e.reason is not :missing { set_aside(ledger.path, e) }
+    if e.reason is not :missing { set_aside(folder, e) }
     return ledger
   }
 
@@ -55,10 +56,10 @@ pub fn read(folder: Path) -> Ledger {
 }
 
 // It may be readable again later, so it isn't written over.
-fn set_aside(path: Path, failure: io.Error) {
-  aside: Path = "{path}.damaged-{Clock.now().ms()}"
-  io.rename_new(path, aside)
-  Log.line("moved a damaged ledger to {aside.display()}: {failure}")
+fn set_aside(folder: Path, failure: io.Error) {
+  aside = "{file_name}.damaged-{Clock.now().ms()}"
+  io.rename_new("{folder}/{file_name}", "{folder}/{aside}")
+  Log.line("moved a damaged ledger to {aside}: {failure}")
 }
 
 fn log_damage() {
@@ -71,15 +72,24 @@ pub fn Ledger.write(edit self) {
   path = @path
   lines = @lines.bytes
   size = cores.without_blocking(() => io.stat(path))?.size
-  if @written is some(written) and size == written {
-    cores.without_blocking(() => io.append_lines(path, lines[written..]))
+
+  // After a failure the file's end can't be trusted, so the next try replaces it.
+  written = @written.take()
+  if written is some(end) and size == end {
+    cores.without_blocking(() => append(path, lines[end..]))
   } else {
-    if @written.take() is not none and size is not none { log_damage() }
+    if written is not none and size is not none { log_damage() }
     cores.without_blocking(() => io.save(path, lines))
   }
 
   @written = lines.size
   @has_news = false
+}
+
+fn append(path: Path, lines: [u8]) {
+  file = io.open_to_write(path, create: false, durable: false)
+  file.add(lines)
+  file.sync()
 }
 
 pub fn Ledger.has_name(self, name: Str) -> Bool { @names.has(name) }

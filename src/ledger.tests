@@ -7,7 +7,7 @@ fn trip(time: Int) -> Trigger { Trigger { time, logger: "north" } }
 
 fn with_two_files() -> Ledger {
   io.make_folders("events")
-  var ledger = read("events")
+  var ledger = Ledger.read("events")
   for (name, time) in [("a", 10), ("b", 20)] {
     ledger.note_saved(name, [trip(time)])
     ledger.write()
@@ -22,7 +22,7 @@ test "a ledger reads back, and doesn't grow when it's told what it knows" {
   ledger.release("d")
   ledger.write()
 
-  var back = read("events")
+  var back = Ledger.read("events")
   expect back.names == Set.of(["a", "b", "c"]) and back.settled == Set.of(["a", "b"])
   expect back.triggers == Set.of([trip(10), trip(20)])
   back.note_saved("a", [trip(10)])
@@ -36,7 +36,7 @@ test "a damaged event's name and triggers are forgotten, and no others" {
   ledger.forget(name)
   ledger.write()
 
-  back = read("events")
+  back = Ledger.read("events")
   expect back.names == Set.of(["a", "b"]) and back.triggers == Set.of([trip(10), trip(20)])
 }
 
@@ -47,23 +47,23 @@ test "a changed byte is logged and mended, and makes up nothing" {
   contents[at] ^= 1
   io.save("events/.ledger", contents)
 
-  var damaged = read("events")
+  var damaged = Ledger.read("events")
   expect Set.of([trip(10), trip(20)]).has_all(damaged.triggers)
   expect is_line_end or damaged.triggers.size >= 1
   damaged.write()
-  expect read("events").triggers == damaged.triggers and Log.line.calls.size == 1
+  expect Ledger.read("events").triggers == damaged.triggers and Log.line.calls.size == 1
 }
 
 test "a ledger that has been emptied is logged" {
   _ = with_two_files()
   io.save("events/.ledger", "")
-  expect read("events").names.is_empty() and Log.line.calls.size == 1
+  expect Ledger.read("events").names.is_empty() and Log.line.calls.size == 1
 }
 
 test "a ledger that can't be read is logged and kept aside" {
   io.make_folders("events/.ledger")
   _ = with_two_files()
-  expect read("events").names.size == 2 and Log.line.calls.size == 1
+  expect Ledger.read("events").names.size == 2 and Log.line.calls.size == 1
   expect io.list_names("events").count(name => name.starts_with(".ledger.damaged-")) == 1
 }
 
@@ -72,7 +72,7 @@ test "a ledger that's removed or cut while it's in use is written again" {
   if each(true, false) { io.remove("events/.ledger") } else { io.save("events/.ledger", "cut") }
   ledger.reserve("c")
   ledger.write()
-  expect read("events").names == Set.of(["a", "b", "c"])
+  expect Ledger.read("events").names == Set.of(["a", "b", "c"])
 }
 
 test "whatever the disk does, a write that's tried again survives a power cut" {
@@ -81,5 +81,5 @@ test "whatever the disk does, a write that's tried again survives a power cut" {
   simulate(() => ledger.write() catch _ {})
   ledger.write()
   Disk.restart(each(0..4))
-  expect read("events").triggers == Set.of([trip(10), trip(20), trip(30)])
+  expect Ledger.read("events").triggers == Set.of([trip(10), trip(20), trip(30)])
 }

@@ -26,7 +26,7 @@ fn collect(links: [Link], options: Options) -> u8 {
     return io.report(1, "strain-collector: another worker is using {folder.display()}")
   }
 
-  archive.merge_leftovers(folder)
+  var saved = archive.open(folder)
 
   // Saving a long event may take any time. A second Ctrl-C still ends the program at once.
   (lost, _) = sockets.until_signal([:int, :term, :hup], forever, () => {
@@ -34,7 +34,7 @@ fn collect(links: [Link], options: Options) -> u8 {
 
     // The worker logs each outage once, so the client needn't log every try.
     with Tls = tls.Off {}, Http = client.new_pool(quiet: true) {
-      worker.run(links, folder, options)
+      worker.run(links, edit saved, options)
     }
   })
 

@@ -2,7 +2,7 @@
 // bridge.tests. A trigger's window runs from 2 s before it to 3 s after.
 import server/scenarios {
   Behavior, CommandResult, DiskFault, HostProcess, Peers, run_command, set_disk_fault, set_peer,
-  set_peer_behavior, wait, checkpoint, write_file,
+  set_peer_behavior, wait, checkpoint, remove_file, write_file,
 }
 import ./bridge {
   Bridge, Range, Saved, Trip, trip_time, number_at, loggers_file, read_and_check_events,
@@ -572,6 +572,71 @@ test "a file can be moved away while its event is open again" with Peers = Still
     wait(2s)
     move_all_away()
     expect end_run(worker) == 0 and worker.stdout() == "" and event_names() == []
+  })
+}
+
+test "files count as saved if the ledger is missing or damaged" with Peers = StillBridge {} {
+  on_still_bridge(() => {
+    _ = run_once()
+    is_damaged = each(false, true)
+    if is_damaged { write_file("events/.ledger", "damaged") } else { remove_file("events/.ledger") }
+
+    // That's so even in a run that doesn't hear of their trips.
+    set_peer("north", each(:ok, :stall))
+    expect run_once().stderr().contains("damaged") == is_damaged
+
+    set_peer("north", :ok)
+    move_all_away()
+    last = run_once()
+    expect last.stdout() == "" and event_names() == [] and not last.stderr().contains("damaged")
+  })
+}
+
+test "an older trip that was never saved is saved, and no other" with Peers = StillBridge {} {
+  on_still_bridge(() => {
+    _ = run_once()
+    move_all_away()
+    Peers.second = 200
+    Peers.trips.push(("south", 5000))
+    _ = run_once()
+
+    name = "1970-01-01T00-00-49.000000Z_1970-01-01T00-00-52.000000Z.json"
+    expect event_names() == [name]
+    saved = read_event("events/{name}")
+    gone = Range { first: 4900, last: 5200, reason: "overwritten" }
+    expect saved.triggers.size == 1 and saved.loggers.map(each => each.missing) == [[gone], [gone]]
+  })
+}
+
+test "an event that wasn't saved is saved by the next run" with Peers = StillBridge {} {
+  on_still_bridge(() => {
+    worker = start_run()
+    wait(10ms)
+    set_disk_fault(each(DiskFault.full, DiskFault.error))
+    wait(1s)
+    expect end_run(worker) == 1 and worker.stdout().contains("NOT SAVED") and event_names() == []
+
+    set_disk_fault(:ok)
+    _ = run_once()
+    expect event_names() == [first_name] and sample_counts(first_name) == [301, 301]
+  })
+}
+
+test "an archived event isn't called NOT SAVED when the disk is full" with Peers = StillBridge {} {
+  on_still_bridge(() => {
+    _ = run_once()
+    move_all_away()
+    set_disk_fault(:full, optional: true)
+    expect run_once().stdout() == ""
+  })
+}
+
+test "a file that's damaged after it was saved is saved again" with Peers = StillBridge {} {
+  on_still_bridge(() => {
+    _ = run_once()
+    write_file("events/{first_name}", "damaged")
+    _ = run_once()
+    expect event_names() == [first_name] and sample_counts(first_name) == [301, 301]
   })
 }
 

@@ -32,18 +32,18 @@ shared port State = Collector {
 
 // Collects events until the task is canceled, and then saves the open ones as they stand. Returns
 // how many couldn't be saved.
-pub fn run(links: [Link], folder: Path, options: Options) -> Int {
+pub fn run(links: [Link], edit saved: Archive, options: Options) -> Int {
   proved require config.are_distinct(links)
   claim before follow(at, link, _) { 0 <= at < links.size and identical(link, links[at]) }
   claim before Collector.new(loggers, _, _) { loggers == links.map(link => link.logger) }
 
   margins = Margins { before: options.before, after: options.after }
   with State = Collector.new(links.map(link => link.logger), margins, options.patience) {
-    collect(links, folder, options)
+    collect(links, edit saved, options)
   }
 }
 
-fn collect(links: [Link], folder: Path, options: Options) -> Int {
+fn collect(links: [Link], edit saved: Archive, options: Options) -> Int {
   // The open events are closed at the stop, and no reply is taken in after that.
   claim State.close_all returned _
   claim before State.receive(_, _, _) { State.close_all never called }
@@ -53,12 +53,15 @@ fn collect(links: [Link], folder: Path, options: Options) -> Int {
   claim after State.close_all() returned closed { are_stored_or_reported(closed) }
 
   (waiting, _) = tasks.all(
-    () => save_events(folder, options.poll),
+    () => save_events(edit saved, options.poll),
     () => tasks.each_index(links.size, at => follow(at, links[at], options)),
   )
 
-  lost = save(folder, waiting + State.close_all())
-  print_lost(folder, lost)
+  lost = save(edit saved, waiting + State.close_all())
+
+  // Even with nothing to save, an earlier batch may have failed to update the ledger.
+  tasks.uncanceled(forever, () => saved.end_batch())
+  print_lost(edit saved, lost)
 }
 
 spec fn are_stored_or_reported(events: [Event]) -> Bool {
@@ -71,14 +74,13 @@ spec fn are_stored_or_in(events: [Event], unsaved: [Event]) -> Bool {
 
 // An earlier run, or a save that failed late, may have left some of the samples in the folder. Any
 // that can't be read there count as lost. Returns how many events it reported.
-fn print_lost(folder: Path, lost: [Event]) -> Int {
+fn print_lost(edit saved: Archive, lost: [Event]) -> Int {
   if lost.is_empty() { return 0 }
   events = event.joined(lost)
   reports = tasks.uncanceled(forever, () => {
-    saved: Archive? = archive.open(folder) catch _ { none }
-    events.map(each => {
-      report.not_saved(each, saved.map(files => files.readable_during(each.window)) else [])
-    })
+    // If the folder can't be listed now, the last listing will do.
+    saved.begin_batch() catch _ {}
+    events.map(each => report.not_saved(each, saved.readable_during(each.window)))
   })
 
   tell(reports.join(""))
@@ -136,27 +138,27 @@ fn follow(at: Int, link: Link, options: Options) {
 
 // Saves events as they finish, until the task is canceled. Returns those that are waiting for the
 // disk to work again.
-fn save_events(folder: Path, poll: Duration) -> List<Event> {
+fn save_events(edit saved: Archive, poll: Duration) -> List<Event> {
   claim after State.close_finished(_) returned closed { are_stored_or_in(closed, result) }
 
   var waiting = List<Event>()
   while tasks.sleep(if waiting.is_empty() { poll } else { save_retry_delay }) is :woke {
     waiting.append(State.close_finished(Clock.monotonic()))
-    waiting = save(folder, waiting)
+    waiting = save(edit saved, waiting)
   }
 
   waiting
 }
 
 // Returns the events that couldn't be saved.
-fn save(folder: Path, take events: List<Event>) -> List<Event> {
+fn save(edit saved: Archive, take events: List<Event>) -> List<Event> {
   claim are_stored_or_in(old events, result)
 
   // The folder may hold years of events, so it's listed once, however many are saved or fail.
   claim io.list_names.calls.size <= 1
 
   if events.is_empty() { return [] }
-  var saved = tasks.uncanceled(forever, () => archive.open(folder)) catch e {
+  tasks.uncanceled(forever, () => saved.begin_batch()) catch e {
     Log.line("couldn't save any event: {e}")
     return events
   }
@@ -169,15 +171,16 @@ fn save(folder: Path, take events: List<Event>) -> List<Event> {
       continue
     }
 
-    reports.add(report.saved(stored))
+    if stored is some(file) { reports.add(report.saved(file)) }
   }
 
+  tasks.uncanceled(forever, () => saved.end_batch())
   _ = print(reports)
   unsaved
 }
 
 // A stop doesn't interrupt a save.
-fn store(edit saved: Archive, finished: Event) -> Stored {
+fn store(edit saved: Archive, finished: Event) -> Stored? {
   tasks.uncanceled(forever, () => saved.store(finished))
 }
 
