@@ -4,6 +4,7 @@
 // remembers what has been here.
 import cores
 import io
+import ./drafts
 import ./event { Event, Logger, Trigger }
 import ./event_file
 import ./ledger { Ledger }
@@ -27,6 +28,10 @@ pub fn open(folder: Path) -> Archive {
   claim if succeeds { result.folder == folder }
 
   var archive = Archive { folder, entries: [], ledger: Ledger.read(folder) }
+  drafts.discard_all(folder, edit archive.ledger) catch e {
+    Log.line("couldn't remove a draft: {e}")
+  }
+
   archive.begin_batch()
   archive.adopt_files() catch e { Log.line("couldn't read the saved triggers: {e}") }
   archive.merge_leftovers()
@@ -40,6 +45,9 @@ pub fn Archive.begin_batch(edit self) {
   claim if succeeds { last list(@folder) returned listed and listed == @entries }
 
   @entries = list(@folder)
+  for entry in @entries {
+    if not @ledger.has_name(entry.name) { @ledger.reserve(entry.name) }
+  }
 }
 
 // If this fails, the events are still saved, and the next call tries again.
@@ -79,17 +87,24 @@ pub fn Archive.store(edit self, collected: Event) -> Stored? {
   claim io.list_names never called
   claim @folder == old @folder
   claim if succeeds and result is some(stored) {
-    merge_and_save(@folder, _, collected) returned stored
+    merge_and_save(@folder, _, _, collected) returned stored
   }
 
   // Each save is given the whole list, which a file only leaves when it's gone.
-  claim before merge_and_save(_, listed, _) { has_all_that_are_left(listed, old @entries) }
+  claim before merge_and_save(_, listed, _, _) { has_all_that_are_left(listed, old @entries) }
   claim has_all_that_are_left(@entries, old @entries)
-  claim if succeeds and result is some(stored) { @entries.has(entry_for(stored.event.window)) }
+  claim if succeeds and result is some(stored) {
+    @entries.has(Entry { name: stored.name, window: stored.event.window })
+  }
 
   loop {
     if @was_moved_away(collected) { return none }
-    stored = merge_and_save(@folder, edit @entries, collected) catch DamagedFile(file) {
+    stored = merge_and_save(
+      @folder,
+      edit @entries,
+      edit @ledger,
+      collected,
+    ) catch DamagedFile(file) {
       set_aside(@folder, edit @ledger, file)
       @entries.retain(entry => entry.name != file.name)
       continue
@@ -127,20 +142,28 @@ spec fn has_all_that_are_left(entries: [Entry], earlier: [Entry]) -> Bool {
   }
 }
 
-fn merge_and_save(folder: Path, edit entries: List<Entry>, collected: Event) -> Stored {
-  claim never uses files except [io.read, write, remove]
+fn merge_and_save(
+  folder: Path,
+  edit entries: List<Entry>,
+  edit ledger: Ledger,
+  collected: Event,
+) -> Stored {
+  claim never uses files except [files.read, write, remove]
   claim write.calls.size <= 1
   claim before load(used, _) { used == folder }
-  claim before write(used, _) { used == folder }
+  claim before write(folder: used) { used == folder }
   claim before remove(used, _) { used == folder }
 
   // Even after a failure, the list has each file that's left, and any that was being written.
   claim every entry in old entries { entries.has(entry) or remove(_, entry.name) returned _ }
-  claim every write(_, merged) returned _ { entries.has(entry_for(merged.window)) }
-  claim every write(_, merged) failed _ { entries.has(entry_for(merged.window)) }
+  claim every write(_, name, merged) returned _ {
+    entries.has(Entry { name, window: merged.window })
+  }
+
+  claim every write(_, name, merged) failed _ { entries.has(Entry { name, window: merged.window }) }
 
   // The new file holds the collected event, and all of the files that it overlaps.
-  claim before write(_, merged) {
+  claim before write(_, _, merged, _, _) {
     merged.includes(collected)
       and has_loaded_events(merged)
       and has_loaded_readings(merged)
@@ -153,21 +176,19 @@ fn merge_and_save(folder: Path, edit entries: List<Entry>, collected: Event) -> 
 
   // A file is only removed once it has been read, and another that holds it is on the disk.
   claim before remove(_, name) {
-    any write(_, merged) returned _ {
-      name != event_file.name_for(merged.window)
+    any write(_, written, merged) returned _ {
+      name != written
         and any load(_, entry) returned earlier { entry.name == name and merged.includes(earlier) }
     }
   }
 
   // Afterward, no other file overlaps the new one.
   claim if succeeds {
-    write(_, result.event) returned _
-      and result.name == event_file.name_for(result.event.window)
-      and every entry in old entries {
-        if entry.window.overlaps(result.event.window) {
-          entry.name == result.name or remove(_, entry.name) returned _
-        }
+    write(_, result.name, result.event) returned _ and every entry in old entries {
+      if entry.window.overlaps(result.event.window) {
+        entry.name == result.name or remove(_, entry.name) returned _
       }
+    }
   }
 
   var merged = collected, absorbed = Set<Entry>()
@@ -187,9 +208,20 @@ fn merge_and_save(folder: Path, edit entries: List<Entry>, collected: Event) -> 
     _ = absorbed.add(entry)
   }
 
-  written = entry_for(merged.window)
+  // A file keeps its name while its window is unchanged. If an earlier edition has been put back
+  // beside it, that one's name may still be in an archive.
+  kept = absorbed.keys()
+    .filter(entry => entry.window == merged.window)
+    .max_by(entry => (entry.name.size, entry.name[..]))
+    .map(entry => copy entry.name)
+  is_new = kept is none
+  written = Entry {
+    name: kept else drafts.unused_name(folder, ledger, merged.window),
+    window: merged.window,
+  }
+
   entries.push_unique(written)
-  write(folder, merged)
+  write(folder, written.name, merged, is_new, edit ledger)
 
   replaced = absorbed.keys().map(entry => entry.name).filter(name => name != written.name)
   for name in replaced {
@@ -201,8 +233,6 @@ fn merge_and_save(folder: Path, edit entries: List<Entry>, collected: Event) -> 
 
   Stored { name: written.name, event: merged, replaced }
 }
-
-fn entry_for(window: Window) -> Entry { Entry { name: event_file.name_for(window), window } }
 
 spec fn has_loaded_events(merged: Event) -> Bool {
   every load(_, _) returned earlier { merged.includes(earlier) }
@@ -240,19 +270,18 @@ spec fn has_no_other_oldest(merged: Event, collected: Event) -> Bool {
   }
 }
 
-fn write(folder: Path, merged: Event) {
-  claim never uses files except [io.save]
-  claim if succeeds { io.save returned _ }
-  claim before io.save(path, contents, is_durable) {
-    path == path_of(folder, event_file.name_for(merged.window))
-      and contents == event_file.encode(merged).bytes
-      and is_durable
+fn write(folder: Path, name: Text, merged: Event, is_new: Bool, edit ledger: Ledger) {
+  claim never uses files except [drafts.create, io.save]
+  claim if succeeds { drafts.create returned _ or io.save returned _ }
+  claim before drafts.create(used, _, created, contents) {
+    used == folder and created == name and contents == event_file.encode(merged).bytes
   }
 
-  path = path_of(folder, event_file.name_for(merged.window))
+  path = path_of(folder, name)
 
   // A long event takes seconds to encode, and the loggers' memory won't wait for that.
   contents = cores.compute(() => event_file.encode(merged)) else fail io.error(path, :canceled)
+  if is_new { return drafts.create(folder, edit ledger, name, contents) }
   cores.without_blocking(() => io.save(path, contents))
 }
 

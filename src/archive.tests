@@ -110,6 +110,61 @@ test "a batch goes on after a failed save, and loses nothing that it may have wr
   expect saved_events() == [event_of(0, 70, numbers), event_of(90, 90, [9])]
 }
 
+// An event from 0 to 20 us, with a trigger at each of these times.
+fn tripped(times: [Int]) -> Event {
+  triggers = times.map(time => Trigger { time, logger: "north" })
+  Event.new(Window { first: 0, last: 20 }, triggers, [])
+}
+
+fn edition(number: Int) -> Text { event_file.name_for(Window { first: 0, last: 20 }, number) }
+
+fn saved_names() -> List<Text> { list("events").map(entry => entry.name) }
+
+test "an edition that's put back beside a later one is joined to that one" {
+  io.make_folders("events")
+  for number in [1, 9, 10] {
+    io.save("events/{edition(number)}", event_file.encode(tripped([number])))
+  }
+
+  _ = open("events")
+  expect saved_names() == [edition(10)] and saved_events() == [tripped([1, 9, 10])]
+}
+
+test "whenever the power fails, a name is used up just if a file got it, and no trigger is lost" {
+  io.make_folders("events")
+  Fs.power_loss_after = each(0..30)
+  _ = store("events", tripped([1])) catch _ { none }
+  Disk.restart(each(0..8))
+
+  was_moved = saved_names() == [edition(1)]
+  io.remove("events/{edition(1)}")
+  var archive = open("events")
+  expect not io.list_names("events").any(name => name.ends_with(".draft"))
+  if was_moved {
+    expect archive.store(tripped([1, 2]))?.name == edition(2)
+  } else {
+    expect archive.store(tripped([1]))?.name == edition(1)
+  }
+}
+
+test "whatever the disk does, a name is used up just if a file got it, and no trigger is lost" {
+  io.make_folders("events")
+  var archive = open("events")
+  simulate(() => {
+    _ = archive.store(tripped([1])) catch _ { none }
+    archive.end_batch()
+  })
+
+  was_moved = saved_names() == [edition(1)]
+  io.remove("events/{edition(1)}")
+  if each(true, false) { archive = open("events") } else { archive.begin_batch() }
+  if was_moved {
+    expect archive.store(tripped([1, 2]))?.name == edition(2)
+  } else {
+    expect archive.store(tripped([1]))?.name == edition(1)
+  }
+}
+
 type Step = Int where 0 <= it <= 12
 type Length = Int where 0 <= it <= 4
 data Save { start: Step, length: Length, is_north: Bool, skipped: Length, begins_batch: Bool }

@@ -608,6 +608,30 @@ test "an older trip that was never saved is saved, and no other" with Peers = St
   })
 }
 
+test "a new trigger's file doesn't take an archived file's name" with Peers = StillBridge {} {
+  stem = "1970-01-01T00-01-39.000000Z_1970-01-01T00-01-43.000000Z"
+  Peers.trips.push(("north", 10_100))
+  on_still_bridge(() => {
+    set_peer("south", :stall)
+    _ = run_once()
+    expect event_names() == ["{stem}.json"]
+
+    move_all_away()
+    set_peer("south", :ok)
+    Peers.trips.push(("south", 10_050))
+    for _ in 0..2 {
+      expect run_once().stdout().starts_with("saved {stem}-2.json (3 triggers)\n  north")
+      expect event_names() == ["{stem}-2.json"] and sample_counts("{stem}-2.json") == [401, 401]
+    }
+
+    move_all_away()
+    Peers.trips.push(("south", 10_060))
+    _ = run_once()
+    expect event_names() == ["{stem}-3.json"]
+    expect read_event("events/{stem}-3.json").triggers.size == 4
+  })
+}
+
 test "an event that wasn't saved is saved by the next run" with Peers = StillBridge {} {
   on_still_bridge(() => {
     worker = start_run()
