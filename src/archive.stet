@@ -17,11 +17,12 @@ pub data Stored { name: Text, event: Event, replaced: List<Text> }
 data Entry { name: Text, window: Window }
 
 // The folder as it was listed for one batch of saves, which keep the list up to date. It has every
-// event's file. One that a save failed to write or to remove may be there, so it's listed too. If
-// it isn't there, an event that overlaps it waits for the next batch.
+// event's file. One that a save failed to write or to remove may be there, so it's listed too. One
+// that has gone is dropped when a save finds that out.
 pub type Archive { folder: Path, entries: List<Entry>, ledger: Ledger }
 
 data DamagedFile { name: Text, message: Text }
+data MovedFile { name: Text }
 
 // This blocks, so it's for the start of a run.
 pub fn open(folder: Path) -> Archive {
@@ -99,14 +100,16 @@ pub fn Archive.store(edit self, collected: Event) -> Stored? {
 
   loop {
     if @was_moved_away(collected) { return none }
-    stored = merge_and_save(
-      @folder,
-      edit @entries,
-      edit @ledger,
-      collected,
-    ) catch DamagedFile(file) {
-      set_aside(@folder, edit @ledger, file)
-      @entries.retain(entry => entry.name != file.name)
+    stored = merge_and_save(@folder, edit @entries, edit @ledger, collected) catch e {
+      match e {
+        DamagedFile(file) => {
+          set_aside(@folder, edit @ledger, file)
+          @entries.retain(entry => entry.name != file.name)
+        }
+        MovedFile(file) => @entries.retain(entry => entry.name != file.name)
+        else => fail e
+      }
+
       continue
     }
 
@@ -127,7 +130,7 @@ pub fn Archive.readable_during(self, window: Window) -> List<Event> {
 
   @entries.filter_map(entry => {
     if entry.window.overlaps(window) {
-      load(@folder, entry) catch _ { none }
+      read_event(@folder, entry) catch _ { none }
     } else {
       none
     }
@@ -271,10 +274,14 @@ spec fn has_no_other_oldest(merged: Event, collected: Event) -> Bool {
 }
 
 fn write(folder: Path, name: Text, merged: Event, is_new: Bool, edit ledger: Ledger) {
-  claim never uses files except [drafts.create, io.save]
-  claim if succeeds { drafts.create returned _ or io.save returned _ }
+  claim never uses files except [drafts.create, drafts.update, Ledger.write, io.exists]
+  claim if succeeds { drafts.create returned _ or drafts.update returned _ }
   claim before drafts.create(used, _, created, contents) {
     used == folder and created == name and contents == event_file.encode(merged).bytes
+  }
+
+  claim before drafts.update(used, updated, contents) {
+    used == folder and updated == name and contents == event_file.encode(merged).bytes
   }
 
   path = path_of(folder, name)
@@ -282,7 +289,22 @@ fn write(folder: Path, name: Text, merged: Event, is_new: Bool, edit ledger: Led
   // A long event takes seconds to encode, and the loggers' memory won't wait for that.
   contents = cores.compute(() => event_file.encode(merged)) else fail io.error(path, :canceled)
   if is_new { return drafts.create(folder, edit ledger, name, contents) }
-  cores.without_blocking(() => io.save(path, contents))
+
+  // If the worker is killed just after the update, the next start has to read the file's triggers.
+  if not merged.triggers.all(trigger => ledger.has_trigger(trigger)) {
+    ledger.reserve(name)
+    ledger.write()
+  }
+
+  drafts.update(folder, name, contents) catch io.Error(failure) {
+    fail_if_moved(folder, name)
+    fail failure
+  }
+}
+
+// A failure's reason can't settle this, since a broken link is `missing` too.
+fn fail_if_moved(folder: Path, name: Text) {
+  if not cores.without_blocking(() => io.exists(path_of(folder, name))) { fail MovedFile { name } }
 }
 
 fn remove(folder: Path, name: Text) {
@@ -304,8 +326,13 @@ fn Archive.merge_leftovers(edit self) {
   loop {
     @begin_batch()
     entry = first_overlapping(@entries) else return
-    _ = @store(load(@folder, entry)) catch DamagedFile(file) {
-      set_aside(@folder, edit @ledger, file)
+    _ = @store(load(@folder, entry)) catch e {
+      match e {
+        DamagedFile(file) => set_aside(@folder, edit @ledger, file)
+        MovedFile(_) => {}
+        else => fail e
+      }
+
       continue
     }
   }
@@ -362,6 +389,13 @@ fn load(folder: Path, entry: Entry) -> Event {
     }
   }
 
+  read_event(folder, entry) catch io.Error(failure) {
+    fail_if_moved(folder, entry.name)
+    fail failure
+  }
+}
+
+fn read_event(folder: Path, entry: Entry) -> Event {
   path = path_of(folder, entry.name)
   contents = cores.without_blocking(() => io.read(path))
   decoded = cores.compute(() => event_file.decode(contents)) catch damage {
@@ -378,11 +412,16 @@ fn load(folder: Path, entry: Entry) -> Event {
 
 // A damaged file mustn't keep a new event from being saved.
 fn set_aside(folder: Path, edit ledger: Ledger, file: DamagedFile) {
-  // This comes first, or after a crash the file would seem to have been archived.
-  ledger.forget(file.name)
-  ledger.write()
-
   aside = "{file.name}.damaged-{Clock.now().ms()}"
-  cores.without_blocking(() => io.rename_new(path_of(folder, file.name), path_of(folder, aside)))
-  Log.line("moved a damaged event to {aside}: {file.message}")
+  {
+    // This comes first, or after a crash the file would seem to have been archived.
+    ledger.forget(file.name)
+    ledger.write()
+    cores.without_blocking(() => io.rename_new(path_of(folder, file.name), path_of(folder, aside)))
+    Log.line("moved a damaged event to {aside}: {file.message}")
+  } catch e {
+    // It still has its name, here or in an archive.
+    ledger.reserve(file.name)
+    if e is not io.Error { reason: :missing, .. } { fail e }
+  }
 }

@@ -92,19 +92,13 @@ test "whatever the disk does, a save that's tried again ends with one file" {
 test "a batch goes on after a failed save, and loses nothing that it may have written" {
   store_two_apart()
   var archive = open("events")
-  var has_failed = true
   simulate(() => {
     _ = archive.store(event_of(20, 60, [2, 3, 6])) catch _ { return }
-    has_failed = false
   })
 
   _ = archive.store(event_of(90, 90, [9]))
   was_written = saved_events().has(event_of(0, 70, [0, 1, 2, 3, 5, 6, 7]))
-  late = event_of(20, 60, [4])
-  _ = archive.store(late) catch io.Error { reason: :missing, .. } {
-    expect has_failed
-    store("events", late)
-  }
+  _ = archive.store(event_of(20, 60, [4]))
 
   numbers: List<Int> = if was_written { [0, 1, 2, 3, 4, 5, 6, 7] } else { [0, 1, 2, 4, 5, 7] }
   expect saved_events() == [event_of(0, 70, numbers), event_of(90, 90, [9])]
@@ -128,6 +122,49 @@ test "an edition that's put back beside a later one is joined to that one" {
 
   _ = open("events")
   expect saved_names() == [edition(10)] and saved_events() == [tripped([1, 9, 10])]
+}
+
+test "only the files that are still there are joined, though the batch listed more" {
+  store_two_apart()
+  var archive = open("events")
+  io.remove("events/{edition(1)}")
+  expect archive.store(event_of(20, 60, [3]))?.replaced.size == 1
+  expect saved_events() == [event_of(20, 70, [3, 5, 7])]
+}
+
+test "a file is updated on a disk that can't swap, unless it has gone" {
+  Fs.supports_swaps = false
+  io.make_folders("events")
+  for time in [1, 2] { _ = store("events", tripped([time])) }
+  expect io.list_names("events") == [".ledger", edition(1)] and saved_events() == [tripped([1, 2])]
+
+  io.remove("events/{edition(1)}")
+  expect drafts.update("events", edition(1), "new") fails io.Error { reason: :missing, .. }
+}
+
+test "whenever the power fails in an update, a trigger is skipped just if the file got it" {
+  Fs.supports_swaps = each(true, false)
+  io.make_folders("events")
+  _ = store("events", tripped([1]))
+  Fs.power_loss_after = each(0..30)
+  _ = store("events", tripped([2])) catch _ { none }
+  Disk.restart(each(0..8))
+
+  var archive = open("events")
+  was_saved = saved_events() == [tripped([1, 2])]
+  expect was_saved or saved_events() == [tripped([1])]
+  io.remove("events/{edition(1)}")
+  expect archive.store(tripped([2]))?.name == if was_saved { none } else { edition(2) }
+}
+
+test "whenever the power fails as a damaged file is set aside, its event is saved again" {
+  io.make_folders("events")
+  _ = store("events", tripped([1]))
+  io.save("events/{edition(1)}", "damaged")
+  Fs.power_loss_after = each(0..30)
+  _ = store("events", tripped([1])) catch _ { none }
+  Disk.restart(each(0..8))
+  expect store("events", tripped([1])).name == edition(1)
 }
 
 test "whenever the power fails, a name is used up just if a file got it, and no trigger is lost" {

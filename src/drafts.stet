@@ -9,6 +9,9 @@ import ./event_file
 import ./ledger { Ledger }
 import ./timeline { Window }
 
+// The draft of a new version of a file. It says nothing about that file's name.
+const update_draft = ".draft"
+
 fn draft_of(folder: Path, name: Str) -> Path {
   draft = ".{name}.draft"
   "{folder}/{draft}"
@@ -43,9 +46,32 @@ pub fn create(folder: Path, edit ledger: Ledger, name: Str, contents: [u8]) {
   })
 }
 
+// Replaces a file, whole or not at all. If it has been moved away, this fails with `missing`, where
+// a rename would bring its name back.
+pub fn update(folder: Path, name: Str, contents: [u8]) {
+  path: Path = "{folder}/{name}"
+  draft: Path = "{folder}/{update_draft}"
+  cores.without_blocking(() => {
+    io.remove(draft, durable: false)
+    io.stage(path, contents, at: draft, durable: false)
+
+    // A swap refuses a file that's open for writing, and some disks can't swap at all.
+    is_swapped = io.is_open_for_writing(path) != true and io.swap(draft, path)
+    if not is_swapped {
+      // The slow sync goes first, to leave only an instant after the look.
+      io.sync(draft)
+      if not io.exists(path) { fail io.error(path, :missing) }
+      io.rename(draft, path)
+    }
+
+    io.remove(draft, durable: false)
+  })
+}
+
 // Removes the drafts that an earlier run left.
 pub fn discard_all(folder: Path, edit ledger: Ledger) {
   for draft in io.list_names(folder) {
+    if draft == update_draft { io.remove("{folder}/{draft}") }
     name = draft.strip_prefix(".")?.strip_suffix(".draft") else continue
     if event_file.window_named(name) is not none { discard(folder, edit ledger, name) }
   }

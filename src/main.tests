@@ -4,6 +4,7 @@ import server/scenarios {
   Behavior, CommandResult, DiskFault, HostProcess, Peers, run_command, set_disk_fault, set_peer,
   set_peer_behavior, wait, checkpoint, remove_file, write_file,
 }
+import sim
 import ./bridge {
   Bridge, Range, Saved, Trip, trip_time, number_at, loggers_file, read_and_check_events,
   accounts_of, start_worker, wait_until_second,
@@ -661,6 +662,27 @@ test "a file that's damaged after it was saved is saved again" with Peers = Stil
     write_file("events/{first_name}", "damaged")
     _ = run_once()
     expect event_names() == [first_name] and sample_counts(first_name) == [301, 301]
+  })
+}
+
+test "a file can be moved away at any point of a run" with Peers = StillBridge {} {
+  set_time_limit(120s)
+  on_still_bridge(() => {
+    _ = run_once()
+
+    // The next run has the same event, or a new trigger in the same window, or a longer window.
+    trip: (Text, Int) = each(("north", 10_000), ("south", 10_000), ("south", 10_100))
+    Peers.trips.push_unique(trip)
+    operation = each(1..=90)
+    (worker, moved) =
+      sim.pause_at_file_operation(operation, 1m, () => run_once(), _ => move_all_away())
+    if operation == 90 { expect moved is none }  // So no operation was left out.
+
+    expect not worker.stdout().contains("NOT SAVED") and not worker.stderr().contains("couldn't")
+    move_all_away()
+    expect triggers_in("archive").has(Trip { time_us: trip.1 * 10_000, logger: trip.0 })
+    if trip.0 == "north" { expect names_in("archive") == [first_name] }
+    expect run_once().stdout() == "" and names_in("events") == [".ledger"]
   })
 }
 
