@@ -686,6 +686,31 @@ test "a file can be moved away at any point of a run" with Peers = StillBridge {
   })
 }
 
+test "whatever fails before files are archived, no trip is skipped and no name is reused"
+    with Peers = StillBridge {} {
+  set_time_limit(120s)
+  on_still_bridge(() => {
+    // The run that fails writes a first file, or updates one, or joins one to a longer window.
+    if each(false, true) { _ = run_once() }
+    Peers.trips.push(("south", each(10_000, 10_100)))
+    simulate(() => {
+      worker = start_run()
+      wait(300ms)
+      expect end_run(worker) is not none
+    })
+
+    for number in [10_000, 10_100] {
+      move_all_away()
+      Peers.trips.push_unique(("north", number))
+      _ = run_once()
+      kept = triggers_in("archive") + triggers_in("events")
+      for (logger, trip) in Peers.trips { expect kept.has(Trip { time_us: trip * 10_000, logger }) }
+    }
+
+    move_all_away()
+  })
+}
+
 // A gauge trips, the worker is run, and then the engineer archives some of the files. Two trips'
 // windows overlap unless they're three steps apart, and they may be the same.
 data Round { is_north: Bool, step: Step, is_south_silent: Bool, archived: Archived }
