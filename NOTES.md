@@ -1,21 +1,19 @@
 # Notes
 
 ## Open questions about the spec
-- **How can a range be exact for samples that were never seen?** An overwritten sample takes its timestamp with it, and a dead logger says nothing at all. So the logger interface ties numbers to time: sample n is taken n periods after the Unix epoch, as on loggers that share a GPS clock. Loggers that count from their own start would need an adapter.
-- **Is a sample "overwritten" if its logger is silent?** It may be, but the worker can't know. It says "overwritten" only on the logger's word, and "unfetched" otherwise.
-- **What if the triggers never pause?** The spec makes overlapping triggers one event and sets no longest event. So an event stays in memory, and grows, until there's a pause or the worker is stopped. If it outgrows the memory, the worker crashes, and every open event is lost with no report. A longest event would prevent that, but would split triggers that overlap.
-- **How far back should a start look?** It collects every trip that the loggers still list, since it can't tell which it missed. So an event whose file was moved away comes back under the same name, with its samples called overwritten, and moving that to the same place would replace the good file. A record of how far the last run got, or a limit on a trip's age, would prevent that.
-- **May a logger list any number of trips?** They come in one reply, which `--batch` doesn't shorten. If that takes longer than `--timeout`, or is over 16 MiB (1.2 million trips), the logger fails every request and counts as silent. Sending them in pages would mend that, but changes what a logger has to do.
-- **Should a stop give up on a disk that hangs?** It waits for as long as the disk takes, so a second Ctrl-C or a kill then loses the events with no report. A time limit would get them reported, but could abandon a slow save that would have worked.
+- **Is the name of a file that was joined into a longer one free again?** It wasn't moved away, but it has been used. The worker never gives it out again, since an engineer may have taken that file just before the worker removed it.
 
 ## Rules that must always hold
-1. Every sample in an event's window is either saved or reported missing, by logger and exact range, and never both.
+1. Every sample in an event's window is either saved or reported missing, by logger and exact range, and never both. An event that was saved and moved away isn't accounted for again.
 2. That's so even when the worker is told to stop.
 3. A sample is only called overwritten if its logger no longer has it. Any other missing sample is called unfetched.
 4. Triggers whose windows overlap end up in one event, however late they're heard of, and no sample is stored twice.
 5. Each logger is asked first for the wanted sample that it will overwrite first.
 6. A silent logger never delays fetching from the others, and can't keep an event from being saved.
 7. A sample that has been saved is never lost by a later save.
+8. Moving files into one archive, however often, never replaces a file that's there, within the limits that README.md gives.
+9. A trigger that was never saved is never skipped as if it had been, even after a failed save, a kill or a power cut.
+10. While no file is moved or deleted, no event is skipped and no name gets a number, even after a failed save, a kill or a power cut.
 
 ## Other rules
 - A window includes both of its ends, so two that share only an instant overlap.
@@ -24,15 +22,20 @@
 - A logger is only given up on once a request that was sent during that wait has failed or brought nothing. So a long `--poll` or `--timeout`, or a suspended worker, makes the wait longer.
 - A failed request is tried again after 0.1 s, and the pause doubles up to 2 s. The worker never stops trying a logger.
 - An event that was saved with unfetched samples is fetched again only if a later trigger overlaps it, or the worker restarts.
-- At each start, the worker collects every trip that the loggers still list, adds what it gets to the files that are there, and reports those events again.
+- At each start, the worker collects every trip that the loggers still list, adds what it gets to the files that are there, and reports those events again. It skips those that were saved and moved away, even if the file had unfetched samples, or `--before` or `--after` has changed.
+- A trigger is known by its time and its logger's name.
+- A long event is logged after the reply that takes it past ten minutes, and its triggers so far are each counted once. The next run logs it again, if the loggers still list its trips.
 - A kill or a power cut loses the open events without a report, until the next start hears of their trips again.
 - Samples that a logger lost by restarting count as overwritten, since they're before its `oldest`.
 - If a sample is fetched twice with different readings, the first is kept.
 - If a logger's period changes between runs, an event that spans both lists it once for each period.
 - An event that can't be saved is kept in memory and tried again every 5 s. If it still can't be at a stop, it's printed as NOT SAVED, with the ranges of all its samples that aren't in a readable file. An earlier run, or a save that failed late, may have left some or all of them there.
-- A damaged event file that's in the way of a save is renamed to end in `.damaged-` and the time. One that lists a logger twice, or has a field added, counts as damaged.
+- A damaged event file that's in the way of a save is renamed to end in `.damaged-` and the time. One that lists a logger twice, or has a field added, counts as damaged. Its name is then free again, and the triggers in its window count as never saved.
+- A save that needs a new name or has a new trigger fails if `.ledger` can't be written first. A failure to update it afterward is only logged, and is tried again after the next save and at a stop.
+- A `.ledger` that can't be read at all is renamed like a damaged event file.
+- If a file is put back beside a later one with the same window, they're joined under the later one's name.
 - A report that nobody reads within 5 s is dropped, perhaps in the middle of a line, and the work goes on. The events are saved even if the exit code is then 101.
 - A NOT SAVED report that can't be printed goes to the log.
 - A log line is dropped if standard error is full, and the work goes on.
-- If the folder is moved or removed, saves fail until it's made again.
+- If the folder is moved or removed, saves fail until it's made again, even of events that would have been skipped.
 - Only one worker can use a folder at a time.
