@@ -1,10 +1,15 @@
 // The worker's state, and its decisions: what to ask each logger for, and when an event is over.
 // Nothing here waits or reads the clock.
 import ./agenda { Agenda, OpenEvent }
-import ./event { Event, Logger, Recording, Trigger }
+import ./event { Event, Logger, Name, Recording, Trigger }
 import ./protocol { Reply, Request }
-import ./timeline { Bound, Margins, Span, Window }
+import ./timeline { Bound, Margins, Span, Time, Window }
 import ./track { Sample, Track }
+
+const longest_unlogged_window = 10m
+
+// `busiest` is the logger with the most triggers in it.
+pub data LongEvent { since: Time, busiest: Name }
 
 // What the worker has from one logger.
 type Source {
@@ -29,6 +34,8 @@ pub type Collector {
   agenda: Agenda,
   // The windows of the events that were closed with samples unfetched.
   given_up: List<Window> = [],
+  // The windows that the long events had when they were logged.
+  logged: List<Window> = [],
 }
   // No logger is listed twice.
   claim every i in 0..@sources.size {
@@ -274,6 +281,29 @@ fn Collector.add_trigger(edit self, trigger: Trigger, now: MonotonicTime) {
   }
 
   @agenda.add(OpenEvent { window, triggers: [trigger], heard_at: now })
+}
+
+// Returns the open events that are long, apart from any that takes in one that it returned before.
+pub fn Collector.new_long_events(edit self) -> List<LongEvent> {
+  claim identical(self, Collector { ..old self, logged: @logged })
+
+  var found = List<LongEvent>()
+  for OpenEvent { window, triggers, .. } in @agenda.events {
+    is_long = window.last - window.first > longest_unlogged_window.micros()
+    if is_long and not @logged.any(earlier => earlier.overlaps(window)) {
+      found.push(LongEvent { since: window.first, busiest: busiest(@sources, triggers) })
+      @logged.push(window)
+    }
+  }
+
+  found
+}
+
+// A tie goes to the logger that's listed first.
+fn busiest(sources: [Source], triggers: [Trigger]) -> Name {
+  distinct = event.in_order(triggers)
+  source = sources.min_by(each => -distinct.count(trigger => trigger.logger == each.logger.name))
+  (source else panic("an event's triggers come from a listed logger")).logger.name
 }
 
 // Removes and returns the events that have nothing left to wait for.

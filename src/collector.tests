@@ -169,3 +169,38 @@ test "closing one event leaves the samples of the next" {
   expect rest.size == 1
   expect gaps_of(rest[0], north) == [Gap { numbers: span(113, 118), reason: :unfetched }]
 }
+
+// Hears of a trip every ten seconds, so that their windows just touch.
+fn Collector.hear_trips(edit self, logger: Int, first: Int, last: Int) {
+  trips = List.filled_by((last - first) / 10 + 1, i => first + i * 10)
+  @hear(logger, span(0, last + 1), trips: trips)
+}
+
+test "a long event names the logger with the most triggers, or the first of those that tie" {
+  (last, name) = each((690, "south"), (700, "north"))
+  var collector = new_collector()
+  for _ in 0..2 { collector.hear_trips(south, 100, 700) }  // Each trip only counts once.
+  collector.hear_trips(north, 100, last)
+  expect collector.new_long_events() == [LongEvent { since: 96_000_000, busiest: name }]
+}
+
+test "each long event is logged once, and one that takes it in isn't" {
+  var collector = new_collector()
+  collector.hear_trips(north, 100, 700)
+  collector.hear_trips(south, 800, 1400)
+  expect collector.new_long_events().map(long => long.busiest) == ["north", "south"]
+
+  // That's so even if they've been given up on, and are opened again.
+  if each(false, true) { expect collector.finished_after(1m).size == 2 }
+  collector.hear_trips(south, 50, 800)
+  expect collector.new_long_events() == []
+}
+
+test "short events that are joined into a long one are logged" {
+  var collector = new_collector()
+  collector.hear_trips(north, 100, 400)
+  collector.hear_trips(north, 420, 700)
+  expect collector.new_long_events() == []
+  collector.hear_trips(south, 410, 410)
+  expect collector.new_long_events() == [LongEvent { since: 96_000_000, busiest: "north" }]
+}

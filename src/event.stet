@@ -199,7 +199,7 @@ pub fn joined(events: [Event]) -> List<Event> {
 }
 
 // Sorts triggers by time, and drops those that were heard of twice.
-fn in_order(triggers: [Trigger]) -> List<Trigger> {
+pub fn in_order(triggers: [Trigger]) -> List<Trigger> {
   claim every trigger: Trigger { result.has(trigger) == triggers.has(trigger) }
 
   var sorted = triggers.sorted_by(trigger => (trigger.time, trigger.logger[..]))

@@ -26,6 +26,7 @@ shared port State = Collector {
   has_backlog,
   receive,
   note_try,
+  new_long_events,
   close_finished,
   close_all,
 }
@@ -131,8 +132,20 @@ fn follow(at: Int, link: Link, options: Options) {
     failures = 0
     State.receive(at, reply, Clock.monotonic())
     if not State.has_backlog(at) { State.note_try(at, asked_at) }
-    if not reply.trips.is_empty() { trigger_heard.wake_all() }
+    if not reply.trips.is_empty() {
+      log_long_events()
+      trigger_heard.wake_all()
+    }
+
     _ = trigger_heard.wait_until(options.poll, () => State.has_backlog(at))
+  }
+}
+
+// A stuck gauge keeps an event open, and growing, with nothing else to show for it.
+fn log_long_events() {
+  for long in State.new_long_events() {
+    busiest = system.unquoted_line(long.busiest)
+    Log.line("long event: open since {timeline.moment(long.since)}, most triggers from {busiest}")
   }
 }
 
