@@ -33,7 +33,8 @@ pub type Ledger {
   // How much of that this run has written. It doesn't add to an earlier run's file, whose end may
   // not have reached the disk.
   written: Size? = none,
-  has_news: Bool = false,
+  // A folder gets no ledger until there's something to put in it.
+  is_needed: Bool = false,
 }
   claim if @written is some(end) { end <= @lines.size }
 
@@ -49,9 +50,8 @@ pub fn Ledger.read(folder: Path) -> Ledger {
     if decode(line) is some(change) { ledger.apply(change) }
   }
 
-  is_damaged = contents != ledger.lines.bytes
-  if is_damaged { log_damage() }
-  ledger.has_news = is_damaged
+  if contents != ledger.lines.bytes { log_damage() }
+  ledger.is_needed = true
   ledger
 }
 
@@ -66,12 +66,14 @@ fn log_damage() {
   Log.line("the folder's .ledger is damaged, so events that were moved away may be saved again")
 }
 
-// Makes the changes so far durable. The other methods only change what's in memory.
+// Makes the changes so far durable, and restores the file if it has been removed or cut meanwhile.
+// The other methods only change what's in memory.
 pub fn Ledger.write(edit self) {
-  if not @has_news { return }
+  if not @is_needed { return }
   path = @path
   lines = @lines.bytes
   size = cores.without_blocking(() => io.stat(path))?.size
+  if @written == lines.size and size == lines.size { return }
 
   // After a failure the file's end can't be trusted, so the next try replaces it.
   written = @written.take()
@@ -83,7 +85,6 @@ pub fn Ledger.write(edit self) {
   }
 
   @written = lines.size
-  @has_news = false
 }
 
 fn append(path: Path, lines: [u8]) {
@@ -137,7 +138,7 @@ fn Ledger.apply(edit self, change: Change) {
   }
 
   @lines.add(encode(change))
-  @has_news = true
+  @is_needed = true
 }
 
 fn encode(change: Change) -> Text {

@@ -26,7 +26,7 @@ test "a ledger reads back, and doesn't grow when it's told what it knows" {
   expect back.names == Set.of(["a", "b", "c"]) and back.settled == Set.of(["a", "b"])
   expect back.triggers == Set.of([trip(10), trip(20)])
   back.note_saved("a", [trip(10)])
-  expect not back.has_news and Log.line never called
+  expect back.lines == ledger.lines and Log.line never called
 }
 
 test "a damaged event's name and triggers are forgotten, and no others" {

@@ -593,6 +593,18 @@ test "files count as saved if the ledger is missing or damaged" with Peers = Sti
   })
 }
 
+test "a ledger that's deleted during a run is back after the stop" with Peers = StillBridge {} {
+  on_still_bridge(() => {
+    _ = run_once()
+    worker = start_run()
+    wait(1s)
+    move_all_away()
+    remove_file("events/.ledger")
+    expect end_run(worker) == 0
+    expect run_once().stdout() == "" and event_names() == []
+  })
+}
+
 test "an older trip that was never saved is saved, and no other" with Peers = StillBridge {} {
   on_still_bridge(() => {
     _ = run_once()
