@@ -4,7 +4,7 @@
 // remembers what has been here.
 import cores
 import io
-import ./drafts
+import ./drafts { path_of }
 import ./event { Event, Logger, Trigger }
 import ./event_file
 import ./ledger { Ledger }
@@ -91,6 +91,23 @@ pub fn Archive.store(edit self, collected: Event) -> Stored? {
     merge_and_save(@folder, _, _, collected) returned stored
   }
 
+  // An event is skipped just if the ledger has all of its triggers and no file overlaps it.
+  claim if succeeds and result is none {
+    (every trigger in collected.triggers { @ledger.has_trigger(trigger) })
+      and every entry in @entries { not entry.window.overlaps(collected.window) }
+  }
+
+  claim before merge_and_save(_, listed, known, _) {
+    collected.triggers.is_empty()
+      or (any trigger in collected.triggers { not known.has_trigger(trigger) })
+      or any entry in listed { entry.window.overlaps(collected.window) }
+  }
+
+  // Whatever fails, triggers are only noted as saved once their file is on the disk.
+  claim before Ledger.note_saved(_, name, _) {
+    drafts.create(_, _, name) returned _ or drafts.update(_, name) returned _
+  }
+
   // Each save is given the whole list, which a file only leaves when it's gone.
   claim before merge_and_save(_, listed, _, _) { has_all_that_are_left(listed, old @entries) }
   claim has_all_that_are_left(@entries, old @entries)
@@ -100,7 +117,7 @@ pub fn Archive.store(edit self, collected: Event) -> Stored? {
 
   loop {
     if @was_moved_away(collected) { return none }
-    stored = merge_and_save(@folder, edit @entries, edit @ledger, collected) catch e {
+    return merge_and_save(@folder, edit @entries, edit @ledger, collected) catch e {
       match e {
         DamagedFile(file) => {
           set_aside(@folder, edit @ledger, file)
@@ -112,9 +129,6 @@ pub fn Archive.store(edit self, collected: Event) -> Stored? {
 
       continue
     }
-
-    @ledger.note_saved(stored.name, stored.event.triggers)
-    return stored
   }
 }
 
@@ -142,6 +156,7 @@ spec fn has_all_that_are_left(entries: [Entry], earlier: [Entry]) -> Bool {
     entries.has(entry)
       or remove(_, entry.name) returned _
       or any set_aside(_, _, file) returned _ { file.name == entry.name }
+      or fail_if_moved(_, entry.name) failed MovedFile
   }
 }
 
@@ -156,6 +171,8 @@ fn merge_and_save(
   claim before load(used, _) { used == folder }
   claim before write(folder: used) { used == folder }
   claim before remove(used, _) { used == folder }
+
+  claim if fails MovedFile { name } { fail_if_moved(_, name) failed MovedFile }
 
   // Even after a failure, the list has each file that's left, and any that was being written.
   claim every entry in old entries { entries.has(entry) or remove(_, entry.name) returned _ }
@@ -175,6 +192,16 @@ fn merge_and_save(
       and every entry in old entries {
         if entry.window.overlaps(merged.window) { load(_, entry) returned _ }
       }
+  }
+
+  // It has a name that was never used, or that of a file with the same window that it has just
+  // read.
+  claim before write(_, name, merged, is_new, _) {
+    if is_new {
+      drafts.unused_name(folder, _, merged.window) returned name
+    } else {
+      load(_, Entry { name, window: merged.window }) returned _
+    }
   }
 
   // A file is only removed once it has been read, and another that holds it is on the disk.
@@ -280,6 +307,7 @@ fn write(folder: Path, name: Text, merged: Event, is_new: Bool, edit ledger: Led
     used == folder and created == name and contents == event_file.encode(merged).bytes
   }
 
+  claim before Ledger.note_saved(_, _, triggers) { triggers == merged.triggers }
   claim before drafts.update(used, updated, contents) {
     used == folder and updated == name and contents == event_file.encode(merged).bytes
   }
@@ -288,18 +316,22 @@ fn write(folder: Path, name: Text, merged: Event, is_new: Bool, edit ledger: Led
 
   // A long event takes seconds to encode, and the loggers' memory won't wait for that.
   contents = cores.compute(() => event_file.encode(merged)) else fail io.error(path, :canceled)
-  if is_new { return drafts.create(folder, edit ledger, name, contents) }
+  if is_new {
+    drafts.create(folder, edit ledger, name, contents)
+  } else {
+    // If the worker is killed just after the update, the next start has to read the new triggers.
+    if not merged.triggers.all(trigger => ledger.has_trigger(trigger)) {
+      ledger.reserve(name)
+      ledger.write()
+    }
 
-  // If the worker is killed just after the update, the next start has to read the file's triggers.
-  if not merged.triggers.all(trigger => ledger.has_trigger(trigger)) {
-    ledger.reserve(name)
-    ledger.write()
+    drafts.update(folder, name, contents) catch io.Error(failure) {
+      fail_if_moved(folder, name)
+      fail failure
+    }
   }
 
-  drafts.update(folder, name, contents) catch io.Error(failure) {
-    fail_if_moved(folder, name)
-    fail failure
-  }
+  ledger.note_saved(name, merged.triggers)
 }
 
 // A failure's reason can't settle this, since a broken link is `missing` too.
@@ -314,8 +346,6 @@ fn remove(folder: Path, name: Text) {
 
   cores.without_blocking(() => io.remove(path_of(folder, name)))
 }
-
-fn path_of(folder: Path, name: Str) -> Path { "{folder}/{name}" }
 
 // A crash in `store` can leave a file beside its replacement. This finishes the job.
 fn Archive.merge_leftovers(edit self) {

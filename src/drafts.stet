@@ -12,12 +12,15 @@ import ./timeline { Window }
 // The draft of a new version of a file. It says nothing about that file's name.
 const update_draft = ".draft"
 
-fn draft_of(folder: Path, name: Str) -> Path {
-  draft = ".{name}.draft"
-  "{folder}/{draft}"
-}
+pub fn path_of(folder: Path, name: Str) -> Path { "{folder}/{name}" }
+
+fn draft_of(folder: Path, name: Str) -> Path { path_of(folder, ".{name}.draft") }
 
 pub fn unused_name(folder: Path, ledger: Ledger, window: Window) -> Text {
+  claim if succeeds {
+    not ledger.has_name(result) or has_draft(folder, result) returned true
+  }
+
   var edition = 1
   loop {
     name = event_file.name_for(window, edition)
@@ -32,9 +35,23 @@ fn has_draft(folder: Path, name: Str) -> Bool {
 
 // Writes a file, whole or not at all, under a name that has never been used.
 pub fn create(folder: Path, edit ledger: Ledger, name: Str, contents: [u8]) {
+  claim never uses files except [has_draft, discard, io.stage, Ledger.write, io.rename, io.sync]
+  claim before io.stage(_, staged, _, is_durable) { staged == contents and is_durable }
+  claim if succeeds { io.rename returned _ }
+  claim after io.rename(_, _, _) returned _ { io.sync(folder) called }
+  claim if succeeds { io.sync(folder) returned _ }
+
+  // The file only appears once its draft and its name are on the disk.
+  claim before io.rename(from, to, _) {
+    to == path_of(folder, name) and io.stage(_, _, from) returned _ and Ledger.write returned _
+  }
+
+  claim before Ledger.write(written) { io.stage never called or written.has_name(name) }
+  claim before Ledger.reserve(_, _) { io.stage returned _ }
+
   if has_draft(folder, name) { discard(folder, edit ledger, name) }
 
-  path: Path = "{folder}/{name}"
+  path = path_of(folder, name)
   draft = draft_of(folder, name)
   cores.without_blocking(() => io.stage(path, contents, at: draft))
   ledger.reserve(name)
@@ -49,8 +66,22 @@ pub fn create(folder: Path, edit ledger: Ledger, name: Str, contents: [u8]) {
 // Replaces a file, whole or not at all. If it has been moved away, this fails with `missing`, where
 // a rename would bring its name back.
 pub fn update(folder: Path, name: Str, contents: [u8]) {
-  path: Path = "{folder}/{name}"
-  draft: Path = "{folder}/{update_draft}"
+  claim before io.stage(_, staged, _, _) { staged == contents }
+  claim before io.remove(removed, _) { removed == path_of(folder, update_draft) }
+  claim if succeeds { io.swap returned true or io.rename returned _ }
+  claim before io.swap(from, to, is_durable) {
+    to == path_of(folder, name) and io.stage(_, _, from) returned _ and is_durable
+  }
+
+  claim before io.rename(from, to, is_durable) {
+    to == path_of(folder, name)
+      and io.stage(_, _, from) returned _
+      and is_durable
+      and io.exists(to) returned true
+  }
+
+  path = path_of(folder, name)
+  draft = path_of(folder, update_draft)
   cores.without_blocking(() => {
     io.remove(draft, durable: false)
     io.stage(path, contents, at: draft, durable: false)
@@ -71,7 +102,7 @@ pub fn update(folder: Path, name: Str, contents: [u8]) {
 // Removes the drafts that an earlier run left.
 pub fn discard_all(folder: Path, edit ledger: Ledger) {
   for draft in io.list_names(folder) {
-    if draft == update_draft { io.remove("{folder}/{draft}") }
+    if draft == update_draft { io.remove(path_of(folder, draft)) }
     name = draft.strip_prefix(".")?.strip_suffix(".draft") else continue
     if event_file.window_named(name) is not none { discard(folder, edit ledger, name) }
   }

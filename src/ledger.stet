@@ -38,6 +38,16 @@ pub type Ledger {
 }
   claim if @written is some(end) { end <= @lines.size }
 
+  // A trigger only comes to count as saved by being noted as saved.
+  claim every method except [note_saved, apply] {
+    every trigger in @triggers { (old @triggers).has(trigger) }
+  }
+
+  // A name stays used until it's given back.
+  claim every method except [release, forget, apply] {
+    every name in old @names { @names.has(name) }
+  }
+
 // Keeps every line that's sound. It writes nothing, so the next `write` mends any damage.
 pub fn Ledger.read(folder: Path) -> Ledger {
   var ledger = Ledger { path: "{folder}/{file_name}" }
@@ -69,6 +79,10 @@ fn log_damage() {
 // Makes the changes so far durable, and restores the file if it has been removed or cut meanwhile.
 // The other methods only change what's in memory.
 pub fn Ledger.write(edit self) {
+  claim never uses files except [io.stat, io.save, append]
+  claim before io.save(path, _, is_durable) { path == old @path and is_durable }
+  claim before append(path, _) { path == old @path }
+
   if not @is_needed { return }
   path = @path
   lines = @lines.bytes
@@ -104,6 +118,10 @@ pub fn Ledger.reserve(edit self, name: Str) { @apply(:reserved(name)) }
 
 // Notes that this file is on the disk, with these triggers.
 pub fn Ledger.note_saved(edit self, name: Str, triggers: [Trigger]) {
+  claim every trigger: Trigger {
+    @has_trigger(trigger) == ((old self).has_trigger(trigger) or triggers.has(trigger))
+  }
+
   added = triggers.filter(trigger => not @has_trigger(trigger))
   if not (added.is_empty() and @has_triggers_of(name)) { @apply(:saved(name, added)) }
 }
