@@ -1,7 +1,7 @@
 # Notes
 
 ## Open questions about the spec
-- **Is the name of a file that was joined into a longer one free again?** It wasn't moved away, but it has been used. The worker never gives it out again, since an engineer may have taken that file just before the worker removed it.
+- **Is the name of a file that was joined into a longer one free again?** It wasn't moved away, but it has been used. The worker never gives it out again, since an engineer may have taken that file just before the worker removed it. So if the longer file is damaged, and the shorter window is then saved again by itself, it gets `-2` though nothing was moved.
 
 ## Rules that must always hold
 1. Every sample in an event's window is either saved or reported missing, by logger and exact range, and never both. An event that was saved and moved away isn't accounted for again.
@@ -13,7 +13,7 @@
 7. A sample that has been saved is never lost by a later save.
 8. Moving files into one archive, however often, never replaces a file that's there, within the limits that README.md gives.
 9. A trigger that was never saved is never skipped as if it had been, even after a failed save, a kill or a power cut.
-10. While no file is moved or deleted, no event is skipped and no name gets a number, even after a failed save, a kill or a power cut.
+10. While no file is moved or deleted, no event is skipped and no name gets a number, even after a failed save, a kill or a power cut. The open question has the one exception.
 
 ## Other rules
 - A window includes both of its ends, so two that share only an instant overlap.
