@@ -114,6 +114,18 @@ fn edition(number: Int) -> Text { event_file.name_for(Window { first: 0, last: 2
 
 fn saved_names() -> List<Text> { list("events").map(entry => entry.name) }
 
+test "all the triggers of a file that's found at a start count as saved, however many" {
+  triggers = List.filled_by(each(1, 1000), time => Trigger { time, logger: "north" })
+  found = Event.new(Window { first: 0, last: 1000 }, triggers, [])
+  name = event_file.name_for(found.window)
+  io.make_folders("events")
+  io.save("events/{name}", event_file.encode(found))
+
+  var archive = open("events")
+  io.remove("events/{name}")
+  expect archive.store(found) is none
+}
+
 test "an edition that's put back beside a later one is joined to that one" {
   io.make_folders("events")
   for number in [1, 9, 10] {

@@ -66,6 +66,15 @@ pub fn create(folder: Path, edit ledger: Ledger, name: Str, contents: [u8]) {
 // Replaces a file, whole or not at all. If it has been moved away, this fails with `missing`, where
 // a rename would bring its name back.
 pub fn update(folder: Path, name: Str, contents: [u8]) {
+  claim never uses files except [
+    io.stage,
+    io.swap,
+    io.rename,
+    io.remove,
+    io.sync,
+    io.exists,
+    io.is_open_for_writing,
+  ]
   claim before io.stage(_, staged, _, _) { staged == contents }
   claim before io.remove(removed, _) { removed == path_of(folder, update_draft) }
   claim if succeeds { io.swap returned true or io.rename returned _ }
