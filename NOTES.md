@@ -1,28 +1,35 @@
 # Notes
 
 ## Open questions about the spec
-- **Is the name of a file that was joined into a longer one free again?** It wasn't moved away, but it has been used. The worker never gives it out again, since an engineer may have taken that file just before the worker removed it. So if the longer file is damaged, and the shorter window is then saved again by itself, it gets `-2` though nothing was moved.
+None.
 
 ## Rules that must always hold
 1. Every sample in an event's window is either saved or reported missing, by logger and exact range, and never both. An event that was saved and moved away isn't accounted for again.
 2. That's so even when the worker is told to stop.
 3. A sample is only called overwritten if its logger no longer has it. Any other missing sample is called unfetched.
 4. Triggers whose windows overlap end up in one event, however late they're heard of, and no sample is stored twice.
-5. Each logger is asked first for the wanted sample that it will overwrite first.
-6. A silent logger never delays fetching from the others, and can't keep an event from being saved.
+5. Each logger is asked first for the wanted sample that it will overwrite first, whether an open event or a file lacks it. The one exception is a file's range whose requests keep failing, which mustn't keep that logger's trips from being heard or its later events from being fetched.
+6. A logger that's silent or catching up never delays fetching from the others, and a silent one can't keep an event from being saved.
 7. A sample that has been saved is never lost by a later save.
 8. Moving files into one archive, however often, never replaces a file that's there, within the limits that README.md gives.
 9. A trigger that was never saved is never skipped as if it had been, even after a failed save, a kill or a power cut.
-10. While no file is moved or deleted, no event is skipped and no name gets a number, even after a failed save, a kill or a power cut. The open question has the one exception.
+10. While no file is moved or deleted, no event is skipped and no name gets a number, even after a failed save, a kill or a power cut. The one exception is that the name of a file that was joined into a longer one stays used.
+11. No sample stays unfetched in the folder while the worker runs and its logger would send it, unless its request fails for another sample's sake.
+12. A fill never loses or changes a saved reading, and never brings back a moved file, even after a failed write, a kill or a power cut, within README.md's limits for archiving.
+13. Looking for unfetched ranges doesn't hold up the fetching for a new truck, and a file that's waiting for a logger doesn't keep its samples in memory.
 
 ## Other rules
 - A window includes both of its ends, so two that share only an instant overlap.
 - An event is saved once every logger has sent its samples and has answered from `--before` past the window's end, when no new trigger can overlap it.
-- Otherwise it's saved `--patience` after that should have happened, counting `--after` and `--before` from when its latest trigger was heard of. A logger that's still sending samples gets `--patience` from its latest ones.
+- Otherwise it's saved `--patience` after that should have happened, counting `--after` and `--before` from when its latest trigger was heard of. A logger that's still sending samples, for any event or file, gets `--patience` from its latest ones.
 - A logger is only given up on once a request that was sent during that wait has failed or brought nothing. So a long `--poll` or `--timeout`, or a suspended worker, makes the wait longer.
 - A failed request is tried again after 0.1 s, and the pause doubles up to 2 s. The worker never stops trying a logger.
-- An event that was saved with unfetched samples is fetched again only if a later trigger overlaps it, or the worker restarts.
-- At each start, the worker collects every trip that the loggers still list, adds what it gets to the files that are there, and reports those events again. It skips those that were saved and moved away, even if the file had unfetched samples, or `--before` or `--after` has changed.
+- A file's unfetched range is wanted if a listed logger has that name and period, whichever run saved it, and even if no logger lists its trip.
+- A file is filled once one logger's ranges in it are all fetched or overwritten. A part is written when that logger has sent no more for `--patience`, or at a stop.
+- A file that's moved away or damaged isn't filled or reported. One that's put back is filled from the next start at the latest.
+- A fill that can't be written is tried again, and reported at a stop, like an event that can't be saved.
+- A file in which nothing but `oldest` would change is neither rewritten nor reported, unless its save failed and is being tried again.
+- At each start, the worker collects every trip that the loggers still list, and adds what it gets to the files that are there. It skips those that were saved and moved away, even if the file had unfetched samples, or `--before` or `--after` has changed.
 - A trigger is known by its time and its logger's name.
 - A long event is logged after the reply that takes it past ten minutes, and its triggers so far are each counted once. The next run logs it again, if the loggers still list its trips.
 - A kill or a power cut loses the open events without a report, until the next start hears of their trips again.
