@@ -12,14 +12,26 @@ import ./timeline { Window }
 import ./track { Sample }
 
 // `event` is all that's in the file, and `replaced` names the other files that it took in.
-pub data Stored { name: Text, event: Event, replaced: List<Text> }
+pub data Stored { name: Text, event: Event, replaced: List<Text>, outcome: Outcome = :saved }
+
+// A file that's filled is rewritten with the same window and triggers.
+pub type Outcome = saved | filled | unchanged
 
 data Entry { name: Text, window: Window }
 
 // The folder as it was listed for one batch of saves, which keep the list up to date. It has every
 // event's file. One that a save failed to write or to remove may be there, so it's listed too. One
 // that has gone is dropped when a save finds that out.
-pub type Archive { folder: Path, entries: List<Entry>, ledger: Ledger }
+pub type Archive {
+  folder: Path,
+  entries: List<Entry>,
+  ledger: Ledger,
+  // A write that failed may have changed the file without reaching the disk, and wasn't reported.
+  // So it's done again, even if the file looks finished. These are events' windows and files'
+  // names.
+  failed_saves: Set<Window> = Set(),
+  failed_fills: Set<Text> = Set(),
+}
 
 data DamagedFile { name: Text, message: Text }
 data MovedFile { name: Text }
@@ -84,11 +96,12 @@ fn read_triggers(path: Path) -> List<Trigger> {
 // Returns none, and writes nothing, if the event has been saved before and moved away. It's safe to
 // try this again after a failure. A disk that hangs holds up only this task.
 pub fn Archive.store(edit self, collected: Event) -> Stored? {
-  claim never uses files except [merge_and_save, io.rename_new, Ledger.write]
+  claim never uses files except [merge_and_save, load, Archive.add_to, io.rename_new, Ledger.write]
   claim io.list_names never called
   claim @folder == old @folder
   claim if succeeds and result is some(stored) {
     merge_and_save(@folder, _, _, collected) returned stored
+      or Archive.add_to(_, _, _, collected) returned stored
   }
 
   // An event is skipped just if the ledger has all of its triggers and no file overlaps it.
@@ -105,7 +118,9 @@ pub fn Archive.store(edit self, collected: Event) -> Stored? {
 
   // Whatever fails, triggers are only noted as saved once their file is on the disk.
   claim before Ledger.note_saved(_, name, _) {
-    drafts.create(_, _, name) returned _ or drafts.update(_, name) returned _
+    drafts.create(_, _, name) returned _
+      or drafts.update(_, name) returned _
+      or (io.sync returned _ and any load(_, entry) returned _ { entry.name == name })
   }
 
   // Each save is given the whole list, which a file only leaves when it's gone.
@@ -117,7 +132,7 @@ pub fn Archive.store(edit self, collected: Event) -> Stored? {
 
   loop {
     if @was_moved_away(collected) { return none }
-    return merge_and_save(@folder, edit @entries, edit @ledger, collected) catch e {
+    return @try_to_store(collected) catch e {
       match e {
         DamagedFile(file) => {
           set_aside(@folder, edit @ledger, file)
@@ -130,6 +145,48 @@ pub fn Archive.store(edit self, collected: Event) -> Stored? {
       continue
     }
   }
+}
+
+fn Archive.try_to_store(edit self, collected: Event) -> Stored {
+  if not @failed_saves.has(collected.window) and @only_file_of(collected.window) is some(entry) {
+    earlier = load(@folder, entry)
+    if earlier.has_window_and_triggers_of(collected) { return @add_to(entry, earlier, collected) }
+  }
+
+  _ = @failed_saves.add(collected.window)
+  stored = merge_and_save(@folder, edit @entries, edit @ledger, collected)
+  _ = @failed_saves.swap_remove(collected.window)
+  _ = @failed_fills.swap_remove(stored.name)
+  stored
+}
+
+// Returns the file that has all of the window, unless another overlaps it too.
+fn Archive.only_file_of(self, window: Window) -> Entry? {
+  [entry] = @entries.filter(entry => entry.window.overlaps(window)) else return none
+  if entry.window.covers(window) { entry } else { none }
+}
+
+// Adds to a file that has just been read as `earlier`, and doesn't write it if nothing is new.
+fn Archive.add_to(edit self, entry: Entry, take earlier: Event, added: Event) -> Stored {
+  claim never uses files except [write, io.sync]
+
+  name = entry.name
+  if earlier.knows_all_of(added) and not @failed_fills.has(name) {
+    // A file that was put in the folder during this run counts as saved from now on.
+    if not earlier.triggers.all(trigger => @ledger.has_trigger(trigger)) {
+      folder = @folder
+      cores.without_blocking(() => io.sync(folder))
+      @ledger.note_saved(name, earlier.triggers)
+    }
+
+    return Stored { name, event: earlier, replaced: [], outcome: :unchanged }
+  }
+
+  earlier.absorb(added)
+  _ = @failed_fills.add(name)
+  write(@folder, name, earlier, is_new: false, edit @ledger)
+  _ = @failed_fills.swap_remove(name)
+  Stored { name, event: earlier, replaced: [], outcome: :filled }
 }
 
 fn Archive.was_moved_away(self, collected: Event) -> Bool {

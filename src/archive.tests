@@ -214,6 +214,48 @@ test "whatever the disk does, a name is used up just if a file got it, and no tr
   }
 }
 
+test "a file is rewritten for a new sample or a newly overwritten one, but not for `oldest` alone" {
+  (numbers, oldest, outcome): (List<Int>, Int, Outcome) =
+    each(([5, 7], 0, :unchanged), ([], 6, :unchanged), ([], 7, :filled), ([6], 0, :filled))
+
+  store_two_apart()
+  recording = Recording { logger: north, track: track_of(numbers), oldest }
+  expect store("events", Event.new(Window { first: 50, last: 70 }, [], [recording])).outcome
+    == outcome
+  expect (saved_events()[1] == event_of(50, 70, [5, 7])) == (outcome is :unchanged)
+}
+
+test "a file that's put in the folder during a run counts as saved once its event is stored" {
+  io.make_folders("events")
+  var archive = open("events")
+  io.save("events/{edition(1)}", event_file.encode(tripped([1])))
+  archive.begin_batch()
+  expect archive.store(tripped([1]))?.outcome == :unchanged
+  io.remove("events/{edition(1)}")
+  expect archive.store(tripped([1])) is none
+}
+
+test "whatever the disk does, a save that's tried again is durable, and is reported as it would have been" {
+  (collected, outcome): (Event, Outcome) = each(
+    (event_of(90, 90, [9]), :saved),
+    (event_of(20, 60, [3]), :saved),
+    (event_of(50, 70, [6]), :filled),
+  )
+
+  store_two_apart()
+  var archive = open("events")
+  var stored = simulate(() => archive.store(collected) catch _ { none })
+  if stored is none {
+    archive.begin_batch()
+    stored = archive.store(collected)
+  }
+
+  expect stored?.outcome == outcome
+  expect archive.store(collected)?.outcome == :unchanged
+  Disk.restart(each(0..4))
+  expect saved_events().any(saved => saved.knows_all_of(collected))
+}
+
 type Step = Int where 0 <= it <= 12
 type Length = Int where 0 <= it <= 4
 data Save { start: Step, length: Length, is_north: Bool, skipped: Length, begins_batch: Bool }

@@ -100,6 +100,49 @@ pub spec fn Event.has_readings_of(self, other: Event) -> Bool {
   }
 }
 
+pub fn Event.has_window_and_triggers_of(self, other: Event) -> Bool {
+  claim result
+    == (@window.covers(other.window) and every trigger in other.triggers { @triggers.has(trigger) })
+
+  own = Set.of(@triggers)
+  @window.covers(other.window) and other.triggers.all(trigger => own.has(trigger))
+}
+
+// Whether absorbing the other's recordings would change nothing, except perhaps an `oldest`.
+pub fn Event.knows_all_of(self, other: Event) -> Bool {
+  claim result == @has_no_news_in(other)
+
+  other.recordings.all(theirs => {
+    @recordings.any(own => own.logger == theirs.logger and not own.gains_from(theirs, @window))
+  })
+}
+
+pub spec fn Event.has_no_news_in(self, other: Event) -> Bool {
+  every theirs in other.recordings {
+    any own in @recordings {
+      own.logger == theirs.logger and not own.has_news_in(theirs, @window)
+    }
+  }
+}
+
+// The other has a sample that this one lacks, or shows that an unfetched one has been overwritten.
+spec fn Recording.has_news_in(self, other: Recording, window: Window) -> Bool {
+  (any sample in other.track.samples { not @track.has(sample.number) })
+    or any number in @oldest..other.oldest {
+      window.has(number * @logger.period) and not @track.has(number)
+    }
+}
+
+fn Recording.gains_from(self, other: Recording, window: Window) -> Bool {
+  claim result == @has_news_in(other, window)
+
+  if other.track.samples.any(sample => not @track.holds(sample.number)) { return true }
+  numbers = @numbers(window)
+  start = max(numbers.start, @oldest)
+  end = min(numbers.end, other.oldest)
+  start < end and @track.first_missing(Span { start, end }) is not none
+}
+
 // Makes one event of this one and another, whose window overlaps it.
 pub fn Event.absorb(edit self, other: Event) {
   claim @window == (old @window).joined(other.window)

@@ -2,7 +2,7 @@
 // bridge.tests. A trigger's window runs from 2 s before it to 3 s after.
 import server/scenarios {
   Behavior, CommandResult, DiskFault, HostProcess, Peers, run_command, set_disk_fault, set_peer,
-  set_peer_behavior, wait, checkpoint, remove_file, write_file,
+  set_peer_behavior, wait, checkpoint, read_file, remove_file, write_file,
 }
 import sim
 import ./bridge {
@@ -398,6 +398,8 @@ test "samples that an earlier run saved aren't reported missing when the disk is
     wait_until_second(20)
     expect stop(first) == 0 and checked_events()[0].is_whole()
 
+    // Without a new trigger, there would be nothing to write.
+    Peers.trips.push(("south", 1))
     second = start_worker()
     set_disk_fault(:full)
     wait_until_second(22)
@@ -632,8 +634,14 @@ test "a new trigger's file doesn't take an archived file's name" with Peers = St
     move_all_away()
     set_peer("south", :ok)
     Peers.trips.push(("south", 10_050))
-    for _ in 0..2 {
-      expect run_once().stdout().starts_with("saved {stem}-2.json (3 triggers)\n  north")
+    for is_new in [true, false] {
+      report = run_once().stdout()
+      expect if is_new {
+        report.starts_with("saved {stem}-2.json (3 triggers)\n  north")
+      } else {
+        report == ""
+      }
+
       expect event_names() == ["{stem}-2.json"] and sample_counts("{stem}-2.json") == [401, 401]
     }
 
@@ -793,5 +801,43 @@ test "an event is logged once it's longer than ten minutes" with Peers = StillBr
     }
 
     expect worker.stderr().lines().has(line)
+  })
+}
+
+test "a restart with nothing new rewrites and reports nothing" with Peers = StillBridge {} {
+  on_still_bridge(() => {
+    _ = run_once()
+    contents = read_file("events/{first_name}")
+    Peers.second = 400
+    set_disk_fault(each(DiskFault.ok, DiskFault.full), optional: true)
+    expect run_once().stdout() == "" and read_file("events/{first_name}") == contents
+
+    set_disk_fault(:ok)
+    Peers.trips.push(("south", 10_100))
+    longer = "1970-01-01T00-01-39.000000Z_1970-01-01T00-01-43.000000Z.json"
+    expect run_once().stdout() == """
+      saved {longer} (2 triggers)
+        replaces {first_name}
+        north: 301 of 401 samples
+          overwritten: 10201 to 10300 (1970-01-01T00:01:42.010Z to 1970-01-01T00:01:43.000Z)
+        south: 301 of 401 samples
+          overwritten: 10201 to 10300 (1970-01-01T00:01:42.010Z to 1970-01-01T00:01:43.000Z)
+
+      """
+    expect event_names() == [longer]
+  })
+}
+
+const whole_report =
+  "filled {first_name}\n  north: 301 of 301 samples\n  south: 301 of 301 samples\n"
+
+test "a restart that adds samples to a file reports it as filled" with Peers = StillBridge {} {
+  on_still_bridge(() => {
+    set_peer("south", :stall)
+    _ = run_once()
+    expect run_once().stdout() == ""
+
+    set_peer("south", :ok)
+    expect run_once().stdout() == whole_report
   })
 }

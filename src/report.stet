@@ -6,7 +6,12 @@ import ./track { Track }
 
 pub fn saved(stored: Stored) -> Text {
   collected = stored.event
-  var report = "saved {stored.name} ({collected.triggers.size.with_noun("trigger", "triggers")})\n"
+  var report = match stored.outcome {
+    :saved => "saved {stored.name} ({collected.triggers.size.with_noun("trigger", "triggers")})\n"
+    :filled => "filled {stored.name}\n"
+    :unchanged => return ""
+  }
+
   for name in stored.replaced { report.add("  replaces {name}\n") }
   for recording in collected.recordings {
     report.add("  {recording.logger.name}: {recording.track.samples.size} of ")

@@ -1,5 +1,5 @@
 // Two loggers for main.tests whose clock only moves when a test sets it, and an engineer who
-// archives their events. Each logger takes 100 samples a second, and keeps 2,000.
+// archives their events. Each logger takes 100 samples a second, and keeps the last `kept`.
 import json
 import server/scenarios {
   FakeResponse, HostProcess, PeerRequest, Peers, main_host, peer_address, read_file, remove_file,
@@ -12,13 +12,14 @@ const period = 10_000
 // `second` counts from the epoch, and each trip is a logger's name and a sample's number.
 pub shared type StillBridge {
   pub second: Int = 110,
+  pub kept: Int = 2000,
   pub trips: List<(Text, Int)> = [("north", 10_000)],
 }
 
 pub StillBridge is Peers {
   fn respond(edit self, request: PeerRequest) -> FakeResponse {
     next = @second * 100 + 1
-    oldest = next - 2000
+    oldest = max(next - @kept, 0)
     trips = @trips
       .filter_map(((logger, number)) => if logger == request.peer { number } else { none })
       .filter(number => parameter(request, "trips_from") <= number < next)

@@ -47,6 +47,13 @@ fn Track.count_below(self, number: Int) -> Int {
   @samples.partition_point(sample => sample.number < number)
 }
 
+pub fn Track.holds(self, number: Int) -> Bool {
+  claim result == @has(number)
+
+  at = @count_below(number)
+  at < @samples.size and @samples[at].number == number
+}
+
 // Adds the samples of `other` whose numbers aren't held yet. It only moves the samples that come
 // after the first new one, so adding to the end of a long track is cheap.
 pub fn Track.add(edit self, other: Track) {
