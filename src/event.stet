@@ -137,10 +137,8 @@ fn Recording.gains_from(self, other: Recording, window: Window) -> Bool {
   claim result == @has_news_in(other, window)
 
   if other.track.samples.any(sample => not @track.holds(sample.number)) { return true }
-  numbers = @numbers(window)
-  start = max(numbers.start, @oldest)
-  end = min(numbers.end, other.oldest)
-  start < end and @track.first_missing(Span { start, end }) is not none
+  passed = Span { start: @oldest, end: max(@oldest, other.oldest) }
+  passed.clipped(@numbers(window)) is some(numbers) and @track.first_missing(numbers) is not none
 }
 
 // Makes one event of this one and another, whose window overlaps it.

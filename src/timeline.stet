@@ -76,3 +76,10 @@ pub fn Window.numbers(self, period: Period) -> Span {
 pub fn Span.has(self, number: Int) -> Bool { @start <= number < @end }
 
 pub fn Span.size(self) -> Bound { @end - @start }
+
+// Returns the numbers that are in both, or none if there aren't any.
+pub fn Span.clipped(self, limits: Span) -> Span? {
+  start = max(@start, limits.start)
+  end = min(@end, limits.end)
+  if start < end { Span { start, end } } else { none }
+}

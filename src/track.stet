@@ -54,6 +54,12 @@ pub fn Track.holds(self, number: Int) -> Bool {
   at < @samples.size and @samples[at].number == number
 }
 
+pub fn Track.has_any_in(self, span: Span) -> Bool {
+  claim result == any sample in @samples { span.has(sample.number) }
+
+  @count_below(span.start) < @count_below(span.end)
+}
+
 // Adds the samples of `other` whose numbers aren't held yet. It only moves the samples that come
 // after the first new one, so adding to the end of a long track is cheap.
 pub fn Track.add(edit self, other: Track) {

@@ -1,0 +1,61 @@
+// A set of sample numbers, kept as ranges.
+import ./timeline { Span }
+
+pub type Spans { pub readonly list: List<Span> = [] }
+  claim every span in @list { span.start < span.end }
+  claim every i in 0..@list.size {
+    every j in 0..i { @list[j].end <= @list[i].start }
+  }
+
+pub spec fn Spans.has(self, number: Int) -> Bool {
+  any span in @list { span.has(number) }
+}
+
+pub fn Spans.new() -> Spans {
+  claim result.list.is_empty()
+
+  Spans {}
+}
+
+// Returns how many of the ranges are wholly below `number`.
+pub fn Spans.count_below(self, number: Int) -> Int {
+  claim 0 <= result <= @list.size
+  claim every i in 0..@list.size { (i < result) == (@list[i].end <= number) }
+
+  @list.partition_point(span => span.end <= number)
+}
+
+// Returns the range that has `number`, or else the first one after it.
+pub fn Spans.first_from(self, number: Int) -> Span? {
+  claim if result is some(span) { @list.has(span) and number < span.end }
+  claim every later: Int {
+    if later >= number and @has(later) { result is some(span) and span.start <= later }
+  }
+
+  @list.get(@count_below(number))
+}
+
+pub fn Spans.covers(self, number: Int) -> Bool {
+  claim result == @has(number)
+
+  @first_from(number) is some(span) and span.start <= number
+}
+
+// Adds a range, in place of any that it overlaps.
+pub fn Spans.put(edit self, numbers: Span) {
+  if numbers.size() == 0 { return }
+  @remove(numbers)
+  @list.insert(@count_below(numbers.start), numbers)
+}
+
+// Removes the whole of each range that overlaps `numbers`.
+pub fn Spans.remove(edit self, numbers: Span) {
+  claim every span: Span {
+    @list.has(span)
+      == ((old @list).has(span) and (span.end <= numbers.start or numbers.end <= span.start))
+  }
+
+  from = @count_below(numbers.start)
+  to = @list.partition_point(span => span.start < numbers.end)
+  @list.remove_range(from, to)
+}
