@@ -1,7 +1,10 @@
 // The worker's state, and its decisions: what to ask each logger for, and when an event is over.
 // Nothing here waits or reads the clock.
+part filling
+
 import ./agenda { Agenda, OpenEvent }
-import ./event { Event, Logger, Name, Recording, Trigger }
+import ./backlog { Backlog }
+import ./event { Event, Logger, Name, Outline, Recording, Trigger }
 import ./protocol { Reply, Request }
 import ./timeline { Bound, Margins, Span, Time, Window }
 import ./track { Sample, Track }
@@ -16,6 +19,7 @@ type Source {
   logger: Logger,
   // The samples of all the open events.
   track: Track = Track.new(),
+  backlog: Backlog = Backlog {},
   // What the logger had when it last answered.
   memory: Span = Span { start: 0, end: 0 },
   // Every trip before this sample has been heard of.
@@ -36,6 +40,8 @@ pub type Collector {
   given_up: List<Window> = [],
   // The windows that the long events had when they were logged.
   logged: List<Window> = [],
+  // The files that are in the loggers' backlogs, in order of time.
+  unfilled: List<Unfilled> = [],
 }
   // No logger is listed twice.
   claim every i in 0..@sources.size {
@@ -56,6 +62,7 @@ pub type Collector {
         identical(source, Source {
           ..(old @sources)[i],
           track: source.track,
+          backlog: source.backlog,
           tried_at: source.tried_at,
         })
       }
@@ -90,6 +97,16 @@ spec fn Source.wants(self, number: Int, window: Window) -> Bool {
   window.has(number * @logger.period) and not @track.has(number) and number >= @memory.start
 }
 
+// A file has the sample as unfetched, and it has neither arrived nor been overwritten since.
+spec fn Source.lacks(self, number: Int) -> Bool {
+  @backlog.lacks(number) and number >= @memory.start
+}
+
+// An open event or a file needs the sample.
+spec fn Source.is_wanted(self, number: Int, agenda: Agenda) -> Bool {
+  @lacks(number) or any open in agenda.events { @wants(number, open.window) }
+}
+
 // Returns the oldest run of samples that the window still needs and the logger may still send.
 fn Source.first_wanted(self, window: Window) -> Span? {
   claim if result is some(run) {
@@ -109,39 +126,45 @@ pub fn Collector.next_request(self, logger: Int) -> Request {
   claim 0 <= logger < @sources.size
 
   // A ring overwrites its oldest sample first, so no wanted sample is older than those asked for.
-  claim every open in @agenda.events {
-    every number: Int {
-      if @sources[logger].wants(number, open.window) {
-        result.wanted.start < result.wanted.end and result.wanted.start <= number
-      }
+  claim every number: Int {
+    if @sources[logger].is_wanted(number, @agenda) {
+      result.wanted.start < result.wanted.end and result.wanted.start <= number
     }
   }
 
   // Nothing is asked for that isn't wanted.
   claim every number in result.wanted.start..result.wanted.end {
-    any open in @agenda.events { @sources[logger].wants(number, open.window) }
+    @sources[logger].is_wanted(number, @agenda)
   }
 
   claim result.trips_from == @sources[logger].trips_from
 
   @check_position(logger)
-  Request { wanted: @next_wanted(logger), trips_from: @sources[logger].trips_from }
+  Request { wanted: @sources[logger].next_wanted(@agenda), trips_from: @sources[logger].trips_from }
 }
 
-fn Collector.next_wanted(self, logger: Int) -> Span {
-  require 0 <= logger < @sources.size
-
-  for open in @agenda.events {
-    if @sources[logger].first_wanted(open.window) is some(wanted) { return wanted }
+fn Source.next_wanted(self, agenda: Agenda) -> Span {
+  for_event = @first_for_event(agenda)
+  for_file = @first_lacking(timeline.all_numbers) else {
+    return for_event else Span { start: 0, end: 0 }
   }
 
-  Span { start: 0, end: 0 }
+  // An event's request stops short of a file's range, so as not to fail for its sake.
+  for_event?.clipped(Span { start: 0, end: for_file.start }) else for_file
+}
+
+fn Source.first_for_event(self, agenda: Agenda) -> Span? {
+  for open in agenda.events {
+    if @first_wanted(open.window) is some(wanted) { return wanted }
+  }
+
+  none
 }
 
 // Whether the logger is known to have a wanted sample, so that there's no reason to pause.
 pub fn Collector.has_backlog(self, logger: Int) -> Bool {
   @check_position(logger)
-  wanted = @next_wanted(logger)
+  wanted = @sources[logger].next_wanted(@agenda)
   wanted.size() > 0 and wanted.start < @sources[logger].memory.end
 }
 
@@ -190,6 +213,10 @@ pub fn Collector.receive(edit self, logger: Int, reply: Reply, now: MonotonicTim
         or (is_new and @agenda.has_time(sample.number * before.logger.period)))
   }
 
+  // So is each one that a file lacks.
+  claim @sources.size == (old @sources).size
+    and @sources[logger].has_filled_from((old @sources)[logger], reply)
+
   // The reply is only taken as this logger's word, and the next request skips none of its trips.
   claim @sources.size == (old @sources).size and every i, source in @sources {
     if i == logger {
@@ -209,7 +236,16 @@ pub fn Collector.receive(edit self, logger: Int, reply: Reply, now: MonotonicTim
   @sources[logger].receive(reply, @agenda, now)
 }
 
+spec fn Source.has_filled_from(self, earlier: Source, reply: Reply) -> Bool {
+  identical(@backlog.unfetched, earlier.backlog.unfetched) and every sample: Sample {
+    @backlog.arrived.samples.has(sample)
+      == (earlier.backlog.arrived.samples.has(sample)
+        or (reply.track.samples.has(sample) and earlier.backlog.lacks(sample.number)))
+  }
+}
+
 fn Source.receive(edit self, reply: Reply, agenda: Agenda, now: MonotonicTime) {
+  claim @has_filled_from(old self, reply)
   claim @logger == old @logger and @memory == reply.memory and @trips_from <= reply.memory.end
   claim every sample: Sample {
     is_new = reply.track.samples.has(sample) and not (old @track).has(sample.number)
@@ -233,7 +269,8 @@ fn Source.receive(edit self, reply: Reply, agenda: Agenda, now: MonotonicTime) {
     @track.add(reply.track.within(open.window.numbers(@logger.period)))
   }
 
-  if @track.samples.size > held_before { @delivered_at = now }
+  is_filling = @backlog.receive(reply.track)
+  if is_filling or @track.samples.size > held_before { @delivered_at = now }
   @memory = reply.memory
 
   // If the logger's clock was set back, its trips since then are below `trips_from`, so it's asked

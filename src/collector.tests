@@ -1,4 +1,5 @@
 import tasks
+import ./event { Shortfall }
 import ./track { Gap, track_of }
 
 const north = 0
@@ -203,4 +204,81 @@ test "short events that are joined into a long one are logged" {
   expect collector.new_long_events() == []
   collector.hear_trips(south, 410, 410)
   expect collector.new_long_events() == [LongEvent { since: 96_000_000, busiest: "north" }]
+}
+
+// Notes a file from `first` to `last` seconds, which has none of either logger's samples.
+fn Collector.find_file(edit self, first: Int, last: Int) -> Window {
+  window = Window { first: first * 1_000_000, last: last * 1_000_000 }
+  shortfalls = @sources.map(source => Shortfall {
+    logger: source.logger,
+    gaps: [Gap { numbers: window.numbers(source.logger.period), reason: :unfetched }],
+  })
+
+  @note_file(Outline { window, shortfalls })
+  window
+}
+
+fn Collector.due_after(edit self, time: Duration) -> List<Window> {
+  _ = tasks.sleep(time)
+  @due_fills(Clock.monotonic())
+}
+
+test "files and open events share one order" {
+  var collector = new_collector()
+  for first in [120, 40, 60] { _ = collector.find_file(first, first + 10) }
+  collector.hear(north, span(65, 200), trips: [100])
+  for wanted in [span(65, 71), span(96, 107), span(120, 131), span(0, 0)] {
+    expect collector.next_request(north).wanted == wanted
+    collector.hear(north, span(65, 200), sent: wanted)
+  }
+}
+
+test "a file's range isn't wanted from a logger whose period has changed" {
+  var collector = new_collector()
+  gaps = [Gap { numbers: span(0, 3), reason: :unfetched }]
+  shortfalls = [Shortfall { logger: Logger { name: "north", period: 500_000 }, gaps }]
+  collector.note_file(Outline { window: Window { first: 0, last: 1_000_000 }, shortfalls })
+  expect collector.next_request(north).wanted == span(0, 0) and collector.unfilled == []
+}
+
+test "a file is due once one logger has finished with it, and those with samples go first" {
+  var collector = new_collector()
+  overwritten = collector.find_file(40, 50)
+  fetched = collector.find_file(60, 70)
+  expect collector.due_after(1h) == []
+  collector.hear(north, span(55, 200), sent: span(60, 71))
+  expect collector.due_after(0s) == [fetched, overwritten]
+
+  collector.postpone_fill(fetched, Clock.monotonic() + 5s)
+  collector.note_file(Outline { window: overwritten })
+  expect collector.due_after(4s) == [] and collector.due_after(1s) == [fetched]
+}
+
+test "a part is due once its logger has sent nothing of either kind for the patience" {
+  var collector = new_collector()
+  file = collector.find_file(60, 70)
+  collector.hear(north, span(0, 200), sent: span(60, 65))
+  expect collector.due_after(0s) == [] and collector.due_after(29s) == []
+  collector.hear(north, span(0, 200), trips: [20], sent: span(16, 20))
+  expect collector.due_after(29s) == [] and collector.due_after(1s) == [file]
+}
+
+test "an open event waits for a logger that's still sending a file's samples" {
+  var collector = new_collector()
+  _ = collector.find_file(60, 70)
+  collector.hear(north, span(80, 111), trips: [100], sent: span(96, 107))
+  for number in 30..36 {
+    expect collector.finished_after(25s).is_empty()
+    collector.hear(south, span(0, 60), sent: span(number, number + 1))
+  }
+}
+
+test "what has arrived for a file is kept for the one that replaces it" {
+  var collector = new_collector()
+  _ = collector.find_file(60, 70)
+  collector.hear(north, span(0, 200), sent: span(60, 65))
+  longer = collector.find_file(60, 80)
+  expect collector.next_request(north).wanted == span(65, 81)
+  expect collector.fills_during(timeline.all_time) == [longer]
+  expect collector.fill_for(longer).recordings[north].track == track_of([60, 61, 62, 63, 64])
 }

@@ -63,6 +63,20 @@ pub fn Recording.gaps(self, window: Window) -> List<Gap> {
   @track.gaps(@numbers(window), @oldest)
 }
 
+// What an event lacks, which is all that has to be remembered of a file that's waiting for a
+// logger.
+pub data Outline { window: Window, shortfalls: List<Shortfall> = [] }
+pub data Shortfall { logger: Logger, gaps: List<Gap> }
+
+pub fn Event.outline(self) -> Outline {
+  shortfalls = @recordings.map(each => Shortfall { logger: each.logger, gaps: each.gaps(@window) })
+  Outline { window: @window, shortfalls: shortfalls.filter(each => not each.gaps.is_empty()) }
+}
+
+pub fn Outline.gaps_of(self, logger: Logger) -> List<Gap> {
+  @shortfalls.filter(each => each.logger == logger).flat_map(each => each.gaps)
+}
+
 // The event has this sample from this logger, with this reading.
 pub spec fn Event.holds(self, logger: Logger, sample: Sample) -> Bool {
   any own in @recordings { own.logger == logger and own.track.samples.has(sample) }

@@ -22,6 +22,9 @@ pub data Window { first: Time, last: Time } where first <= last
 // The numbers from `start` up to `end`, without `end`.
 pub data Span { start: Bound, end: Bound } where start <= end
 
+pub const all_time = Window { first: 0, last: end_of_time }
+pub const all_numbers = Span { start: 0, end: end_of_time + 1 }
+
 // How far a trigger's window reaches on each side of it.
 pub data Margins { before: Margin, after: Margin }
 pub type Margin = Duration where it >= 0s

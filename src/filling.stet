@@ -1,0 +1,123 @@
+// The collector's decisions about saved files that have unfetched ranges.
+part of collector
+
+// `noticed_at` is when it was first found to have something new, and `retry_at` is when it may be
+// written again after a failure.
+data Unfilled {
+  window: Window,
+  noticed_at: MonotonicTime? = none,
+  retry_at: MonotonicTime = MonotonicTime.distant_past(),
+}
+
+// Takes note of a file as it is on the disk, in place of any that it overlaps.
+pub fn Collector.note_file(edit self, file: Outline) {
+  at = @count_unfilled_before(file.window)
+  var replaced = file.window
+  while @unfilled.get(at) is some(earlier) and earlier.window.overlaps(file.window) {
+    replaced = replaced.joined(@unfilled.remove(at).window)
+  }
+
+  for edit source in @sources {
+    source.backlog.replace(replaced.numbers(source.logger.period), file.gaps_of(source.logger))
+  }
+
+  if @sources.any(source => source.has_news(file.window) or source.is_awaited_by(file.window)) {
+    @unfilled.insert(at, Unfilled { window: file.window })
+  }
+}
+
+fn Collector.count_unfilled_before(self, window: Window) -> Int {
+  @unfilled.partition_point(file => file.window.last < window.first)
+}
+
+// Returns the oldest run of these samples that a file lacks and the logger may still send.
+fn Source.first_lacking(self, numbers: Span) -> Span? {
+  @backlog.first_lacking(try numbers.clipped(@not_overwritten()))
+}
+
+fn Source.not_overwritten(self) -> Span { Span { ..timeline.all_numbers, start: @memory.start } }
+
+fn Source.is_awaited_by(self, file: Window) -> Bool {
+  @first_lacking(file.numbers(@logger.period)) is not none
+}
+
+fn Source.has_news(self, file: Window) -> Bool {
+  @backlog.has_news(file.numbers(@logger.period), @memory.start)
+}
+
+// Returns the windows of the files that are ready to be filled. Those with samples come first,
+// since a logger that was dead for months has thousands that only need to be marked as overwritten.
+pub fn Collector.due_fills(edit self, now: MonotonicTime) -> List<Window> {
+  claim identical(self, Collector { ..old self, unfilled: @unfilled })
+
+  var with_samples = List<Window>(), without = List<Window>()
+  if not @sources.any(source => source.has_news(timeline.all_time)) { return [] }
+  for edit file in @unfilled {
+    window = file.window
+    if not @sources.any(source => source.has_news(window)) { continue }
+    noticed_at = file.noticed_at else now
+    file.noticed_at = noticed_at
+    if now < file.retry_at { continue }
+    if not @sources.any(source => source.is_due(window, noticed_at, now - @patience)) { continue }
+    if @sources.any(
+      source => source.backlog.arrived.has_any_in(window.numbers(source.logger.period))
+    ) {
+      with_samples.push(window)
+    } else {
+      without.push(window)
+    }
+  }
+
+  with_samples + without
+}
+
+// The logger has news for the file, and either that's all of it, or no more has come since
+// `quiet_since`.
+fn Source.is_due(
+  self,
+  file: Window,
+  noticed_at: MonotonicTime,
+  quiet_since: MonotonicTime,
+) -> Bool {
+  @has_news(file) and (not @is_awaited_by(file) or max(noticed_at, @delivered_at) <= quiet_since)
+}
+
+// Returns the windows of the files that overlap this one and have anything new, ready or not.
+pub fn Collector.fills_during(self, window: Window) -> List<Window> {
+  var found = List<Window>()
+  for file in @unfilled[@count_unfilled_before(window)..] {
+    if not file.window.overlaps(window) { break }
+    if @sources.any(source => source.has_news(file.window)) { found.push(file.window) }
+  }
+
+  found
+}
+
+// Returns what has arrived for a file. It stays here until `note_file` shows that the file has it.
+pub fn Collector.fill_for(self, file: Window) -> Event {
+  claim result.window == file and result.recordings.size == @sources.size
+  claim every i, source in @sources { source.is_filled_as(file, result.recordings[i]) }
+
+  Event.new(file, [], @sources.map(source => source.fill_for(file)))
+}
+
+spec fn Source.is_filled_as(self, file: Window, recording: Recording) -> Bool {
+  recording.logger == @logger and recording.oldest == @memory.start and every sample: Sample {
+    recording.track.samples.has(sample)
+      == (@backlog.arrived.samples.has(sample) and file.has(sample.number * @logger.period))
+  }
+}
+
+fn Source.fill_for(self, file: Window) -> Recording {
+  claim @is_filled_as(file, result)
+
+  track = @backlog.arrived.within(file.numbers(@logger.period))
+  Recording { logger: @logger, track, oldest: @memory.start }
+}
+
+pub fn Collector.postpone_fill(edit self, file: Window, until: MonotonicTime) {
+  claim identical(self, Collector { ..old self, unfilled: @unfilled })
+
+  at = @count_unfilled_before(file)
+  if at < @unfilled.size and @unfilled[at].window == file { @unfilled[at].retry_at = until }
+}
