@@ -166,6 +166,42 @@ fn Archive.only_file_of(self, window: Window) -> Entry? {
   if entry.window.covers(window) { entry } else { none }
 }
 
+// Adds samples to the file that has their window, and never makes a file. Returns none if that file
+// has been moved away or is damaged. It's safe to try this again after a failure.
+pub fn Archive.fill(edit self, arrived: Event) -> Stored? {
+  claim never uses files except [load, Archive.add_to]
+  claim @folder == old @folder
+
+  loop {
+    entry = @latest_file_of(arrived.window) else return none
+    return @try_to_fill(entry, arrived) catch e {
+      match e {
+        DamagedFile(file) => {
+          Log.line("can't fill {file.name}, which is damaged: {file.message}")
+          return none
+        }
+        MovedFile(file) => @entries.retain(each => each.name != file.name)
+        else => fail e
+      }
+
+      continue
+    }
+  }
+}
+
+fn Archive.try_to_fill(edit self, entry: Entry, arrived: Event) -> Stored {
+  earlier = load(@folder, entry)
+  news = arrived.news_for(earlier)
+  @add_to(entry, earlier, news)
+}
+
+// A save that failed partway can leave a file beside the longer one that replaces it.
+fn Archive.latest_file_of(self, window: Window) -> Entry? {
+  @entries
+    .filter(entry => entry.window.covers(window))
+    .max_by(entry => (entry.window.last - entry.window.first, entry.name.size, entry.name[..]))
+}
+
 // Adds to a file that has just been read as `earlier`, and doesn't write it if nothing is new.
 fn Archive.add_to(edit self, entry: Entry, take earlier: Event, added: Event) -> Stored {
   claim never uses files except [write, io.sync]

@@ -256,6 +256,68 @@ test "whatever the disk does, a save that's tried again is durable, and is repor
   expect saved_events().any(saved => saved.knows_all_of(collected))
 }
 
+fn fill(arrived: Event) -> Stored? {
+  var archive = open("events")
+  archive.fill(arrived)
+}
+
+test "a fill adds to a file, and changes neither a reading nor the list of loggers" {
+  store_two_apart()
+  recordings: List<Recording> = [
+    Recording { logger: north, track: track_of([5, 6], microstrain: 9), oldest: 0 },
+    Recording { logger: south, track: track_of([3]), oldest: 0 },
+  ]
+
+  arrived = Event.new(Window { first: 50, last: 70 }, [], recordings)
+  expect fill(arrived)?.outcome == :filled and fill(arrived)?.outcome == :unchanged
+  [recording] = saved_events()[1].recordings else panic("only north is listed")
+  expect recording.track.samples.map(sample => sample.microstrain) == [0, 9, 0]
+}
+
+test "a fill leaves alone a file that's damaged, and doesn't bring back one that has gone" {
+  store_two_apart()
+  var archive = open("events")
+  path: Path = "events/{saved_names()[1]}"
+  if each(true, false) { io.save(path, "damaged") } else { io.remove(path) }
+  names = io.list_names("events")
+  expect archive.fill(event_of(50, 70, [6])) is none and io.list_names("events") == names
+  expect not io.exists(path) or io.read_text(path) == "damaged"
+}
+
+test "whenever the power fails in a fill, the file is as it was or filled" {
+  Fs.supports_swaps = each(true, false)
+  store_two_apart()
+  Fs.power_loss_after = each(0..30)
+  stored = fill(event_of(50, 70, [6])) catch _ { none }
+  Disk.restart(each(0..8))
+
+  events = saved_events()
+  expect events[1] == event_of(50, 70, [5, 6, 7])
+    or (events[1] == event_of(50, 70, [5, 7]) and stored is none)
+}
+
+test "whatever the disk does, a fill that's tried again is durable and is reported" {
+  store_two_apart()
+  var archive = open("events")
+  arrived = event_of(50, 70, [6])
+  stored = simulate(() => archive.fill(arrived) catch _ { none }) else archive.fill(arrived)
+  expect stored?.outcome == :filled
+  Disk.restart(each(0..4))
+  expect saved_events()[1] == event_of(50, 70, [5, 6, 7])
+}
+
+test "whatever the disk does to a join, a fill that comes before the next try isn't lost" {
+  store_two_apart()
+  var archive = open("events")
+  late = event_of(20, 60, [3])
+  _ = simulate(() => archive.store(late) catch _ { none })
+  expect archive.fill(event_of(50, 70, [6]))?.outcome == :filled
+
+  archive.begin_batch()
+  _ = archive.store(late)
+  expect saved_events() == [event_of(0, 70, [0, 1, 2, 3, 5, 6, 7])]
+}
+
 type Step = Int where 0 <= it <= 12
 type Length = Int where 0 <= it <= 4
 data Save { start: Step, length: Length, is_north: Bool, skipped: Length, begins_batch: Bool }

@@ -131,6 +131,24 @@ pub fn Event.knows_all_of(self, other: Event) -> Bool {
   })
 }
 
+// Keeps the recordings that are of one of the file's loggers, and would change more than its
+// `oldest`.
+pub fn Event.news_for(self, file: Event) -> Event {
+  claim result.window == @window and result.triggers == @triggers
+  claim every theirs: Recording {
+    result.recordings.has(theirs)
+      == (@recordings.has(theirs) and any own in file.recordings {
+        own.logger == theirs.logger and own.has_news_in(theirs, file.window)
+      })
+  }
+
+  recordings = @recordings.filter(theirs => {
+    file.recordings.any(own => own.logger == theirs.logger and own.gains_from(theirs, file.window))
+  })
+
+  Event { window: @window, triggers: @triggers, recordings }
+}
+
 pub spec fn Event.has_no_news_in(self, other: Event) -> Bool {
   every theirs in other.recordings {
     any own in @recordings {
