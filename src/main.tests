@@ -12,7 +12,7 @@ import ./bridge {
 import ./report { labels_for }
 import ./still_bridge {
   StillBridge, end_run, event_names, list_loggers, move_all_away, move_away, names_in, read_event,
-  run_once, start_run,
+  run_once, start_run, first_name, sample_counts, whole_report,
 }
 
 with scenarios, Peers = Bridge {}
@@ -548,13 +548,6 @@ fn on_still_bridge(story: fn()) {
   })
 }
 
-// The file for north's trip at sample 10000.
-const first_name = "1970-01-01T00-01-39.000000Z_1970-01-01T00-01-42.000000Z.json"
-
-fn sample_counts(name: Str) -> List<Int> {
-  read_event("events/{name}").loggers.map(account => account.samples.size)
-}
-
 test "an event whose file was moved away doesn't come back" with Peers = StillBridge {} {
   on_still_bridge(() => {
     _ = run_once()
@@ -827,9 +820,6 @@ test "a restart with nothing new rewrites and reports nothing" with Peers = Stil
     expect event_names() == [longer]
   })
 }
-
-const whole_report =
-  "filled {first_name}\n  north: 301 of 301 samples\n  south: 301 of 301 samples\n"
 
 test "a restart that adds samples to a file reports it as filled" with Peers = StillBridge {} {
   on_still_bridge(() => {

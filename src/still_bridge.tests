@@ -1,4 +1,4 @@
-// Two loggers for main.tests whose clock only moves when a test sets it, and an engineer who
+// Two loggers for the scenarios, whose clock only moves when a test sets it, and an engineer who
 // archives their events. Each logger takes 100 samples a second, and keeps the last `kept`.
 import json
 import server/scenarios {
@@ -9,15 +9,26 @@ import ./bridge { Sample, Saved, parameter }
 
 const period = 10_000
 
+// The file for north's trip at sample 10000, and the report of a fill that completes it.
+pub const first_name = "1970-01-01T00-01-39.000000Z_1970-01-01T00-01-42.000000Z.json"
+
+pub const whole_report =
+  "filled {first_name}\n  north: 301 of 301 samples\n  south: 301 of 301 samples\n"
+
 // `second` counts from the epoch, and each trip is a logger's name and a sample's number.
 pub shared type StillBridge {
   pub second: Int = 110,
   pub kept: Int = 2000,
   pub trips: List<(Text, Int)> = [("north", 10_000)],
+  // South answers only with an error once it has sent this many replies with samples.
+  pub south_replies_left: Int? = none,
+  // Each request that was answered: its logger, and the numbers that it asked for from and to.
+  pub answered: List<(Text, Int, Int)> = [],
 }
 
 pub StillBridge is Peers {
   fn respond(edit self, request: PeerRequest) -> FakeResponse {
+    if request.peer == "south" and @south_replies_left == 0 { return FakeResponse { status: 500 } }
     next = @second * 100 + 1
     oldest = max(next - @kept, 0)
     trips = @trips
@@ -29,6 +40,11 @@ pub StillBridge is Peers {
     var samples = List<Sample>()
     for number in from..to {
       samples.push(Sample { number, time_us: number * period, microstrain: number % 100 })
+    }
+
+    @answered.push((copy request.peer, parameter(request, "from"), parameter(request, "to")))
+    if request.peer == "south" and from < to and @south_replies_left is some(left) {
+      @south_replies_left = left - 1
     }
 
     body = json.object()
@@ -50,7 +66,9 @@ pub fn list_loggers() {
   write_file("loggers.json", json.object().raw_list("loggers", entries).finish())
 }
 
-pub fn start_run() -> HostProcess { start_command("loggers.json events --before 1s --after 2s") }
+pub fn start_run(options: Str = "") -> HostProcess {
+  start_command("loggers.json events --before 1s --after 2s {options}".trim())
+}
 
 pub fn end_run(worker: HostProcess) -> Int? {
   worker.signal(:term)
@@ -74,6 +92,10 @@ pub fn event_names() -> List<Text> { names_in("events").filter(name => name.ends
 
 pub fn read_event(path: Str) -> Saved {
   json.decode<Saved>(read_file(path) else panic("the file is there"))
+}
+
+pub fn sample_counts(name: Str) -> List<Int> {
+  read_event("events/{name}").loggers.map(account => account.samples.size)
 }
 
 // Moves an event's file to the archive, where it mustn't replace another.

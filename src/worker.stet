@@ -1,4 +1,5 @@
-// The tasks: one for each logger, so that none waits for another, and one that saves events.
+// The tasks: one for each logger, so that none waits for another, and one that saves events and
+// fills their files.
 import backoff
 import io
 import system
@@ -6,10 +7,10 @@ import tasks
 import ./archive { Archive, Stored }
 import ./collector { Collector }
 import ./config { Link, Options }
-import ./event { Event }
+import ./event { Event, Outline }
 import ./protocol
 import ./report
-import ./timeline { Margins }
+import ./timeline { Margins, Window }
 
 // The pauses between tries stay short, because a logger goes on overwriting while it's out of
 // reach.
@@ -19,7 +20,7 @@ const longest_retry_delay = 2s
 const save_retry_delay = 5s
 const print_timeout = 5s
 
-const trigger_heard = tasks.Notify.new()
+const samples_wanted = tasks.Notify.new()
 
 shared port State = Collector {
   next_request,
@@ -29,10 +30,15 @@ shared port State = Collector {
   new_long_events,
   close_finished,
   close_all,
+  note_file,
+  due_fills,
+  fills_during,
+  fill_for,
+  postpone_fill,
 }
 
-// Collects events until the task is canceled, and then saves the open ones as they stand. Returns
-// how many couldn't be saved.
+// Collects events until the task is canceled, and then saves the open ones and the fills as they
+// stand. Returns how many couldn't be saved.
 pub fn run(links: [Link], edit saved: Archive, options: Options) -> Int {
   proved require config.are_distinct(links)
   claim before follow(at, link, _) { 0 <= at < links.size and identical(link, links[at]) }
@@ -59,10 +65,12 @@ fn collect(links: [Link], edit saved: Archive, options: Options) -> Int {
   )
 
   lost = save(edit saved, waiting + State.close_all())
+  _ = print(fill_each(edit saved, State.fills_during(timeline.all_time)))
+  lost_fills = State.fills_during(timeline.all_time).map(file => State.fill_for(file))
 
   // Even with nothing to save, an earlier batch may have failed to update the ledger.
   tasks.uncanceled(forever, () => saved.end_batch())
-  print_lost(edit saved, lost)
+  print_lost(edit saved, lost + lost_fills)
 }
 
 spec fn are_stored_or_reported(events: [Event]) -> Bool {
@@ -134,10 +142,10 @@ fn follow(at: Int, link: Link, options: Options) {
     if not State.has_backlog(at) { State.note_try(at, asked_at) }
     if not reply.trips.is_empty() {
       log_long_events()
-      trigger_heard.wake_all()
+      samples_wanted.wake_all()
     }
 
-    _ = trigger_heard.wait_until(options.poll, () => State.has_backlog(at))
+    _ = samples_wanted.wait_until(options.poll, () => State.has_backlog(at))
   }
 }
 
@@ -155,12 +163,59 @@ fn save_events(edit saved: Archive, poll: Duration) -> List<Event> {
   claim after State.close_finished(_) returned closed { are_stored_or_in(closed, result) }
 
   var waiting = List<Event>()
-  while tasks.sleep(if waiting.is_empty() { poll } else { save_retry_delay }) is :woke {
+  while catch_up(edit saved, if waiting.is_empty() { poll } else { save_retry_delay }) {
     waiting.append(State.close_finished(Clock.monotonic()))
     waiting = save(edit saved, waiting)
   }
 
   waiting
+}
+
+// Spends the pause between saves on the files that are due to be filled. There may be thousands, so
+// those that don't fit wait for the next pause. Returns false if the task is canceled.
+fn catch_up(edit saved: Archive, pause: Duration) -> Bool {
+  until = Clock.monotonic() + pause
+  var reports = ""
+  for file in State.due_fills(Clock.monotonic()) {
+    reports.add(fill(edit saved, file))
+    if Clock.monotonic() >= until or tasks.is_canceled() { break }
+  }
+
+  _ = print(reports)
+  tasks.sleep(max(until - Clock.monotonic(), 0s)) is :woke
+}
+
+fn fill_each(edit saved: Archive, files: [Window]) -> Text {
+  var reports = ""
+  for file in files { reports.add(fill(edit saved, file)) }
+  reports
+}
+
+// Writes what has arrived for a file, and returns the report. If that fails, the collector keeps
+// it.
+fn fill(edit saved: Archive, file: Window) -> Text {
+  claim before Archive.fill(_, arrived) { last State.fill_for(file) returned arrived }
+  claim before State.note_file(_) { Archive.fill returned _ }
+
+  arrived = State.fill_for(file)
+  stored = tasks.uncanceled(forever, () => saved.fill(arrived)) catch e {
+    Log.line("couldn't fill the event from {timeline.moment(file.first)}: {e}")
+    State.postpone_fill(file, Clock.monotonic() + save_retry_delay)
+    return ""
+  }
+
+  filled = stored else {
+    note_file(Outline { window: file })
+    return ""
+  }
+
+  note_file(filled.event.outline())
+  report.saved(filled)
+}
+
+fn note_file(file: Outline) {
+  State.note_file(file)
+  if not file.shortfalls.is_empty() { samples_wanted.wake_all() }
 }
 
 // Returns the events that couldn't be saved.
@@ -178,18 +233,27 @@ fn save(edit saved: Archive, take events: List<Event>) -> List<Event> {
 
   var reports = "", unsaved = List<Event>()
   for each in take events {
+    reports.add(fill_each(edit saved, fills_ahead_of(each)))
     stored = store(edit saved, each) catch e {
       Log.line("couldn't save the event from {timeline.moment(each.window.first)}: {e}")
       unsaved.push(each)
       continue
     }
 
-    if stored is some(file) { reports.add(report.saved(file)) }
+    file = stored else continue
+    note_file(file.event.outline())
+    reports.add(report.saved(file))
   }
 
   tasks.uncanceled(forever, () => saved.end_batch())
   _ = print(reports)
   unsaved
+}
+
+// Samples that arrived for a file go in before an event is joined to it, unless the event has them
+// too. Otherwise its report would call them missing.
+fn fills_ahead_of(closed: Event) -> List<Window> {
+  State.fills_during(closed.window).filter(file => not closed.knows_all_of(State.fill_for(file)))
 }
 
 // A stop doesn't interrupt a save.

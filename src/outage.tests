@@ -1,0 +1,184 @@
+// These tests run the real main with the loggers in still_bridge.tests, and check that the files
+// that an outage left unfinished are filled. A trigger's window runs from 1 s before it to 2 s
+// after.
+import server/scenarios {
+  DiskFault, HostProcess, Peers, read_file, set_disk_fault, set_peer, wait, wait_for,
+}
+import ./bridge { Range }
+import ./main
+import ./still_bridge {
+  StillBridge, end_run, event_names, first_name, list_loggers, move_all_away, read_event, run_once,
+  sample_counts, start_run, whole_report,
+}
+
+with scenarios, Peers = StillBridge { kept: 20_000 }
+
+fn on_bridge(story: fn()) {
+  scenarios.run(main.main, autostart: false, () => {
+    list_loggers()
+    story()
+  })
+}
+
+// South is silent until north's trip has been saved without it. The story gets the running worker.
+fn after_outage(options: Str, story: fn(HostProcess)) {
+  on_bridge(() => {
+    set_peer("south", :stall)
+    worker = start_run("--patience 3s {options}")
+    wait_for(20s, () => worker.stdout() != "")
+    expect sample_counts(first_name) == [301, 0]
+    story(worker)
+  })
+}
+
+// Returns what was printed after the first event's report.
+fn later_reports(worker: HostProcess) -> Text {
+  worker.stdout().lines()[4..].map(line => "{line}\n").join("")
+}
+
+fn missing_from_south(name: Str) -> List<Range> { read_event("events/{name}").loggers[1].missing }
+
+// Returns where each of the logger's requests for samples began.
+fn starts_asked_of(logger: Str) -> List<Int> {
+  Peers.answered.filter(((name, from, to)) => name == logger and from < to).map(asked => asked.1)
+}
+
+test "a file is filled when its logger comes back" {
+  after_outage("", worker => {
+    set_peer("south", :ok)
+    wait(5s)
+    expect later_reports(worker) == whole_report and sample_counts(first_name) == [301, 301]
+    expect starts_asked_of("north") == [9900]
+    expect end_run(worker) == 0 and later_reports(worker) == whole_report
+
+    contents = read_file("events/{first_name}")
+    Peers.second = 400
+    expect run_once().stdout() == "" and read_file("events/{first_name}") == contents
+  })
+}
+
+test "what a logger has lost by the time it comes back is overwritten" {
+  (second, count, last, time) = each((300, 200, 10_000, "40"), (400, 0, 10_200, "42"))
+  after_outage("", worker => {
+    Peers.second = second
+    set_peer("south", :ok)
+    wait(10s)
+    expect missing_from_south(first_name) == [Range { first: 9900, last, reason: "overwritten" }]
+    expect later_reports(worker) == """
+      filled {first_name}
+        north: 301 of 301 samples
+        south: {count} of 301 samples
+          overwritten: 9900 to {last} (1970-01-01T00:01:39.000Z to 1970-01-01T00:01:{time}.000Z)
+
+      """
+  })
+}
+
+// The file for a trip at sample 11500.
+const later_name = "1970-01-01T00-01-54.000000Z_1970-01-01T00-01-57.000000Z.json"
+
+test "a file's range is fetched before a later open event" {
+  after_outage("--batch 100", worker => {
+    Peers.second = 120
+    Peers.trips.push(("north", 11_500))
+    wait(500ms * each(1..=5))
+    set_peer("south", :ok)
+    wait(10s)
+    expect starts_asked_of("south")
+      == [9900, 10_000, 10_100, 10_200, 11_400, 11_500, 11_600, 11_700]
+    expect sample_counts(first_name) == [301, 301] and sample_counts(later_name) == [301, 301]
+    expect worker.stdout().count("filled") == 1
+  })
+}
+
+// South sends 9900 to 9999, and falls silent again.
+fn send_one_batch() {
+  Peers.south_replies_left = 1
+  set_peer("south", :ok)
+  wait_for(10s, () => Peers.south_replies_left == 0)
+  wait(100ms)
+}
+
+test "a file that has been moved away isn't filled or reported" {
+  after_outage("--batch 100", worker => {
+    if each(false, true) { send_one_batch() }
+    move_all_away()
+    Peers.south_replies_left = none
+    set_peer("south", :ok)
+    wait(each(0s, 10s))
+    expect end_run(worker) == 0 and event_names() == [] and later_reports(worker) == ""
+  })
+}
+
+test "a part is written after the patience, or at a stop" {
+  after_outage("--batch 100", worker => {
+    send_one_batch()
+    wait(2s)
+    expect later_reports(worker) == ""
+    if each(false, true) { wait(2s) } else { expect end_run(worker) == 0 }
+    expect sample_counts(first_name) == [301, 100]
+    expect later_reports(worker) == """
+      filled {first_name}
+        north: 301 of 301 samples
+        south: 100 of 301 samples
+          unfetched: 10000 to 10200 (1970-01-01T00:01:40.000Z to 1970-01-01T00:01:42.000Z)
+
+      """
+  })
+}
+
+test "a fill that can't be written is NOT SAVED at a stop" {
+  after_outage("--batch 100", worker => {
+    contents = read_file("events/{first_name}")
+    send_one_batch()
+    set_disk_fault(:full)
+    wait(each(0s, 10s))
+    expect end_run(worker) == 1 and read_file("events/{first_name}") == contents
+    expect later_reports(worker) == """
+      NOT SAVED: 1970-01-01T00:01:39.000Z to 1970-01-01T00:01:42.000Z
+        north: 301 of 301 samples are in the folder already
+        south: 0 of 301 samples
+          unfetched: 10000 to 10200 (1970-01-01T00:01:40.000Z to 1970-01-01T00:01:42.000Z)
+          fetched but not saved: 9900 to 9999 (1970-01-01T00:01:39.000Z to 1970-01-01T00:01:39.990Z)
+
+      """
+  })
+}
+
+test "a fill that failed is tried again every 5 s, and reported" {
+  after_outage("", worker => {
+    set_disk_fault(each(DiskFault.full, DiskFault.error, DiskFault.error_after(1)))
+    set_peer("south", :ok)
+    wait_for(10s, () => worker.stderr().contains("couldn't fill"))
+    wait(7s)
+    expect worker.stderr().count("couldn't fill") == 2
+
+    Peers.second = 400
+    set_disk_fault(:ok)
+    wait(5s)
+    expect later_reports(worker) == whole_report and end_run(worker) == 0
+  })
+}
+
+test "a trigger that joins a file loses nothing that has arrived" {
+  longer = "1970-01-01T00-01-39.000000Z_1970-01-01T00-01-45.000000Z.json"
+  Peers.second = 102
+  after_outage("--batch 100", worker => {
+    send_one_batch()
+    Peers.second = 110
+    Peers.trips.push(("north", 10_300))
+    wait(500ms)
+    is_stopped = each(false, true)
+    if not is_stopped {
+      // South comes back without the samples that it sent.
+      Peers.second = 300
+      Peers.south_replies_left = none
+      wait(10s)
+    }
+
+    count = if is_stopped { 100 } else { 600 }
+    expect end_run(worker) == 0 and event_names() == [longer]
+    expect sample_counts(longer) == [601, count]
+    expect (worker.stdout().cut_text("saved {longer}").1 else "").contains("south: {count} of 601")
+  })
+}
