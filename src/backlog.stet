@@ -10,20 +10,21 @@ pub spec fn Backlog.lacks(self, number: Int) -> Bool {
   @unfetched.has(number) and not @arrived.has(number)
 }
 
-// Returns the first run of numbers in `numbers` that a file lacks and that haven't arrived.
-pub fn Backlog.first_lacking(self, numbers: Span) -> Span? {
+// Returns the first run of numbers in `numbers` that a file lacks and that haven't arrived, leaving
+// out those in `skipped`.
+pub fn Backlog.first_lacking(self, numbers: Span, skipped: Spans = Spans.new()) -> Span? {
   claim if result is some(run) {
     numbers.start <= run.start < run.end <= numbers.end
-      and every number in run.start..run.end { @lacks(number) }
+      and every number in run.start..run.end { @lacks(number) and not skipped.has(number) }
   }
 
   claim every number in numbers.start..numbers.end {
-    if @lacks(number) { result is some(run) and run.start <= number }
+    if @lacks(number) and not skipped.has(number) { result is some(run) and run.start <= number }
   }
 
   for at in @unfetched.count_below(numbers.start)..@unfetched.list.size {
     shared = @unfetched.list[at].clipped(numbers) else break
-    if @arrived.first_missing(shared) is some(run) { return run }
+    if skipped.first_outside(shared, @arrived) is some(run) { return run }
   }
 
   none

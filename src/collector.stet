@@ -6,10 +6,13 @@ import ./agenda { Agenda, OpenEvent }
 import ./backlog { Backlog }
 import ./event { Event, Logger, Name, Outline, Recording, Trigger }
 import ./protocol { Reply, Request }
+import ./retries { Retries, Setback }
+import ./spans { Spans }
 import ./timeline { Bound, Margins, Span, Time, Window }
 import ./track { Sample, Track }
 
 const longest_unlogged_window = 10m
+const no_samples = Span { start: 0, end: 0 }
 
 // `busiest` is the logger with the most triggers in it.
 pub data LongEvent { since: Time, busiest: Name }
@@ -20,6 +23,7 @@ type Source {
   // The samples of all the open events.
   track: Track = Track.new(),
   backlog: Backlog = Backlog {},
+  retries: Retries = Retries.new(),
   // What the logger had when it last answered.
   memory: Span = Span { start: 0, end: 0 },
   // Every trip before this sample has been heard of.
@@ -63,6 +67,7 @@ pub type Collector {
           ..(old @sources)[i],
           track: source.track,
           backlog: source.backlog,
+          retries: source.retries,
           tried_at: source.tried_at,
         })
       }
@@ -122,32 +127,40 @@ fn Source.first_wanted(self, window: Window) -> Span? {
   @track.first_missing(Span { ..numbers, start: max(numbers.start, @memory.start) })
 }
 
-pub fn Collector.next_request(self, logger: Int) -> Request {
+pub fn Collector.next_request(self, logger: Int, now: MonotonicTime) -> Request {
   claim 0 <= logger < @sources.size
-
-  // A ring overwrites its oldest sample first, so no wanted sample is older than those asked for.
-  claim every number: Int {
-    if @sources[logger].is_wanted(number, @agenda) {
-      result.wanted.start < result.wanted.end and result.wanted.start <= number
-    }
-  }
-
-  // Nothing is asked for that isn't wanted.
-  claim every number in result.wanted.start..result.wanted.end {
-    @sources[logger].is_wanted(number, @agenda)
-  }
-
+  claim @sources[logger].may_be_asked_for(result.wanted, @agenda)
   claim result.trips_from == @sources[logger].trips_from
 
   @check_position(logger)
-  Request { wanted: @sources[logger].next_wanted(@agenda), trips_from: @sources[logger].trips_from }
+  source = @sources[logger]
+  Request { wanted: source.next_wanted(@agenda, now), trips_from: source.trips_from }
 }
 
-fn Source.next_wanted(self, agenda: Agenda) -> Span {
+spec fn Source.may_be_asked_for(self, asked: Span, agenda: Agenda) -> Bool {
+  // Nothing is asked for that isn't wanted.
+  (every number in asked.start..asked.end { @is_wanted(number, agenda) })
+    and if @retries.is_in_doubt {
+      asked.start == asked.end
+    } else {
+      // A ring overwrites its oldest sample first, so no wanted sample is older than those asked
+      // for, unless one or the other is stuck.
+      every number: Int {
+        if @is_wanted(number, agenda) and not @retries.stuck.has(number) {
+          asked.start < asked.end and (asked.start <= number or @retries.stuck.has(asked.start))
+        }
+      }
+    }
+}
+
+fn Source.next_wanted(self, agenda: Agenda, now: MonotonicTime) -> Span {
+  claim @may_be_asked_for(result, agenda)
+
+  if @retries.is_in_doubt { return no_samples }
+  if @due_retry(now) is some(run) { return run }
   for_event = @first_for_event(agenda)
-  for_file = @first_lacking(timeline.all_numbers) else {
-    return for_event else Span { start: 0, end: 0 }
-  }
+  for_file =
+    @first_lacking(timeline.all_numbers, @retries.stuck) else return for_event else no_samples
 
   // An event's request stops short of a file's range, so as not to fail for its sake.
   for_event?.clipped(Span { start: 0, end: for_file.start }) else for_file
@@ -155,16 +168,17 @@ fn Source.next_wanted(self, agenda: Agenda) -> Span {
 
 fn Source.first_for_event(self, agenda: Agenda) -> Span? {
   for open in agenda.events {
-    if @first_wanted(open.window) is some(wanted) { return wanted }
+    numbers = open.window.numbers(@logger.period).clipped(@not_overwritten()) else continue
+    if @retries.stuck.first_outside(numbers, @track) is some(wanted) { return wanted }
   }
 
   none
 }
 
 // Whether the logger is known to have a wanted sample, so that there's no reason to pause.
-pub fn Collector.has_backlog(self, logger: Int) -> Bool {
+pub fn Collector.has_backlog(self, logger: Int, now: MonotonicTime) -> Bool {
   @check_position(logger)
-  wanted = @sources[logger].next_wanted(@agenda)
+  wanted = @sources[logger].next_wanted(@agenda, now)
   wanted.size() > 0 and wanted.start < @sources[logger].memory.end
 }
 
@@ -272,6 +286,7 @@ fn Source.receive(edit self, reply: Reply, agenda: Agenda, now: MonotonicTime) {
   is_filling = @backlog.receive(reply.track)
   if is_filling or @track.samples.size > held_before { @delivered_at = now }
   @memory = reply.memory
+  @review_retries(reply.track, now)
 
   // If the logger's clock was set back, its trips since then are below `trips_from`, so it's asked
   // for all of them. Hearing of a trip twice does no harm.

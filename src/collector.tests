@@ -30,27 +30,30 @@ fn Collector.hear(
   @receive(logger, reply, Clock.monotonic())
 }
 
+fn Collector.wanted(self, logger: Int) -> Span { @next_request(logger, Clock.monotonic()).wanted }
+
 test "with no trigger, a logger is only asked for new trips" {
   var collector = new_collector()
   collector.hear(north, span(50, 100))
-  expect collector.next_request(north) == Request { wanted: span(0, 0), trips_from: 100 }
-  expect not collector.has_backlog(north)
+  expect collector.next_request(north, Clock.monotonic())
+    == Request { wanted: span(0, 0), trips_from: 100 }
+  expect not collector.has_backlog(north, Clock.monotonic())
 }
 
 test "one logger's trip is fetched from all of them, even one that has never answered" {
   var collector = new_collector()
   collector.hear(north, span(50, 101), trips: [100])
-  expect collector.next_request(north).wanted == span(96, 107)
-  expect collector.next_request(south).wanted == span(48, 54)
+  expect collector.wanted(north) == span(96, 107)
+  expect collector.wanted(south) == span(48, 54)
 }
 
 test "trailing samples are wanted, but aren't a backlog until they've been taken" {
   var collector = new_collector()
   collector.hear(north, span(50, 101), trips: [100])
-  expect collector.has_backlog(north)
+  expect collector.has_backlog(north, Clock.monotonic())
   collector.hear(north, span(50, 101), sent: span(96, 101))
-  expect collector.next_request(north).wanted == span(101, 107)
-  expect not collector.has_backlog(north)
+  expect collector.wanted(north) == span(101, 107)
+  expect not collector.has_backlog(north, Clock.monotonic())
 }
 
 test "a late trigger's older samples go first, apart from those that are overwritten" {
@@ -58,11 +61,11 @@ test "a late trigger's older samples go first, apart from those that are overwri
   collector.hear(north, span(50, 101), trips: [100])
   collector.hear(north, span(50, 101), sent: span(96, 99))
   collector.hear(south, span(0, 51), trips: [52, 92])
-  expect collector.next_request(north).wanted == span(50, 59)
+  expect collector.wanted(north) == span(50, 59)
   collector.hear(north, span(59, 110))
-  expect collector.next_request(north).wanted == span(88, 96)
+  expect collector.wanted(north) == span(88, 96)
   collector.hear(north, span(59, 110), sent: span(88, 96))
-  expect collector.next_request(north).wanted == span(99, 107)
+  expect collector.wanted(north) == span(99, 107)
 }
 
 test "samples outside every window aren't kept" {
@@ -75,7 +78,7 @@ test "a logger whose clock was set back is asked for all its trips" {
   var collector = new_collector()
   collector.hear(north, span(5000, 5050))
   collector.hear(north, span(100, 105))
-  expect collector.next_request(north).trips_from == 0
+  expect collector.next_request(north, Clock.monotonic()).trips_from == 0
 }
 
 // Both loggers are asked until then, and send nothing.
@@ -228,7 +231,7 @@ test "files and open events share one order" {
   for first in [120, 40, 60] { _ = collector.find_file(first, first + 10) }
   collector.hear(north, span(65, 200), trips: [100])
   for wanted in [span(65, 71), span(96, 107), span(120, 131), span(0, 0)] {
-    expect collector.next_request(north).wanted == wanted
+    expect collector.wanted(north) == wanted
     collector.hear(north, span(65, 200), sent: wanted)
   }
 }
@@ -238,7 +241,7 @@ test "a file's range isn't wanted from a logger whose period has changed" {
   gaps = [Gap { numbers: span(0, 3), reason: :unfetched }]
   shortfalls = [Shortfall { logger: Logger { name: "north", period: 500_000 }, gaps }]
   collector.note_file(Outline { window: Window { first: 0, last: 1_000_000 }, shortfalls })
-  expect collector.next_request(north).wanted == span(0, 0) and collector.unfilled == []
+  expect collector.wanted(north) == span(0, 0) and collector.unfilled == []
 }
 
 test "a file is due once one logger has finished with it, and those with samples go first" {
@@ -278,7 +281,49 @@ test "what has arrived for a file is kept for the one that replaces it" {
   _ = collector.find_file(60, 70)
   collector.hear(north, span(0, 200), sent: span(60, 65))
   longer = collector.find_file(60, 80)
-  expect collector.next_request(north).wanted == span(65, 81)
+  expect collector.wanted(north) == span(65, 81)
   expect collector.fills_during(timeline.all_time) == [longer]
   expect collector.fill_for(longer).recordings[north].track == track_of([60, 61, 62, 63, 64])
+}
+
+// North's next request fails, and then it answers one for no samples.
+fn Collector.fail_once(edit self) -> Span {
+  asked = @wanted(north)
+  expect @note_failure(north, asked, 0s) is not none and @wanted(north) == span(0, 0)
+  @hear(north, span(0, 200))
+  asked
+}
+
+test "a range keeps its place until it has failed three times, and then takes turns" {
+  var collector = new_collector()
+  for first in [40, 60] { _ = collector.find_file(first, first + 9) }
+  collector.hear(north, span(0, 200), trips: [100])
+  for first in [40, 40, 40, 60, 60, 60] { expect collector.fail_once() == span(first, first + 10) }
+  expect collector.wanted(north) == span(96, 107)
+
+  for wanted in [span(40, 50), span(60, 70), span(40, 45), span(45, 50), span(60, 65)] {
+    _ = tasks.sleep(2s)
+    expect collector.fail_once() == wanted and collector.wanted(north) == span(96, 107)
+  }
+}
+
+test "an open event that overlaps a stuck range is fetched on both sides of it" {
+  var collector = new_collector()
+  _ = collector.find_file(99, 101)
+  collector.hear(north, span(0, 200), trips: [100])
+  expect collector.wanted(north) == span(96, 99)
+  expect collector.note_failure(north, span(96, 99), 0s) is none
+  collector.hear(north, span(0, 200), sent: span(96, 99))
+  for _ in 0..3 { expect collector.fail_once() == span(99, 102) }
+  expect collector.wanted(north) == span(102, 107)
+}
+
+test "the part before a stuck range is due, though the logger goes on sending later events" {
+  var collector = new_collector()
+  file = collector.find_file(60, 70)
+  collector.hear(north, span(0, 200), trips: [100], sent: span(60, 65))
+  for _ in 0..3 { _ = collector.fail_once() }
+  expect collector.due_after(0s) == [] and collector.due_after(29s) == []
+  collector.hear(north, span(0, 200), sent: span(96, 97))
+  expect collector.due_after(1s) == [file]
 }

@@ -31,8 +31,8 @@ fn Collector.count_unfilled_before(self, window: Window) -> Int {
 }
 
 // Returns the oldest run of these samples that a file lacks and the logger may still send.
-fn Source.first_lacking(self, numbers: Span) -> Span? {
-  @backlog.first_lacking(try numbers.clipped(@not_overwritten()))
+fn Source.first_lacking(self, numbers: Span, skipped: Spans = Spans.new()) -> Span? {
+  @backlog.first_lacking(try numbers.clipped(@not_overwritten()), skipped)
 }
 
 fn Source.not_overwritten(self) -> Span { Span { ..timeline.all_numbers, start: @memory.start } }
@@ -72,14 +72,16 @@ pub fn Collector.due_fills(edit self, now: MonotonicTime) -> List<Window> {
 }
 
 // The logger has news for the file, and either that's all of it, or no more has come since
-// `quiet_since`.
+// `quiet_since`. The rest of a stuck range isn't on its way, whatever else the logger sends.
 fn Source.is_due(
   self,
   file: Window,
   noticed_at: MonotonicTime,
   quiet_since: MonotonicTime,
 ) -> Bool {
-  @has_news(file) and (not @is_awaited_by(file) or max(noticed_at, @delivered_at) <= quiet_since)
+  is_sending =
+    @delivered_at > quiet_since and not @retries.stuck.overlaps(file.numbers(@logger.period))
+  @has_news(file) and (not @is_awaited_by(file) or (noticed_at <= quiet_since and not is_sending))
 }
 
 // Returns the windows of the files that overlap this one and have anything new, ready or not.
@@ -120,4 +122,29 @@ pub fn Collector.postpone_fill(edit self, file: Window, until: MonotonicTime) {
 
   at = @count_unfilled_before(file)
   if at < @unfilled.size and @unfilled[at].window == file { @unfilled[at].retry_at = until }
+}
+
+// Notes that a request failed after `took`. Returns none unless it was for a file's range.
+pub fn Collector.note_failure(edit self, logger: Int, asked: Span, took: Duration) -> Setback? {
+  @check_position(logger)
+  edit source = @sources[logger]
+  if source.first_lacking(asked) != asked { return none }
+  source.retries.note_failure(asked, took)
+}
+
+fn Source.review_retries(edit self, sent: Track, now: MonotonicTime) {
+  claim identical(self, Source { ..old self, retries: @retries })
+
+  var retries = @retries
+  retries.note_answer(sent, now)
+  retries.drop_stuck(span => @first_lacking(span) is none)
+  @retries = retries
+}
+
+fn Source.due_retry(self, now: MonotonicTime) -> Span? {
+  for span in @retries.due(now) {
+    if @first_lacking(span) is some(run) and run.start < @memory.end { return run }
+  }
+
+  none
 }

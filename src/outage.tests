@@ -182,3 +182,46 @@ test "a trigger that joins a file loses nothing that has arrived" {
     expect (worker.stdout().cut_text("saved {longer}").1 else "").contains("south: {count} of 601")
   })
 }
+
+test "a range that keeps failing holds up neither trips nor later events" {
+  Peers.unreadable = (10_000, 10_000)
+  Peers.unreadable_delay_ms = each(0, 60_000)
+  after_outage(each("", "--batch 100"), worker => {
+    set_peer("south", :ok)
+    wait(each(0s, 5s))
+    Peers.second = 120
+    Peers.trips.push(("south", 11_500))
+    wait_for(15s, () => event_names().has(later_name))
+    expect sample_counts(later_name) == [301, 301]
+
+    // In the end, only the unreadable sample is missing.
+    wait(80s)
+    expect missing_from_south(first_name)
+      == [Range { first: 10_000, last: 10_000, reason: "unfetched" }]
+    expect worker.stderr().count("south") == 3 and worker.stderr().count("keeps failing") == 1
+
+    Peers.second = 400
+    wait(5s)
+    expect missing_from_south(first_name)
+      == [Range { first: 10_000, last: 10_000, reason: "overwritten" }]
+  })
+}
+
+test "a range that kept failing is fetched once it can be read" {
+  Peers.unreadable = (0, 20_000)
+  after_outage("", worker => {
+    set_peer("south", :ok)
+    wait(20s)
+
+    // An open event's requests fail too, and the tries still aren't each logged.
+    Peers.second = 120
+    Peers.trips.push(("north", 11_500))
+    wait(40s)
+    expect sample_counts(later_name) == [301, 0] and worker.stderr().count("south") == 5
+    expect starts_asked_of("south").size < 70
+
+    Peers.unreadable = none
+    wait(3s)
+    expect sample_counts(first_name) == [301, 301] and sample_counts(later_name) == [301, 301]
+  })
+}

@@ -1,5 +1,6 @@
 // A set of sample numbers, kept as ranges.
 import ./timeline { Span }
+import ./track { Track }
 
 pub type Spans { pub readonly list: List<Span> = [] }
   claim every span in @list { span.start < span.end }
@@ -41,6 +42,36 @@ pub fn Spans.covers(self, number: Int) -> Bool {
   @first_from(number) is some(span) and span.start <= number
 }
 
+pub fn Spans.overlaps(self, numbers: Span) -> Bool {
+  @first_from(numbers.start)?.clipped(numbers) is not none
+}
+
+// Returns the first run of `numbers` that are neither in this set nor held.
+pub fn Spans.first_outside(self, numbers: Span, held: Track) -> Span? {
+  claim if result is some(run) {
+    numbers.start <= run.start < run.end <= numbers.end
+      and every number in run.start..run.end { not @has(number) and not held.has(number) }
+  }
+
+  claim every number in numbers.start..numbers.end {
+    @has(number) or held.has(number) or (result is some(run) and run.start <= number)
+  }
+
+  var start = numbers.start
+  while start < numbers.end and held.first_missing(Span { ..numbers, start }) is some(run) {
+    invariant numbers.start <= start
+    invariant every number in numbers.start..min(start, numbers.end) {
+      @has(number) or held.has(number)
+    }
+
+    next = @first_from(run.start) else return run
+    if next.start > run.start { return Span { ..run, end: min(run.end, next.start) } }
+    start = next.end
+  }
+
+  none
+}
+
 // Adds a range, in place of any that it overlaps.
 pub fn Spans.put(edit self, numbers: Span) {
   if numbers.size() == 0 { return }
@@ -58,4 +89,8 @@ pub fn Spans.remove(edit self, numbers: Span) {
   from = @count_below(numbers.start)
   to = @list.partition_point(span => span.start < numbers.end)
   @list.remove_range(from, to)
+}
+
+pub fn Spans.filter(self, is_kept: fn(Span) -> Bool) -> Spans {
+  Spans { list: @list.filter(is_kept) }
 }

@@ -22,6 +22,10 @@ pub shared type StillBridge {
   pub trips: List<(Text, Int)> = [("north", 10_000)],
   // South answers only with an error once it has sent this many replies with samples.
   pub south_replies_left: Int? = none,
+  // South's readings from the first of these to the second are null. A reply with one takes this
+  // long.
+  pub unreadable: (Int, Int)? = none,
+  pub unreadable_delay_ms: Int = 0,
   // Each request that was answered: its logger, and the numbers that it asked for from and to.
   pub answered: List<(Text, Int, Int)> = [],
 }
@@ -54,6 +58,13 @@ pub StillBridge is Peers {
       .put("trips", trips)
       .put("samples", samples)
       .finish()
+    if request.peer == "south"
+        and @unreadable is some((first, last))
+        and max(from, first) < min(to, last + 1) {
+      broken = body.replace(`"microstrain":`, `"microstrain":null,"was":`)
+      return FakeResponse { body: broken, delay_ms: @unreadable_delay_ms }
+    }
+
     FakeResponse { body }
   }
 }

@@ -10,7 +10,7 @@ import ./config { Link, Options }
 import ./event { Event, Outline }
 import ./protocol
 import ./report
-import ./timeline { Margins, Window }
+import ./timeline { Margins, Span, Window }
 
 // The pauses between tries stay short, because a logger goes on overwriting while it's out of
 // reach.
@@ -27,6 +27,7 @@ shared port State = Collector {
   has_backlog,
   receive,
   note_try,
+  note_failure,
   new_long_events,
   close_finished,
   close_all,
@@ -112,40 +113,62 @@ fn follow(at: Int, link: Link, options: Options) {
   claim before protocol.ask(client, period, request, _) {
     identical(client, link.client)
       and period == link.logger.period
-      and last State.next_request(at) returned request
+      and last State.next_request(at, _) returned request
   }
 
   claim before State.receive(logger, reply, _) { logger == at and last protocol.ask returned reply }
   claim after protocol.ask(_, _, _, _) returned reply { State.receive(at, reply) called }
   claim before State.note_try(logger, _) { logger == at }
+  claim before State.note_failure(logger, _, _) { logger == at }
 
   name = link.logger.name
-  var failures = 0
+  var failures = 0, is_failing = false
   while not tasks.is_canceled() {
-    request = State.next_request(at)
     asked_at = Clock.monotonic()
+    request = State.next_request(at, asked_at)
     reply = protocol.ask(link.client, link.logger.period, request, options.batch) catch e {
       if tasks.is_canceled() { return }
-      if failures == 0 {
-        Log.line("{name} failed, and will be tried again: {e.message}")
+      match State.note_failure(at, request.wanted, Clock.monotonic() - asked_at) {
+        none => {
+          if not is_failing {
+            Log.line("{name} failed, and will be tried again: {e.message}")
+          }
+
+          is_failing = true
+          State.note_try(at, asked_at)
+        }
+        // The next request shows whether the logger is at fault, or just this range.
+        some(:doubtful) => {}
+        some(:first_stuck) => {
+          Span { start, end } = request.wanted
+          Log.line("{name} keeps failing to send {start} to {end - 1}: {e.message}")
+        }
+        // There may be many such ranges, and a pause for each would hold up the later events.
+        some(:more_stuck) => continue
       }
 
-      State.note_try(at, asked_at)
       failures += 1
       _ = tasks.sleep(backoff.delay_after(failures, first_retry_delay, longest_retry_delay))
       continue
     }
 
-    if failures > 0 { Log.line("{name} is answering again") }
     failures = 0
     State.receive(at, reply, Clock.monotonic())
-    if not State.has_backlog(at) { State.note_try(at, asked_at) }
+    has_backlog = State.has_backlog(at, Clock.monotonic())
+    if not has_backlog { State.note_try(at, asked_at) }
+
+    // A logger that only answers when it's asked for no samples hasn't recovered.
+    if is_failing and not (has_backlog and reply.track.samples.is_empty()) {
+      Log.line("{name} is answering again")
+      is_failing = false
+    }
+
     if not reply.trips.is_empty() {
       log_long_events()
       samples_wanted.wake_all()
     }
 
-    _ = samples_wanted.wait_until(options.poll, () => State.has_backlog(at))
+    _ = samples_wanted.wait_until(options.poll, () => State.has_backlog(at, Clock.monotonic()))
   }
 }
 
