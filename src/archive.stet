@@ -17,14 +17,14 @@ pub data Stored { name: Text, event: Event, replaced: List<Text>, outcome: Outco
 // A file that's filled is rewritten with the same window and triggers.
 pub type Outcome = saved | filled | unchanged
 
-data Entry { name: Text, window: Window }
+pub data Entry { name: Text, window: Window }
 
 // The folder as it was listed for one batch of saves, which keep the list up to date. It has every
 // event's file. One that a save failed to write or to remove may be there, so it's listed too. One
 // that has gone is dropped when a save finds that out.
 pub type Archive {
-  folder: Path,
-  entries: List<Entry>,
+  pub readonly folder: Path,
+  pub readonly entries: List<Entry>,
   ledger: Ledger,
   // A write that failed may have changed the file without reaching the disk, and wasn't reported.
   // So it's done again, even if the file looks finished. These are events' windows and files'

@@ -148,3 +148,13 @@ fn Source.due_retry(self, now: MonotonicTime) -> Span? {
 
   none
 }
+
+// Returns the time of the oldest sample that any logger has said it has, or 0 if none has answered.
+pub fn Collector.held_since(self) -> Time {
+  times = @sources.filter_map(source => {
+    if source.memory.end == 0 { return none }
+    Time.of(try source.memory.start.checked_mul(source.logger.period))
+  })
+
+  times.min() else 0
+}

@@ -2,13 +2,15 @@
 // that an outage left unfinished are filled. A trigger's window runs from 1 s before it to 2 s
 // after.
 import server/scenarios {
-  DiskFault, HostProcess, Peers, read_file, set_disk_fault, set_peer, wait, wait_for,
+  DiskFault, HostProcess, Peers, read_file, remove_file, write_file, set_disk_fault, set_peer, wait,
+  wait_for,
 }
+import sim
 import ./bridge { Range }
 import ./main
 import ./still_bridge {
-  StillBridge, end_run, event_names, first_name, list_loggers, move_all_away, read_event, run_once,
-  sample_counts, start_run, whole_report,
+  StillBridge, end_run, event_names, first_name, list_loggers, move_all_away, names_in, read_event,
+  run_once, sample_counts, start_run, whole_report,
 }
 
 with scenarios, Peers = StillBridge { kept: 20_000 }
@@ -223,5 +225,116 @@ test "a range that kept failing is fetched once it can be read" {
     Peers.unreadable = none
     wait(3s)
     expect sample_counts(first_name) == [301, 301] and sample_counts(later_name) == [301, 301]
+  })
+}
+
+// An earlier run is stopped at 101 s, without 10101 to 10200. Then no logger lists its trip.
+fn leave_unfinished() {
+  Peers.second = 101
+  _ = run_once()
+  expect sample_counts(first_name) == [201, 201]
+  Peers.second = 110
+  Peers.trips = []
+}
+
+fn hidden_names() -> List<Text> { names_in("events").filter(name => name.starts_with(".")) }
+
+test "an earlier run's file is filled, without waiting for every logger" {
+  on_bridge(() => {
+    leave_unfinished()
+    match each("kept", "lost", "damaged") {
+      "lost" => for name in hidden_names() { remove_file("events/{name}") }
+      "damaged" => for name in hidden_names() { write_file("events/{name}", "damaged") }
+      else => {}
+    }
+
+    if each(true, false) {
+      set_peer("south", :stall)
+    } else {
+      list = read_file("loggers.json") else panic("the loggers are listed")
+      write_file("loggers.json", list.replace("10000\}]", "5000\}]"))
+    }
+
+    worker = start_run("--patience 3s")
+    wait(1s)
+    report = """
+      filled {first_name}
+        north: 301 of 301 samples
+        south: 201 of 301 samples
+          unfetched: 10101 to 10200 (1970-01-01T00:01:41.010Z to 1970-01-01T00:01:42.000Z)
+
+      """
+    expect worker.stdout() == report
+    wait(10s)
+    expect end_run(worker) == 0 and worker.stdout() == report
+  })
+}
+
+test "an earlier run's ranges go ahead of a later trip from the first request" {
+  on_bridge(() => {
+    leave_unfinished()
+    Peers.trips = [("south", 10_600)]
+    Peers.answered = []
+    _ = run_once()
+    expect starts_asked_of("north") == [10_101, 10_500]
+      and starts_asked_of("south") == [10_101, 10_500]
+  })
+}
+
+test "a file that's put back is filled from the next start, even over its filled version" {
+  on_bridge(() => {
+    leave_unfinished()
+    unfinished = read_file("events/{first_name}") else panic("it was saved")
+    if each(true, false) { move_all_away() }
+    _ = run_once()
+    write_file("events/{first_name}", unfinished)
+    expect run_once().stdout() == whole_report
+  })
+}
+
+test "a damaged file isn't filled, and is left alone" {
+  on_bridge(() => {
+    leave_unfinished()
+    damaged = (read_file("events/{first_name}") else panic("it was saved"))[..1000]
+    write_file("events/{first_name}", damaged)
+    expect run_once().stdout() == "" and read_file("events/{first_name}") == damaged
+  })
+}
+
+test "whatever fails, a fill keeps what was saved, and the next run finishes it" {
+  set_time_limit(120s)
+  on_bridge(() => {
+    leave_unfinished()
+    earlier = read_event("events/{first_name}")
+    simulate(() => {
+      worker = start_run()
+      wait(400ms)
+      expect end_run(worker) is not none
+    })
+
+    for at, account in read_event("events/{first_name}").loggers {
+      expect account.samples.starts_with(earlier.loggers[at].samples)
+    }
+
+    _ = run_once()
+    expect event_names() == [first_name] and sample_counts(first_name) == [301, 301]
+  })
+}
+
+test "a file that's moved away at any point of a fill doesn't come back" {
+  set_time_limit(120s)
+  on_bridge(() => {
+    leave_unfinished()
+    operation = each(1..=90)
+    (worker, moved) =
+      sim.pause_at_file_operation(operation, 1m, () => run_once(), _ => move_all_away())
+    if operation == 90 { expect moved is none }  // So no operation was left out.
+
+    expect event_names().is_empty() == (moved is not none)
+      and not worker.stderr().contains("couldn't")
+    if worker.stdout() != "" {
+      expect read_event("{if moved is none { "events" } else { "archive" }}/{first_name}")
+        .is_whole()
+    }
   })
 }

@@ -10,6 +10,7 @@ import ./config { Link, Options }
 import ./event { Event, Outline }
 import ./protocol
 import ./report
+import ./survey { Survey }
 import ./timeline { Margins, Span, Window }
 
 // The pauses between tries stay short, because a logger goes on overwriting while it's out of
@@ -19,6 +20,10 @@ const longest_retry_delay = 2s
 
 const save_retry_delay = 5s
 const print_timeout = 5s
+
+// This is long enough to find every range in a small folder, so that even the first requests are in
+// order. It's too short to matter to a new event.
+const survey_head_start = 100ms
 
 const samples_wanted = tasks.Notify.new()
 
@@ -36,6 +41,7 @@ shared port State = Collector {
   fills_during,
   fill_for,
   postpone_fill,
+  held_since,
 }
 
 // Collects events until the task is canceled, and then saves the open ones and the fills as they
@@ -60,13 +66,18 @@ fn collect(links: [Link], edit saved: Archive, options: Options) -> Int {
   claim after State.close_finished(_) returned closed { are_stored_or_reported(closed) }
   claim after State.close_all() returned closed { are_stored_or_reported(closed) }
 
+  var survey = Survey.new(saved)
+  _ = tasks.within(survey_head_start, () => {
+    while look(edit survey) {}
+  })
+
   (waiting, _) = tasks.all(
-    () => save_events(edit saved, options.poll),
+    () => save_events(edit saved, edit survey, options.poll),
     () => tasks.each_index(links.size, at => follow(at, links[at], options)),
   )
 
-  lost = save(edit saved, waiting + State.close_all())
-  _ = print(fill_each(edit saved, State.fills_during(timeline.all_time)))
+  lost = save(edit saved, edit survey, waiting + State.close_all())
+  _ = print(fill_each(edit saved, edit survey, State.fills_during(timeline.all_time)))
   lost_fills = State.fills_during(timeline.all_time).map(file => State.fill_for(file))
 
   // Even with nothing to save, an earlier batch may have failed to update the ledger.
@@ -182,41 +193,53 @@ fn log_long_events() {
 
 // Saves events as they finish, until the task is canceled. Returns those that are waiting for the
 // disk to work again.
-fn save_events(edit saved: Archive, poll: Duration) -> List<Event> {
+fn save_events(edit saved: Archive, edit survey: Survey, poll: Duration) -> List<Event> {
   claim after State.close_finished(_) returned closed { are_stored_or_in(closed, result) }
 
   var waiting = List<Event>()
-  while catch_up(edit saved, if waiting.is_empty() { poll } else { save_retry_delay }) {
+  while catch_up(
+    edit saved,
+    edit survey,
+    if waiting.is_empty() { poll } else { save_retry_delay },
+  ) {
     waiting.append(State.close_finished(Clock.monotonic()))
-    waiting = save(edit saved, waiting)
+    waiting = save(edit saved, edit survey, waiting)
   }
 
   waiting
 }
 
-// Spends the pause between saves on the files that are due to be filled. There may be thousands, so
-// those that don't fit wait for the next pause. Returns false if the task is canceled.
-fn catch_up(edit saved: Archive, pause: Duration) -> Bool {
+// Spends the pause between saves on the files that are due to be filled, and on the survey. Either
+// may take minutes, so they take turns, and what doesn't fit waits for the next pause. Returns
+// false if the task is canceled.
+fn catch_up(edit saved: Archive, edit survey: Survey, pause: Duration) -> Bool {
   until = Clock.monotonic() + pause
-  var reports = ""
-  for file in State.due_fills(Clock.monotonic()) {
-    reports.add(fill(edit saved, file))
-    if Clock.monotonic() >= until or tasks.is_canceled() { break }
+  var reports = "", due = State.due_fills(Clock.monotonic()).reversed()
+  loop {
+    if due.pop() is some(file) { reports.add(fill(edit saved, edit survey, file)) }
+    is_done = not look(edit survey) and due.is_empty()
+    if is_done or Clock.monotonic() >= until or tasks.is_canceled() { break }
   }
 
   _ = print(reports)
   tasks.sleep(max(until - Clock.monotonic(), 0s)) is :woke
 }
 
-fn fill_each(edit saved: Archive, files: [Window]) -> Text {
+// Looks for unfetched ranges in one more file. Returns false if there was none to look at.
+fn look(edit survey: Survey) -> Bool {
+  note_file(survey.next(State.held_since()) else return false)
+  true
+}
+
+fn fill_each(edit saved: Archive, edit survey: Survey, files: [Window]) -> Text {
   var reports = ""
-  for file in files { reports.add(fill(edit saved, file)) }
+  for file in files { reports.add(fill(edit saved, edit survey, file)) }
   reports
 }
 
 // Writes what has arrived for a file, and returns the report. If that fails, the collector keeps
 // it.
-fn fill(edit saved: Archive, file: Window) -> Text {
+fn fill(edit saved: Archive, edit survey: Survey, file: Window) -> Text {
   claim before Archive.fill(_, arrived) { last State.fill_for(file) returned arrived }
   claim before State.note_file(_) { Archive.fill returned _ }
 
@@ -232,8 +255,14 @@ fn fill(edit saved: Archive, file: Window) -> Text {
     return ""
   }
 
-  note_file(filled.event.outline())
+  note_stored(edit survey, filled)
   report.saved(filled)
+}
+
+fn note_stored(edit survey: Survey, stored: Stored) {
+  outline = stored.event.outline()
+  note_file(outline)
+  survey.note_stored(outline)
 }
 
 fn note_file(file: Outline) {
@@ -242,7 +271,7 @@ fn note_file(file: Outline) {
 }
 
 // Returns the events that couldn't be saved.
-fn save(edit saved: Archive, take events: List<Event>) -> List<Event> {
+fn save(edit saved: Archive, edit survey: Survey, take events: List<Event>) -> List<Event> {
   claim are_stored_or_in(old events, result)
 
   // The folder may hold years of events, so it's listed once, however many are saved or fail.
@@ -256,7 +285,7 @@ fn save(edit saved: Archive, take events: List<Event>) -> List<Event> {
 
   var reports = "", unsaved = List<Event>()
   for each in take events {
-    reports.add(fill_each(edit saved, fills_ahead_of(each)))
+    reports.add(fill_each(edit saved, edit survey, fills_ahead_of(each)))
     stored = store(edit saved, each) catch e {
       Log.line("couldn't save the event from {timeline.moment(each.window.first)}: {e}")
       unsaved.push(each)
@@ -264,7 +293,7 @@ fn save(edit saved: Archive, take events: List<Event>) -> List<Event> {
     }
 
     file = stored else continue
-    note_file(file.event.outline())
+    note_stored(edit survey, file)
     reports.add(report.saved(file))
   }
 
