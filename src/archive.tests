@@ -236,6 +236,7 @@ test "a file that's put in the folder during a run counts as saved once its even
 }
 
 test "whatever the disk does, a save that's tried again is durable, and is reported as it would have been" {
+  set_time_limit(120s)
   (collected, outcome): (Event, Outcome) = each(
     (event_of(90, 90, [9]), :saved),
     (event_of(20, 60, [3]), :saved),

@@ -2,9 +2,9 @@
 // triggers. The ledger's file has a line for each change, with a checksum, so that damage can't
 // make up a trigger.
 import cores
-import crc
 import io
 import json { Json }
+import ./checked_line
 import ./event { Trigger }
 import ./event_file
 
@@ -159,15 +159,8 @@ fn Ledger.apply(edit self, change: Change) {
   @is_needed = true
 }
 
-fn encode(change: Change) -> Text {
-  body = json.encode(change)
-  "{checksum(body)} {body}\n"
-}
+fn encode(change: Change) -> Text { checked_line.encode(json.encode(change)) }
 
 fn decode(line: [u8]) -> Change? {
-  (sum, some(body)) = line.cut(' ') else return none
-  if sum != checksum(body).bytes { return none }
-  json.decode_saved<Change>(body) catch _ { none }
+  json.decode_saved<Change>(try checked_line.decode(line)) catch _ { none }
 }
-
-fn checksum(body: [u8]) -> Text { Int(crc.crc32(0, body)).hex(8) }

@@ -242,6 +242,7 @@ fn hidden_names() -> List<Text> { names_in("events").filter(name => name.starts_
 test "an earlier run's file is filled, without waiting for every logger" {
   on_bridge(() => {
     leave_unfinished()
+    expect hidden_names() == [".index", ".ledger"]
     match each("kept", "lost", "damaged") {
       "lost" => for name in hidden_names() { remove_file("events/{name}") }
       "damaged" => for name in hidden_names() { write_file("events/{name}", "damaged") }

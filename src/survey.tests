@@ -44,3 +44,41 @@ test "whatever the disk does, every range is found once it works again" {
   _ = tasks.sleep(5s)
   expect (found + survey.finish()).sorted() == [0, 1, 2]
 }
+
+fn run_survey() -> List<Int> {
+  var survey = new_survey()
+  found = survey.finish()
+  survey.write_index()
+  found
+}
+
+// Spoils a file in a way that its size and time don't show.
+fn spoil_unseen(name: Str) { Fs.files["events/{name}"][0] = '?' }
+
+test "a file is read once, and again when it has changed" {
+  name = save_file(1)
+  _ = save_file(2, is_held: true)
+  expect run_survey() == [1]
+  spoil_unseen(name)
+  expect run_survey() == [1]
+  _ = save_file(2)
+  expect run_survey() == [1, 2]
+}
+
+test "an index with a changed byte, or that's cut short, still leads to every range, and is mended" {
+  for number in 0..3 { _ = save_file(number, is_held: number == 1) }
+  _ = run_survey()
+  var contents = io.read("events/.index")
+  size = contents.size
+  at = each(0..size)
+  if each(true, false) { contents[at] ^= 1 } else { contents.truncate(at) }
+  io.save("events/.index", contents)
+  expect run_survey() == [0, 2] and io.read("events/.index").size == size
+}
+
+test "the index forgets the files that have gone" {
+  name = save_file(1)
+  _ = run_survey()
+  io.remove("events/{name}")
+  expect run_survey() == [] and not io.exists("events/.index")
+}

@@ -82,6 +82,7 @@ fn collect(links: [Link], edit saved: Archive, options: Options) -> Int {
 
   // Even with nothing to save, an earlier batch may have failed to update the ledger.
   tasks.uncanceled(forever, () => saved.end_batch())
+  write_index(edit survey)
   print_lost(edit saved, lost + lost_fills)
 }
 
@@ -222,6 +223,7 @@ fn catch_up(edit saved: Archive, edit survey: Survey, pause: Duration) -> Bool {
   }
 
   _ = print(reports)
+  write_index(edit survey)
   tasks.sleep(max(until - Clock.monotonic(), 0s)) is :woke
 }
 
@@ -262,8 +264,10 @@ fn fill(edit saved: Archive, edit survey: Survey, file: Window) -> Text {
 fn note_stored(edit survey: Survey, stored: Stored) {
   outline = stored.event.outline()
   note_file(outline)
-  survey.note_stored(outline)
+  tasks.uncanceled(forever, () => survey.note_stored(stored.name, outline))
 }
+
+fn write_index(edit survey: Survey) { tasks.uncanceled(forever, () => survey.write_index()) }
 
 fn note_file(file: Outline) {
   State.note_file(file)
