@@ -148,6 +148,20 @@ pub fn Archive.store(edit self, collected: Event) -> Stored? {
 }
 
 fn Archive.try_to_store(edit self, collected: Event) -> Stored {
+  claim before merge_and_save(_, listed, _, _) { listed == old @entries }
+  claim every entry in old @entries { @entries.has(entry) or remove(_, entry.name) returned _ }
+  claim if fails MovedFile { name } { fail_if_moved(_, name) failed MovedFile }
+  claim if succeeds {
+    @entries.has(Entry { name: result.name, window: result.event.window })
+  }
+
+  // An event is only added to a file that has just been read, if it overlaps no other.
+  claim before Archive.add_to(_, entry, earlier, _) {
+    load(old @folder, entry) returned earlier and every other in old @entries {
+      if other.window.overlaps(collected.window) { other == entry }
+    }
+  }
+
   if not @failed_saves.has(collected.window) and @only_file_of(collected.window) is some(entry) {
     earlier = load(@folder, entry)
     if earlier.has_window_and_triggers_of(collected) { return @add_to(entry, earlier, collected) }
@@ -170,6 +184,14 @@ fn Archive.only_file_of(self, window: Window) -> Entry? {
 // has been moved away or is damaged. It's safe to try this again after a failure.
 pub fn Archive.fill(edit self, arrived: Event) -> Stored? {
   claim never uses files except [load, Archive.add_to]
+  claim drafts.create never called
+  claim if succeeds and result is some(stored) { Archive.add_to returned stored }
+
+  // The file that has just been read gets all of the news for its loggers.
+  claim before Archive.add_to(_, entry, earlier, added) {
+    load(old @folder, entry) returned earlier and added.is_news_for(earlier, arrived)
+  }
+
   claim @folder == old @folder
 
   loop {
@@ -190,6 +212,8 @@ pub fn Archive.fill(edit self, arrived: Event) -> Stored? {
 }
 
 fn Archive.try_to_fill(edit self, entry: Entry, arrived: Event) -> Stored {
+  proved require entry.window.covers(arrived.window)
+
   earlier = load(@folder, entry)
   news = arrived.news_for(earlier)
   @add_to(entry, earlier, news)
@@ -204,7 +228,27 @@ fn Archive.latest_file_of(self, window: Window) -> Entry? {
 
 // Adds to a file that has just been read as `earlier`, and doesn't write it if nothing is new.
 fn Archive.add_to(edit self, entry: Entry, take earlier: Event, added: Event) -> Stored {
+  proved require earlier.window.covers(added.window)
+  proved require every trigger in added.triggers { earlier.triggers.has(trigger) }
   claim never uses files except [write, io.sync]
+  claim before write(used, written, merged, is_new, _) {
+    used == old @folder
+      and written == entry.name
+      and not is_new
+      and merged.is_filled_from(old earlier, added)
+  }
+
+  // It's rewritten, and called filled, just if there's news or the last try failed.
+  claim if succeeds {
+    result.name == entry.name
+      and if (old earlier).has_no_news_in(added) and not (old @failed_fills).has(entry.name) {
+        write never called and result.outcome is :unchanged and result.event == old earlier
+      } else {
+        write(_, _, result.event) returned _ and result.outcome is :filled
+      }
+  }
+
+  claim if write failed _ { @failed_fills.has(entry.name) }
 
   name = entry.name
   if earlier.knows_all_of(added) and not @failed_fills.has(name) {
@@ -396,6 +440,7 @@ spec fn has_no_other_oldest(merged: Event, collected: Event) -> Bool {
 fn write(folder: Path, name: Text, merged: Event, is_new: Bool, edit ledger: Ledger) {
   claim never uses files except [drafts.create, drafts.update, Ledger.write, io.exists]
   claim if succeeds { drafts.create returned _ or drafts.update returned _ }
+  claim is_new or drafts.create never called
   claim before drafts.create(used, _, created, contents) {
     used == folder and created == name and contents == event_file.encode(merged).bytes
   }

@@ -71,5 +71,14 @@ pub fn Backlog.replace(edit self, numbers: Span, gaps: [Gap]) {
   if not @arrived.has_any_in(numbers) { return }
   inside = @arrived.within(numbers)
   @arrived.remove(number => numbers.has(number))
-  for gap in gaps { @arrived.add(inside.within(gap.numbers)) }
+  for at, gap in gaps {
+    invariant every sample: Sample {
+      @arrived.samples.has(sample)
+        == ((old @arrived).samples.has(sample)
+          and (not numbers.has(sample.number)
+            or any i in 0..at { gaps[i].numbers.has(sample.number) }))
+    }
+
+    @arrived.add(inside.within(gap.numbers))
+  }
 }

@@ -134,19 +134,40 @@ pub fn Event.knows_all_of(self, other: Event) -> Bool {
 // Keeps the recordings that are of one of the file's loggers, and would change more than its
 // `oldest`.
 pub fn Event.news_for(self, file: Event) -> Event {
-  claim result.window == @window and result.triggers == @triggers
-  claim every theirs: Recording {
-    result.recordings.has(theirs)
-      == (@recordings.has(theirs) and any own in file.recordings {
-        own.logger == theirs.logger and own.has_news_in(theirs, file.window)
-      })
-  }
+  claim result.is_news_for(file, self)
 
   recordings = @recordings.filter(theirs => {
     file.recordings.any(own => own.logger == theirs.logger and own.gains_from(theirs, file.window))
   })
 
-  Event { window: @window, triggers: @triggers, recordings }
+  Event { window: @window, triggers: [], recordings }
+}
+
+pub spec fn Event.is_news_for(self, file: Event, arrived: Event) -> Bool {
+  @window == arrived.window and @triggers.is_empty() and every theirs: Recording {
+    @recordings.has(theirs)
+      == (arrived.recordings.has(theirs) and any own in file.recordings {
+        own.logger == theirs.logger and own.has_news_in(theirs, file.window)
+      })
+  }
+}
+
+// The event has the file's window, triggers and readings, and `added`'s wherever the file had none.
+pub spec fn Event.is_filled_from(self, file: Event, added: Event) -> Bool {
+  @window == file.window
+    and @includes(file)
+    and @includes(added)
+    and (every trigger in @triggers { file.triggers.has(trigger) })
+    and (every own in @recordings {
+      file.has_oldest(own.logger, own.oldest) or added.has_oldest(own.logger, own.oldest)
+    })
+    and every logger: Logger {
+      every sample: Sample {
+        @holds(logger, sample)
+          == (file.holds(logger, sample)
+            or (added.holds(logger, sample) and not file.has_number(logger, sample.number)))
+      }
+    }
 }
 
 pub spec fn Event.has_no_news_in(self, other: Event) -> Bool {

@@ -126,6 +126,14 @@ pub fn Collector.postpone_fill(edit self, file: Window, until: MonotonicTime) {
 
 // Notes that a request failed after `took`. Returns none unless it was for a file's range.
 pub fn Collector.note_failure(edit self, logger: Int, asked: Span, took: Duration) -> Setback? {
+  // Only a file's range can lose its place in the order.
+  claim 0 <= logger < (old @sources).size
+    and if result is none {
+      identical(self, old self)
+    } else {
+      every number in asked.start..asked.end { (old @sources)[logger].lacks(number) }
+    }
+
   @check_position(logger)
   edit source = @sources[logger]
   if source.first_lacking(asked) != asked { return none }
