@@ -497,6 +497,41 @@ test "loggers that answer every request in time lose nothing, however slow they 
   })
 }
 
+test "after any outage and restart, nothing stays unfetched and nothing that was sent is lost" (
+  trips: Trips,
+  outage: Seconds,
+  restart: Seconds,
+  ring: Seconds,
+  is_flaky: Bool,
+) {
+  set_time_limit(120s)
+  Peers.ring_seconds["south"] = 10 + ring
+  on_bridge(trips.map(((gauge, second)) => (copy gauge.name, second * 2 - 20)), () => {
+    set_peer("south", :down)
+    first = start_worker("--poll 1s --batch 30")
+    wait_until_second(restart + 1)
+    expect stop(first) == 0
+
+    Peers.trips.retain(((_, second)) => second > restart - 5)
+    _ = start_worker("--poll 1s --batch 30")
+    wait(outage * 1s)
+    set_peer("south", if is_flaky { :flaky(30) } else { :ok })
+    wait(5s)
+    set_peer("south", :ok)
+    wait(20s)
+
+    accounts = checked_events().flat_map(saved => saved.loggers)
+    expect not accounts.any(account => account.reasons().has("unfetched"))
+
+    // A flaky link loses replies that the logger has sent.
+    if not is_flaky {
+      for account in accounts_of("south") {
+        expect not sent_by("south").any(number => account.is_missing(number))
+      }
+    }
+  })
+}
+
 type Syncs = Int where 0 <= it <= 4
 
 // South comes back late with its trip, so one event may be closed twice. Its numbers are far from
