@@ -23,9 +23,15 @@ None.
 - An event is saved once every logger has sent its samples and has answered from `--before` past the window's end, when no new trigger can overlap it.
 - Otherwise it's saved `--patience` after that should have happened, counting `--after` and `--before` from when its latest trigger was heard of. A logger that's still sending samples, for any event or file, gets `--patience` from its latest ones.
 - A logger is only given up on once a request that was sent during that wait has failed or brought nothing. So a long `--poll` or `--timeout`, or a suspended worker, makes the wait longer.
-- A failed request is tried again after 0.1 s, and the pause doubles up to 2 s. The worker never stops trying a logger.
+- A failed request is tried again after 0.1 s, and the pause doubles up to 2 s. The worker never stops trying a logger. A single failure of a file's range isn't logged, and doesn't count toward giving up on the logger.
 - A file's unfetched range is wanted if a listed logger has that name and period, whichever run saved it, and even if no logger lists its trip.
 - A file is filled once one logger's ranges in it are all fetched or overwritten. A part is written when that logger has sent no more for `--patience`, or at a stop.
+- A range that's only known to be partly overwritten counts as a part that has arrived. The part before a range that keeps failing is written after `--patience`, even while the logger sends other samples.
+- A logger's ranges that keep failing take turns, one every 2 s, or less often if a try takes longer. Such a range is skipped in an open event too. An open event's other requests are retried in place until it's saved.
+- A start gives the search for ranges 0.1 s before it asks the loggers. In a large folder, a range that hasn't been found yet can be passed by a later sample.
+- A file that can't be read in that search is tried again every 5 s, and only the first such failure is logged.
+- Files that gain samples are filled before those that only turn overwritten.
+- Samples that have arrived for a file are written before an event that lacks them is joined to it, so a `filled` report may come just before the `saved` one.
 - A file that's moved away or damaged isn't filled or reported. One that's put back is filled from the next start at the latest.
 - A fill that can't be written is tried again, and reported at a stop, like an event that can't be saved.
 - A file in which nothing but `oldest` would change is neither rewritten nor reported, unless its save failed and is being tried again.
