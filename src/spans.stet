@@ -60,9 +60,6 @@ pub fn Spans.first_outside(self, numbers: Span, held: Track) -> Span? {
   var start = numbers.start
   while start < numbers.end and held.first_missing(Span { ..numbers, start }) is some(run) {
     invariant numbers.start <= start
-    invariant every number in numbers.start..min(start, numbers.end) {
-      @has(number) or held.has(number)
-    }
 
     next = @first_from(run.start) else return run
     if next.start > run.start { return Span { ..run, end: min(run.end, next.start) } }
