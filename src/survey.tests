@@ -66,6 +66,7 @@ test "a file is read once, and again when it has changed" {
 }
 
 test "an index with a changed byte, or that's cut short, still leads to every range, and is mended" {
+  run_as_written()
   for number in 0..3 { _ = save_file(number, is_held: number == 1) }
   _ = run_survey()
   var contents = io.read("events/.index")
