@@ -1,7 +1,8 @@
 # Notes
 
 ## Open questions about the spec
-None.
+- The `--grace` ticket says that an unread report gives exit code 101 "as today". Today that's only so if part of it was printed: one that's dropped whole after its 5 s leaves the code at 0. That's kept, and any report that's dropped because `--grace` ran out gives 101. Should every dropped report give 101?
+- That ticket doesn't say what becomes of an open event that can't be saved in time. It's reported as NOT SAVED, with exit code 1, which keeps both the time limit and rule 2. Should the stop run late to save it instead?
 
 ## Rules that must always hold
 1. Every sample in an event's window is either saved or reported missing, by logger and exact range, and never both. An event that was saved and moved away isn't accounted for again.
@@ -17,6 +18,8 @@ None.
 11. No sample stays unfetched in the folder while the worker runs and its logger would send it, unless its request fails for another sample's sake.
 12. A fill never loses or changes a saved reading, and never brings back a moved file, even after a failed write, a kill or a power cut, within README.md's limits for archiving.
 13. Looking for unfetched ranges doesn't hold up the fetching for a new truck, and a file that's waiting for a logger doesn't keep its samples in memory.
+14. With `--grace`, a stop ends within a second of that time, however many files are waiting to be filled. It only runs later where a NOT SAVED report would otherwise break rule 1.
+15. A file that's left for lack of time is just as it was, and a later run fills it.
 
 ## Other rules
 - A window includes both of its ends, so two that share only an instant overlap.
@@ -30,7 +33,8 @@ None.
 - A logger's ranges that keep failing take turns, one every 2 s, or less often if a try takes longer. Such a range is skipped in an open event too. An open event's other requests are retried in place until it's saved.
 - A start gives the search for ranges 0.1 s before it asks the loggers. In a large folder, a range that hasn't been found yet can be passed by a later sample.
 - A file that can't be read in that search is tried again every 5 s, and only the first such failure is logged.
-- Files that gain samples are filled before those that only turn overwritten.
+- Files that gain samples are filled before those that only turn overwritten, at a stop too. A stop saves the open events before either.
+- Once `--grace` has run out, no fill is begun except ahead of an event. The files left to fill don't include those that have been moved away, or whose fill has failed.
 - Samples that have arrived for a file are written before an event that lacks them is joined to it, so a `filled` report may come just before the `saved` one.
 - A file that's moved away or damaged isn't filled or reported. One that's put back is filled from the next start at the latest.
 - A fill that can't be written is tried again, and reported at a stop, like an event that can't be saved.
