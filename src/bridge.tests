@@ -98,9 +98,9 @@ pub fn start_worker(options: Str = "") -> HostProcess {
 pub fn wait_until_second(second: Int) { wait((micros(second) - Clock.now().micros()) * 1us) }
 
 pub data Saved is Json { from_us: Int, to_us: Int, triggers: List<Trip>, loggers: List<Account> }
-pub data Trip { time_us: Int, logger: Text }
+pub data Trip is Json { time_us: Int, logger: Text }
 pub data Account { name: Text, missing: List<Range>, samples: List<Sample> }
-pub data Range { first: Int, last: Int, reason: Text }
+pub data Range is Json { first: Int, last: Int, reason: Text }
 
 pub fn Saved.seconds(self) -> (Int, Int) {
   ((@from_us - scene_start_us) / 1_000_000, (@to_us - scene_start_us) / 1_000_000)

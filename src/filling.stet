@@ -45,12 +45,11 @@ fn Source.has_news(self, file: Window) -> Bool {
   @backlog.has_news(file.numbers(@logger.period), @memory.start)
 }
 
-// Returns the windows of the files that are ready to be filled. Those with samples come first,
-// since a logger that was dead for months has thousands that only need to be marked as overwritten.
+// Returns the windows of the files that are ready to be filled, in the order to fill them.
 pub fn Collector.due_fills(edit self, now: MonotonicTime) -> List<Window> {
   claim identical(self, Collector { ..old self, unfilled: @unfilled })
 
-  var with_samples = List<Window>(), without = List<Window>()
+  var due = List<Window>()
   if not @sources.any(source => source.has_news(timeline.all_time)) { return [] }
   for edit file in @unfilled {
     window = file.window
@@ -58,17 +57,22 @@ pub fn Collector.due_fills(edit self, now: MonotonicTime) -> List<Window> {
     noticed_at = file.noticed_at else now
     file.noticed_at = noticed_at
     if now < file.retry_at { continue }
-    if not @sources.any(source => source.is_due(window, noticed_at, now - @patience)) { continue }
-    if @sources.any(
-      source => source.backlog.arrived.has_any_in(window.numbers(source.logger.period))
-    ) {
-      with_samples.push(window)
-    } else {
-      without.push(window)
+    if @sources.any(source => source.is_due(window, noticed_at, now - @patience)) {
+      due.push(window)
     }
   }
 
-  with_samples + without
+  @samples_first(due)
+}
+
+// A logger that was dead for months has thousands of files that only need to be marked as
+// overwritten, and those can wait.
+fn Collector.samples_first(self, files: [Window]) -> List<Window> {
+  files.filter(file => @has_samples_for(file)) + files.filter(file => not @has_samples_for(file))
+}
+
+fn Collector.has_samples_for(self, file: Window) -> Bool {
+  @sources.any(source => source.backlog.arrived.has_any_in(file.numbers(source.logger.period)))
 }
 
 // The logger has news for the file, and either that's all of it, or no more has come since
@@ -93,6 +97,11 @@ pub fn Collector.fills_during(self, window: Window) -> List<Window> {
   }
 
   found
+}
+
+// Returns the windows of all the files that have anything new, in the order to fill them.
+pub fn Collector.all_fills(self) -> List<Window> {
+  @samples_first(@fills_during(timeline.all_time))
 }
 
 // Returns what has arrived for a file. It stays here until `note_file` shows that the file has it.

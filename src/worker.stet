@@ -39,6 +39,7 @@ shared port State = Collector {
   note_file,
   due_fills,
   fills_during,
+  all_fills,
   fill_for,
   postpone_fill,
   held_since,
@@ -77,7 +78,7 @@ fn collect(links: [Link], edit saved: Archive, options: Options) -> Int {
   )
 
   lost = save(edit saved, edit survey, waiting + State.close_all())
-  _ = print(fill_each(edit saved, edit survey, State.fills_during(timeline.all_time)))
+  _ = print(fill_each(edit saved, edit survey, State.all_fills()))
   lost_fills = State.fills_during(timeline.all_time).map(file => State.fill_for(file))
 
   // Even with nothing to save, an earlier batch may have failed to update the ledger.
