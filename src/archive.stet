@@ -275,6 +275,12 @@ fn Archive.was_moved_away(self, collected: Event) -> Bool {
     and not @entries.any(entry => entry.window.overlaps(collected.window))
 }
 
+// Returns those of the windows that a listed file has. They have to be in order, and apart.
+pub fn Archive.still_here(self, windows: [Window]) -> List<Window> {
+  listed = Set.of(@entries.flat_map(entry => entry.window.overlapping(windows)))
+  windows.filter(window => listed.has(window))
+}
+
 // Returns the events that overlap the window, as far as their files can be read.
 pub fn Archive.readable_during(self, window: Window) -> List<Event> {
   claim never uses files except [io.read]

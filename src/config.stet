@@ -18,6 +18,7 @@ pub data Options {
   timeout: Wait = 2s,    // how long a request may take before it's tried again
   patience: Wait = 30s,  // how long an event waits for a silent logger
   batch: Batch = 1000,   // the most samples to ask for at once
+  grace: Wait?,          // how long a stop may take, leaving unwritten fills for the next start
 }
 
 pub Options is cli.Cli { loggers as "LOGGERS", events as "EVENTS" }

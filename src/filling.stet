@@ -3,11 +3,7 @@ part of collector
 
 // `noticed_at` is when it was first found to have something new, and `retry_at` is when it may be
 // written again after a failure.
-data Unfilled {
-  window: Window,
-  noticed_at: MonotonicTime? = none,
-  retry_at: MonotonicTime = MonotonicTime.distant_past(),
-}
+data Unfilled { window: Window, noticed_at: MonotonicTime? = none, retry_at: MonotonicTime? = none }
 
 // Takes note of a file as it is on the disk, in place of any that it overlaps.
 pub fn Collector.note_file(edit self, file: Outline) {
@@ -56,7 +52,7 @@ pub fn Collector.due_fills(edit self, now: MonotonicTime) -> List<Window> {
     if not @sources.any(source => source.has_news(window)) { continue }
     noticed_at = file.noticed_at else now
     file.noticed_at = noticed_at
-    if now < file.retry_at { continue }
+    if file.retry_at is some(retry_at) and now < retry_at { continue }
     if @sources.any(source => source.is_due(window, noticed_at, now - @patience)) {
       due.push(window)
     }
@@ -131,6 +127,12 @@ pub fn Collector.postpone_fill(edit self, file: Window, until: MonotonicTime) {
 
   at = @count_unfilled_before(file)
   if at < @unfilled.size and @unfilled[at].window == file { @unfilled[at].retry_at = until }
+}
+
+pub fn Collector.has_fill_failed(self, file: Window) -> Bool {
+  @unfilled.get(@count_unfilled_before(file)) is some(found)
+    and found.window == file
+    and found.retry_at is not none
 }
 
 // Notes that a request failed after `took`. Returns none unless it was for a file's range.

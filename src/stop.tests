@@ -2,13 +2,15 @@
 // still_bridge.tests.
 import json
 import server/scenarios {
-  HostProcess, Peers, read_file, set_disk_fault, set_peer, wait, wait_for, write_file,
+  HostProcess, Peers, read_file, run_command, set_disk_fault, set_peer, wait, wait_for, write_file,
 }
 import sim
 import ./bridge { Range, Sample, Trip }
 import ./event_file
 import ./main
-import ./still_bridge { StillBridge, end_run, list_loggers, read_event, start_run }
+import ./still_bridge {
+  StillBridge, end_run, first_name, list_loggers, move_away, read_event, sample_counts, start_run,
+}
 import ./timeline { Window }
 
 with scenarios, Peers = StillBridge { kept: 20_000, trips: [] }
@@ -97,13 +99,15 @@ fn changed_names(files: Int) -> List<Text> {
   names
 }
 
-test "a stop fills every file, and exits as soon as that's done" {
-  with_backlog(300, "", worker => {
+test "a stop that has the time fills every file, and exits as soon as that's done" {
+  set_time_limit(120s)
+  with_backlog(300, each("", "--grace 10m"), worker => {
     south_comes_back()
     worker.signal(:term)
     expect worker.wait_for_exit(32s) == 0
     changed = changed_names(300)
     expect changed.size == 300 and reported_names(worker).sorted() == changed
+    expect lines_about_files_left(worker) == []
   })
 }
 
@@ -114,5 +118,89 @@ test "a stop begins with the files that gain samples" {
     expect worker.stdout() == "" and end_run(worker) == 0
     changed = changed_names(20)
     expect reported_names(worker) == changed[10..20] + changed[..10]
+  })
+}
+
+fn lines_about_files_left(worker: HostProcess) -> List<Text> {
+  worker.stderr().lines().filter(line => line.contains("left")).map(line => "{line}")
+}
+
+test "a stop leaves the fills that it has no time for, and the next run writes them" {
+  set_time_limit(120s)
+  with_backlog(300, "--grace 3s", worker => {
+    south_comes_back()
+    worker.signal(each(:term, :int, :hup))
+    expect worker.wait_for_exit(2900ms) is none
+    worker.signal(:term)  // The time still counts from the first signal.
+    expect worker.wait_for_exit(1100ms) == 0
+    changed = changed_names(300)
+    expect changed.size < 50 and changed[changed.size - 10] == name_of(291)
+    expect reported_names(worker).sorted() == changed
+    expect lines_about_files_left(worker)
+      == ["stopped with {300 - changed.size} files left to fill"]
+
+    next = start_run("--grace 3s")
+    expect next.wait_for_exit(1m) is none
+    all = changed_names(300)
+    expect all.size == 300 and (reported_names(next) + changed).sorted() == all
+    expect end_run(next) == 0 and lines_about_files_left(next) == []
+  })
+}
+
+test "a file that has been moved away isn't counted as left" {
+  with_backlog(20, "--poll 1m --grace 50ms", worker => {
+    south_comes_back()
+    for file in 2..=20 {
+      if file != 11 { move_away(name_of(file)) }
+    }
+
+    expect end_run(worker) == 0 and reported_names(worker) == [name_of(11)]
+    expect lines_about_files_left(worker) == ["stopped with 1 file left to fill"]
+  })
+}
+
+test "files that are only waiting for a logger don't hold up a stop, and aren't counted as left" {
+  with_backlog(300, "--grace 3s", worker => {
+    worker.signal(:term)
+    expect worker.wait_for_exit(100ms) == 0 and changed_names(300) == []
+    expect worker.stdout() == "" and lines_about_files_left(worker) == []
+  })
+}
+
+test "a second Ctrl-C doesn't wait for the time limit" {
+  with_backlog(50, "--grace 3s", worker => {
+    south_comes_back()
+    worker.signal(:int)
+    wait(1s)
+    worker.signal(:int)
+    expect worker.wait_for_exit(100ms) == 130
+  })
+}
+
+test "an open event is saved in the same way with a time limit" {
+  Peers.second = 101
+  Peers.trips = [("north", 10_000)]
+  scenarios.run(main.main, autostart: false, () => {
+    list_loggers()
+    worker = start_run(each("", "--grace 30s", "--grace 1us"))
+    wait(1s)
+    worker.signal(:term)
+    expect worker.wait_for_exit(100ms) == 0 and sample_counts(first_name) == [201, 201]
+    expect worker.stdout() == """
+      saved {first_name} (1 trigger)
+        north: 201 of 301 samples
+          unfetched: 10101 to 10200 (1970-01-01T00:01:41.010Z to 1970-01-01T00:01:42.000Z)
+        south: 201 of 301 samples
+          unfetched: 10101 to 10200 (1970-01-01T00:01:41.010Z to 1970-01-01T00:01:42.000Z)
+
+      """
+  })
+}
+
+test "a time limit has to be a time of more than 0s" {
+  scenarios.run(main.main, autostart: false, () => {
+    list_loggers()
+    refusal = run_command("loggers.json events --grace {each("0s", "5")}")
+    expect refusal.exit_code == 2 and refusal.stderr.contains("--grace") and Peers.answered == []
   })
 }

@@ -69,6 +69,12 @@ pub fn Window.joined(self, other: Window) -> Window {
   Window { first: min(@first, other.first), last: max(@last, other.last) }
 }
 
+// Returns those of the windows that overlap this one. They have to be in order, and apart.
+pub fn Window.overlapping(self, windows: [Window]) -> List<Window> {
+  later = windows[windows.partition_point(window => window.last < @first)..]
+  later[..later.partition_point(window => window.first <= @last)]
+}
+
 // Returns the numbers of the samples that a logger with this period takes during the window.
 pub fn Window.numbers(self, period: Period) -> Span {
   claim every number: Int { result.has(number) == @has(number * period) }

@@ -8,6 +8,7 @@ import ./archive { Archive, Stored }
 import ./collector { Collector }
 import ./config { Link, Options }
 import ./event { Event, Outline }
+import ./grace { Work }
 import ./protocol
 import ./report
 import ./survey { Survey }
@@ -42,11 +43,12 @@ shared port State = Collector {
   all_fills,
   fill_for,
   postpone_fill,
+  has_fill_failed,
   held_since,
 }
 
 // Collects events until the task is canceled, and then saves the open ones and the fills as they
-// stand. Returns how many couldn't be saved.
+// stand, as far as `--grace` allows. Returns how many couldn't be saved.
 pub fn run(links: [Link], edit saved: Archive, options: Options) -> Int {
   proved require config.are_distinct(links)
   claim before follow(at, link, _) { 0 <= at < links.size and identical(link, links[at]) }
@@ -72,19 +74,36 @@ fn collect(links: [Link], edit saved: Archive, options: Options) -> Int {
     while look(edit survey) {}
   })
 
-  (waiting, _) = tasks.all(
+  (waiting, _, _) = tasks.all(
     () => save_events(edit saved, edit survey, options.poll),
     () => tasks.each_index(links.size, at => follow(at, links[at], options)),
+    () => grace.start_at_cancel(options.grace),
   )
 
   lost = save(edit saved, edit survey, waiting + State.close_all())
-  _ = print(fill_each(edit saved, edit survey, State.all_fills()))
-  lost_fills = State.fills_during(timeline.all_time).map(file => State.fill_for(file))
+  _ = print(fill_each(edit saved, edit survey, State.all_fills(), :starting_fills))
 
   // Even with nothing to save, an earlier batch may have failed to update the ledger.
   tasks.uncanceled(forever, () => saved.end_batch())
   write_index(edit survey)
-  print_lost(edit saved, lost + lost_fills)
+
+  unwritten = State.fills_during(timeline.all_time)
+  if not (lost.is_empty() and unwritten.is_empty()) {
+    // If the folder can't be listed now, the last listing will do.
+    tasks.uncanceled(forever, () => saved.begin_batch()) catch _ {}
+  }
+
+  lost_fills = leave_fills(saved.still_here(unwritten))
+  print_lost(saved, lost + lost_fills)
+}
+
+// Logs how many of these files there was no time for. Returns the other fills, which have failed.
+fn leave_fills(files: [Window]) -> List<Event> {
+  failed = files.filter(file => State.has_fill_failed(file))
+  left = files.size - failed.size
+  if left == 1 { Log.line("stopped with 1 file left to fill") }
+  if left > 1 { Log.line("stopped with {left} files left to fill") }
+  failed.map(file => State.fill_for(file))
 }
 
 spec fn are_stored_or_reported(events: [Event]) -> Bool {
@@ -97,12 +116,10 @@ spec fn are_stored_or_in(events: [Event], unsaved: [Event]) -> Bool {
 
 // An earlier run, or a save that failed late, may have left some of the samples in the folder. Any
 // that can't be read there count as lost. Returns how many events it reported.
-fn print_lost(edit saved: Archive, lost: [Event]) -> Int {
+fn print_lost(saved: Archive, lost: [Event]) -> Int {
   if lost.is_empty() { return 0 }
   events = event.joined(lost)
   reports = tasks.uncanceled(forever, () => {
-    // If the folder can't be listed now, the last listing will do.
-    saved.begin_batch() catch _ {}
     events.map(each => report.not_saved(each, saved.readable_during(each.window)))
   })
 
@@ -234,9 +251,16 @@ fn look(edit survey: Survey) -> Bool {
   true
 }
 
-fn fill_each(edit saved: Archive, edit survey: Survey, files: [Window]) -> Text {
+// Fills the files in turn, until a stop has no more time for that kind of work.
+fn fill_each(edit saved: Archive, edit survey: Survey, files: [Window], work: Work) -> Text {
+  claim before fill(_, _, _) { last grace.is_over(work) returned false }
+
   var reports = ""
-  for file in files { reports.add(fill(edit saved, edit survey, file)) }
+  for file in files {
+    if grace.is_over(work) { break }
+    reports.add(fill(edit saved, edit survey, file))
+  }
+
   reports
 }
 
@@ -290,7 +314,7 @@ fn save(edit saved: Archive, edit survey: Survey, take events: List<Event>) -> L
 
   var reports = "", unsaved = List<Event>()
   for each in take events {
-    reports.add(fill_each(edit saved, edit survey, fills_ahead_of(each)))
+    reports.add(fill_each(edit saved, edit survey, fills_ahead_of(each), :writing))
     stored = store(edit saved, each) catch e {
       Log.line("couldn't save the event from {timeline.moment(each.window.first)}: {e}")
       unsaved.push(each)

@@ -3,6 +3,7 @@
 set -eu
 
 "$PROGRAM" --help | grep -q -- --patience
+"$PROGRAM" --help | grep -q -- '--grace TIME'
 
 code=0
 "$PROGRAM" missing.json events 2> err || code=$?
