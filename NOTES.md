@@ -35,6 +35,8 @@
 - A file that can't be read in that search is tried again every 5 s, and only the first such failure is logged.
 - Files that gain samples are filled before those that only turn overwritten, at a stop too. A stop saves the open events before either.
 - Once `--grace` has run out, no fill is begun except ahead of an event. The files left to fill don't include those that have been moved away, or whose fill has failed.
+- A write that's under way when `--grace` runs out gets 0.3 s more, and so do the open events. A fill that has replaced its file by then is reported as filled, even if there's no time to sync the folder, which is logged. One that hangs while it replaces the file has failed.
+- With `--grace`, a fill that's under way when the stop begins is put off if there are events to save, and begun again after them.
 - Samples that have arrived for a file are written before an event that lacks them is joined to it, so a `filled` report may come just before the `saved` one.
 - A file that's moved away or damaged isn't filled or reported. One that's put back is filled from the next start at the latest.
 - A fill that can't be written is tried again, and reported at a stop, like an event that can't be saved.

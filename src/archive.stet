@@ -4,7 +4,8 @@
 // remembers what has been here.
 import cores
 import io
-import ./drafts { path_of }
+import tasks
+import ./drafts { Unsynced, path_of }
 import ./event { Event, Logger, Trigger }
 import ./event_file
 import ./ledger { Ledger }
@@ -132,6 +133,9 @@ pub fn Archive.store(edit self, collected: Event) -> Stored? {
 
   loop {
     if @was_moved_away(collected) { return none }
+
+    // A stop that's out of time may have thousands of events to turn away.
+    if tasks.is_canceled() { fail io.error(@folder, :canceled) }
     return @try_to_store(collected) catch e {
       match e {
         DamagedFile(file) => {
@@ -244,11 +248,12 @@ fn Archive.add_to(edit self, entry: Entry, take earlier: Event, added: Event) ->
       and if (old earlier).has_no_news_in(added) and not (old @failed_fills).has(entry.name) {
         write never called and result.outcome is :unchanged and result.event == old earlier
       } else {
-        write(_, _, result.event) returned _ and result.outcome is :filled
+        (write(_, _, result.event) returned _ or write(_, _, result.event) failed Unsynced)
+          and result.outcome is :filled
       }
   }
 
-  claim if write failed _ { @failed_fills.has(entry.name) }
+  claim if fails and write called { @failed_fills.has(entry.name) }
 
   name = entry.name
   if earlier.knows_all_of(added) and not @failed_fills.has(name) {
@@ -264,7 +269,11 @@ fn Archive.add_to(edit self, entry: Entry, take earlier: Event, added: Event) ->
 
   earlier.absorb(added)
   _ = @failed_fills.add(name)
-  write(@folder, name, earlier, is_new: false, edit @ledger)
+  write(@folder, name, earlier, is_new: false, edit @ledger) catch Unsynced(e) {
+    // If a power cut undoes the fill, the file is as it was, and a later run fills it.
+    Log.line("filled {name}, but {e}")
+  }
+
   _ = @failed_fills.swap_remove(name)
   Stored { name, event: earlier, replaced: [], outcome: :filled }
 }
@@ -470,7 +479,8 @@ fn write(folder: Path, name: Text, merged: Event, is_new: Bool, edit ledger: Led
     }
 
     drafts.update(folder, name, contents) catch io.Error(failure) {
-      fail_if_moved(folder, name)
+      // A failed write mustn't pass for one that was only interrupted.
+      fail_if_moved(folder, name) catch cores.Interrupted(_) {}
       fail failure
     }
   }

@@ -394,6 +394,8 @@ pub fn Collector.close_finished(edit self, now: MonotonicTime) -> List<Event> {
   @close(finished)
 }
 
+pub fn Collector.has_open_events(self) -> Bool { not @agenda.events.is_empty() }
+
 // Removes and returns every event, as it stands.
 pub fn Collector.close_all(edit self) -> List<Event> {
   claim @agenda.events.is_empty() and result.size == (old @agenda).events.size

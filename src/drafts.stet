@@ -6,11 +6,19 @@
 import cores
 import io
 import ./event_file
+import ./grace
 import ./ledger { Ledger }
 import ./timeline { Window }
 
 // The draft of a new version of a file. It says nothing about that file's name.
 const update_draft = ".draft"
+
+// A file was replaced, but a stop had no time to sync the folder, so a power cut could undo that.
+pub data Unsynced {}
+
+pub Unsynced is Shown {
+  fn text(self) -> LogLine { "there was no time to sync the folder" }
+}
 
 pub fn path_of(folder: Path, name: Str) -> Path { "{folder}/{name}" }
 
@@ -64,7 +72,7 @@ pub fn create(folder: Path, edit ledger: Ledger, name: Str, contents: [u8]) {
 }
 
 // Replaces a file, whole or not at all. If it has been moved away, this fails with `missing`, where
-// a rename would bring its name back.
+// a rename would bring its name back. If it's interrupted, the file is as it was.
 pub fn update(folder: Path, name: Str, contents: [u8]) {
   claim never uses files except [
     io.stage,
@@ -78,34 +86,54 @@ pub fn update(folder: Path, name: Str, contents: [u8]) {
   claim before io.stage(_, staged, _, _) { staged == contents }
   claim before io.remove(removed, _) { removed == path_of(folder, update_draft) }
   claim if succeeds { io.swap returned true or io.rename returned _ }
-  claim before io.swap(from, to, is_durable) {
-    to == path_of(folder, name) and io.stage(_, _, from) returned _ and is_durable
+
+  // The draft is synced before it takes the file's place, and the folder is synced afterward.
+  claim before io.swap(from, to, _) { is_ready_to_replace(folder, name, from, to) }
+  claim before io.rename(from, to, _) {
+    is_ready_to_replace(folder, name, from, to) and io.exists(to) returned true
   }
 
-  claim before io.rename(from, to, is_durable) {
-    to == path_of(folder, name)
-      and io.stage(_, _, from) returned _
-      and is_durable
-      and io.exists(to) returned true
-  }
+  claim before settle(_) { io.swap returned true or io.rename returned _ }
+  claim if succeeds { settle(folder) returned _ }
+
+  // A fill that's left for lack of time hasn't touched its file.
+  claim if fails cores.Interrupted(_) { io.swap never called and io.rename never called }
+  claim if fails Unsynced(_) { io.swap returned true or io.rename returned _ }
 
   path = path_of(folder, name)
   draft = path_of(folder, update_draft)
   cores.without_blocking(() => {
     io.remove(draft, durable: false)
     io.stage(path, contents, at: draft, durable: false)
+    io.sync(draft)
+  })
 
-    // A swap refuses a file that's open for writing, and some disks can't swap at all.
-    is_swapped = io.is_open_for_writing(path) != true and io.swap(draft, path)
-    if not is_swapped {
-      // The slow sync goes first, to leave only an instant after the look.
-      io.sync(draft)
-      if not io.exists(path) { fail io.error(path, :missing) }
-      io.rename(draft, path)
+  // From here on the file may have changed, so these steps get a little longer.
+  grace.allow(:finishing, () => {
+    cores.without_blocking(() => put_in_place(draft, path)) catch cores.Interrupted(_) {
+      fail io.error(path, :busy)
     }
 
-    io.remove(draft, durable: false)
+    cores.without_blocking(() => settle(folder)) catch cores.Interrupted(_) { fail Unsynced {} }
   })
+}
+
+spec fn is_ready_to_replace(folder: Path, name: Str, from: Path, to: Path) -> Bool {
+  to == path_of(folder, name) and io.stage(_, _, from) returned _ and io.sync(from) returned _
+}
+
+fn put_in_place(draft: Path, path: Path) {
+  // A swap refuses a file that's open for writing, and some disks can't swap at all.
+  if io.is_open_for_writing(path) != true and io.swap(draft, path, durable: false) { return }
+  if not io.exists(path) { fail io.error(path, :missing) }
+  io.rename(draft, path, durable: false)
+}
+
+fn settle(folder: Path) {
+  claim if succeeds { io.sync(folder) returned _ }
+
+  io.sync(folder)
+  io.remove(path_of(folder, update_draft), durable: false)
 }
 
 // Removes the drafts that an earlier run left.

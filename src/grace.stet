@@ -1,16 +1,23 @@
 // The time limit on a stop, and how the second after it is shared out.
 import tasks
 
+const stop_began = tasks.Notify.new()
+
 // How long each kind of work may go on once the time has run out.
 pub table Work   | overtime: Duration {
   starting_fills | 0s
   writing        | 300ms
+  finishing      | 500ms
+  reading        | 600ms
 }
 
 // It has no end until a stop begins, or ever without `--grace`.
 pub type Timer { end: MonotonicTime? = none }
 
-fn Timer.start(edit self, end: MonotonicTime) { @end = end }
+fn Timer.start(edit self, end: MonotonicTime) {
+  @end = end
+  stop_began.wake_all()
+}
 
 fn Timer.end_of(self, work: Work) -> MonotonicTime? { (try @end) + work.overtime }
 
@@ -25,6 +32,27 @@ pub fn start_at_cancel(limit: Duration?) {
   Countdown.start(Clock.monotonic() + length)
 }
 
-pub fn is_over(work: Work) -> Bool {
-  Countdown.end_of(work) is some(end) and Clock.monotonic() >= end
+fn is_counting() -> Bool { Countdown.end_of(:starting_fills) is not none }
+
+fn time_left(work: Work) -> Duration {
+  max((Countdown.end_of(work) else return forever) - Clock.monotonic(), 0s)
+}
+
+pub fn is_over(work: Work) -> Bool { time_left(work) == 0s }
+
+// Runs `f` in spite of a stop, and only cancels it when there's no more time for the work.
+pub fn allow<R, E>(work: Work, f: fn() -> R fails E) -> R fails E {
+  tasks.uncanceled(forever, () => tasks.cancel_when(f, () => {
+    if stop_began.wait_until(forever, is_counting) and not is_over(work) {
+      _ = tasks.sleep(time_left(work))
+    }
+  }))
+}
+
+// Cancels `f` as soon as a stop with a time limit begins, if it's in the way then.
+pub fn give_way<R, E>(is_in_the_way: concurrent nonblocking fn() -> Bool, f: fn() -> R fails E) -> R
+    fails E {
+  tasks.cancel_when(f, () => {
+    _ = stop_began.wait_until(forever, () => is_counting() and is_in_the_way())
+  })
 }

@@ -2,14 +2,16 @@
 // still_bridge.tests.
 import json
 import server/scenarios {
-  HostProcess, Peers, read_file, run_command, set_disk_fault, set_peer, wait, wait_for, write_file,
+  DiskFault, HostProcess, Peers, read_file, run_command, set_disk_fault, set_peer, wait, wait_for,
+  write_file,
 }
 import sim
 import ./bridge { Range, Sample, Trip }
 import ./event_file
 import ./main
 import ./still_bridge {
-  StillBridge, end_run, first_name, list_loggers, move_away, read_event, sample_counts, start_run,
+  StillBridge, end_run, event_names, first_name, list_loggers, move_all_away, move_away, read_event,
+  run_once, sample_counts, start_run,
 }
 import ./timeline { Window }
 
@@ -71,7 +73,7 @@ fn south_comes_back() {
   Peers.south_replies_left = 11
   set_peer("south", :ok)
   while Peers.south_replies_left != 1 { wait(5ms) }
-  set_disk_fault(:slow(33ms), optional: true)
+  set_disk_fault(:slow(50ms), optional: true)
   wait(300ms)  // The last reply arrives.
 }
 
@@ -202,5 +204,103 @@ test "a time limit has to be a time of more than 0s" {
     list_loggers()
     refusal = run_command("loggers.json events --grace {each("0s", "5")}")
     expect refusal.exit_code == 2 and refusal.stderr.contains("--grace") and Peers.answered == []
+  })
+}
+
+// Stops the worker, and hangs the disk at one of its file operations. Returns the exit code, or
+// none if it takes over 2 s.
+fn hang_disk_at(operation: Int, worker: HostProcess) -> Int? {
+  (code, _) = sim.pause_at_file_operation(
+    operation,
+    1m,
+    () => {
+      worker.signal(:term)
+      worker.wait_for_exit(2s)
+    },
+    _ => set_disk_fault(:stalled("events"), optional: true),
+  )
+  set_disk_fault(:ok)
+  code
+}
+
+test "wherever the disk hangs, a stop ends on time and accounts for each file once" {
+  set_time_limit(120s)
+  with_backlog(10, "--poll 1m --grace 1s", worker => {
+    south_comes_back()
+    code = hang_disk_at(each(1..=80), worker)
+    filled = reported_names(worker)
+    changed = changed_names(10)
+
+    // A disk that hangs in the middle of a swap has failed that fill.
+    failed = worker.stdout().count("NOT SAVED")
+    expect failed <= 1 and code == failed and failed == worker.stderr().count("couldn't fill")
+    expect changed.starts_with(filled) and changed.size <= filled.size + failed
+    expect lines_about_files_left(worker)
+      == ["stopped with {10 - filled.size - failed} files left to fill"]
+
+    Peers.south_replies_left = none
+    _ = run_once()
+    expect changed_names(10).size == 10
+  })
+}
+
+test "a fill that's under way can't take the time that an open event needs" {
+  with_backlog(10, "--grace 3s", worker => {
+    set_disk_fault(:stalled("events/{name_of(1)}"))
+    set_peer("south", :ok)
+    wait(5s)
+    Peers.second += 1
+    Peers.trips = [("north", Peers.second * 100)]
+    wait(1s)
+    worker.signal(:term)
+    wait(100ms)
+    expect event_names().size == 11 and worker.stdout().starts_with("saved")
+    expect worker.wait_for_exit(3900ms) == 0
+    set_disk_fault(:ok)
+    expect changed_names(10) == []
+    expect lines_about_files_left(worker) == ["stopped with 10 files left to fill"]
+  })
+}
+
+test "a fill that's slow at the stop is finished, if there's time" {
+  with_backlog(10, "--grace 3s", worker => {
+    set_disk_fault(:stalled("events/{name_of(1)}"))
+    set_peer("south", :ok)
+    wait(5s)
+    worker.signal(:term)
+    wait(1s)
+    set_disk_fault(:ok)
+    expect worker.wait_for_exit(100ms) == 0 and reported_names(worker) == changed_names(10)
+    expect changed_names(10).size == 10 and lines_about_files_left(worker) == []
+  })
+}
+
+test "the events that there's no time to save are NOT SAVED, unless they've been archived" {
+  Peers.second = 200
+  Peers.trips = [("north", 19_000)]
+  scenarios.run(main.main, autostart: false, () => {
+    list_loggers()
+    _ = run_once()
+    move_all_away()
+
+    Peers.trips.extend(List.filled_by(20, i => ("north", 5000 + 500 * i)))
+    set_peer("south", :stall)
+    worker = start_run("--grace 1s")
+    wait(2s)
+    set_disk_fault(each(DiskFault.slow(50ms), DiskFault.stalled("events")))
+    worker.signal(:term)
+    expect worker.wait_for_exit(2s) == 1
+    set_disk_fault(:ok)
+
+    // A save that was cut short may have left its file, and then nothing is reported as lost.
+    report = worker.stdout()
+    expect report.count("(1 trigger)") + report.count("NOT SAVED") == 20
+    expect event_names().size + report.count("fetched but not saved") == 20
+
+    set_peer("south", :ok)
+    next = start_run()
+    wait(10s)
+    expect end_run(next) == 0
+    expect event_names().map(sample_counts) == List.filled(20, [301, 301])
   })
 }

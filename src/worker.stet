@@ -1,6 +1,7 @@
 // The tasks: one for each logger, so that none waits for another, and one that saves events and
 // fills their files.
 import backoff
+import cores
 import io
 import system
 import tasks
@@ -37,6 +38,7 @@ shared port State = Collector {
   new_long_events,
   close_finished,
   close_all,
+  has_open_events,
   note_file,
   due_fills,
   fills_during,
@@ -81,16 +83,20 @@ fn collect(links: [Link], edit saved: Archive, options: Options) -> Int {
   )
 
   lost = save(edit saved, edit survey, waiting + State.close_all())
+  if not lost.is_empty() and grace.is_over(:writing) {
+    Log.line("ran out of time to save the events")
+  }
+
   _ = print(fill_each(edit saved, edit survey, State.all_fills(), :starting_fills))
 
   // Even with nothing to save, an earlier batch may have failed to update the ledger.
-  tasks.uncanceled(forever, () => saved.end_batch())
+  grace.allow(:finishing, () => saved.end_batch())
   write_index(edit survey)
 
   unwritten = State.fills_during(timeline.all_time)
   if not (lost.is_empty() and unwritten.is_empty()) {
     // If the folder can't be listed now, the last listing will do.
-    tasks.uncanceled(forever, () => saved.begin_batch()) catch _ {}
+    grace.allow(:reading, () => saved.begin_batch()) catch _ {}
   }
 
   lost_fills = leave_fills(saved.still_here(unwritten))
@@ -119,7 +125,7 @@ spec fn are_stored_or_in(events: [Event], unsaved: [Event]) -> Bool {
 fn print_lost(saved: Archive, lost: [Event]) -> Int {
   if lost.is_empty() { return 0 }
   events = event.joined(lost)
-  reports = tasks.uncanceled(forever, () => {
+  reports = grace.allow(:reading, () => {
     events.map(each => report.not_saved(each, saved.readable_during(each.window)))
   })
 
@@ -216,11 +222,7 @@ fn save_events(edit saved: Archive, edit survey: Survey, poll: Duration) -> List
   claim after State.close_finished(_) returned closed { are_stored_or_in(closed, result) }
 
   var waiting = List<Event>()
-  while catch_up(
-    edit saved,
-    edit survey,
-    if waiting.is_empty() { poll } else { save_retry_delay },
-  ) {
+  while catch_up(edit saved, edit survey, poll, is_retrying: not waiting.is_empty()) {
     waiting.append(State.close_finished(Clock.monotonic()))
     waiting = save(edit saved, edit survey, waiting)
   }
@@ -231,11 +233,15 @@ fn save_events(edit saved: Archive, edit survey: Survey, poll: Duration) -> List
 // Spends the pause between saves on the files that are due to be filled, and on the survey. Either
 // may take minutes, so they take turns, and what doesn't fit waits for the next pause. Returns
 // false if the task is canceled.
-fn catch_up(edit saved: Archive, edit survey: Survey, pause: Duration) -> Bool {
-  until = Clock.monotonic() + pause
+fn catch_up(edit saved: Archive, edit survey: Survey, poll: Duration, is_retrying: Bool) -> Bool {
+  until = Clock.monotonic() + if is_retrying { save_retry_delay } else { poll }
   var reports = "", due = State.due_fills(Clock.monotonic()).reversed()
   loop {
-    if due.pop() is some(file) { reports.add(fill(edit saved, edit survey, file)) }
+    if due.pop() is some(file) {
+      // At a stop, it could take all the time that the events need.
+      reports.add(fill(edit saved, edit survey, file, () => is_retrying or State.has_open_events()))
+    }
+
     is_done = not look(edit survey) and due.is_empty()
     if is_done or Clock.monotonic() >= until or tasks.is_canceled() { break }
   }
@@ -253,25 +259,33 @@ fn look(edit survey: Survey) -> Bool {
 
 // Fills the files in turn, until a stop has no more time for that kind of work.
 fn fill_each(edit saved: Archive, edit survey: Survey, files: [Window], work: Work) -> Text {
-  claim before fill(_, _, _) { last grace.is_over(work) returned false }
+  claim before fill(_, _, _, _) { last grace.is_over(work) returned false }
 
   var reports = ""
   for file in files {
     if grace.is_over(work) { break }
-    reports.add(fill(edit saved, edit survey, file))
+    reports.add(fill(edit saved, edit survey, file, () => false))
   }
 
   reports
 }
 
-// Writes what has arrived for a file, and returns the report. If that fails, the collector keeps
-// it.
-fn fill(edit saved: Archive, edit survey: Survey, file: Window) -> Text {
+// Writes what has arrived for a file, and returns the report. If that fails or runs out of time,
+// the collector keeps it.
+fn fill(
+  edit saved: Archive,
+  edit survey: Survey,
+  file: Window,
+  is_in_the_way: concurrent nonblocking fn() -> Bool,
+) -> Text {
   claim before Archive.fill(_, arrived) { last State.fill_for(file) returned arrived }
   claim before State.note_file(_) { Archive.fill returned _ }
 
   arrived = State.fill_for(file)
-  stored = tasks.uncanceled(forever, () => saved.fill(arrived)) catch e {
+  stored = grace.allow(:writing, () => {
+    grace.give_way(is_in_the_way, () => saved.fill(arrived))
+  }) catch e {
+    if e is cores.Interrupted(_) | io.Error { reason: :canceled, .. } { return "" }
     Log.line("couldn't fill the event from {timeline.moment(file.first)}: {e}")
     State.postpone_fill(file, Clock.monotonic() + save_retry_delay)
     return ""
@@ -289,10 +303,10 @@ fn fill(edit saved: Archive, edit survey: Survey, file: Window) -> Text {
 fn note_stored(edit survey: Survey, stored: Stored) {
   outline = stored.event.outline()
   note_file(outline)
-  tasks.uncanceled(forever, () => survey.note_stored(stored.name, outline))
+  grace.allow(:finishing, () => survey.note_stored(stored.name, outline))
 }
 
-fn write_index(edit survey: Survey) { tasks.uncanceled(forever, () => survey.write_index()) }
+fn write_index(edit survey: Survey) { grace.allow(:finishing, () => survey.write_index()) }
 
 fn note_file(file: Outline) {
   State.note_file(file)
@@ -307,16 +321,22 @@ fn save(edit saved: Archive, edit survey: Survey, take events: List<Event>) -> L
   claim io.list_names.calls.size <= 1
 
   if events.is_empty() { return [] }
-  tasks.uncanceled(forever, () => saved.begin_batch()) catch e {
-    Log.line("couldn't save any event: {e}")
-    return events
+  grace.allow(:finishing, () => saved.begin_batch()) catch e {
+    // With no time to save anything, the last listing still shows which events to skip.
+    if not grace.is_over(:writing) {
+      Log.line("couldn't save any event: {e}")
+      return events
+    }
   }
 
   var reports = "", unsaved = List<Event>()
   for each in take events {
     reports.add(fill_each(edit saved, edit survey, fills_ahead_of(each), :writing))
     stored = store(edit saved, each) catch e {
-      Log.line("couldn't save the event from {timeline.moment(each.window.first)}: {e}")
+      if not grace.is_over(:writing) {
+        Log.line("couldn't save the event from {timeline.moment(each.window.first)}: {e}")
+      }
+
       unsaved.push(each)
       continue
     }
@@ -326,7 +346,7 @@ fn save(edit saved: Archive, edit survey: Survey, take events: List<Event>) -> L
     reports.add(report.saved(file))
   }
 
-  tasks.uncanceled(forever, () => saved.end_batch())
+  grace.allow(:finishing, () => saved.end_batch())
   _ = print(reports)
   unsaved
 }
@@ -337,9 +357,9 @@ fn fills_ahead_of(closed: Event) -> List<Window> {
   State.fills_during(closed.window).filter(file => not closed.knows_all_of(State.fill_for(file)))
 }
 
-// A stop doesn't interrupt a save.
+// A stop doesn't interrupt a save while it has time.
 fn store(edit saved: Archive, finished: Event) -> Stored? {
-  tasks.uncanceled(forever, () => saved.store(finished))
+  grace.allow(:writing, () => saved.store(finished))
 }
 
 // A reader that has gone or stalled mustn't keep later events from being saved. Returns false if
