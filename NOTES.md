@@ -54,7 +54,8 @@
 - A `.ledger` that can't be read at all is renamed like a damaged event file.
 - If a file is put back beside a later one with the same window, they're joined under the later one's name.
 - A report that nobody reads within 5 s is dropped, perhaps in the middle of a line, and the work goes on. The events are saved even if the exit code is then 101.
-- A NOT SAVED report that can't be printed goes to the log.
+- Once a stop with `--grace` has begun, saving and filling don't wait for the reader. Any report that's still unread 0.7 s after the time has run out is dropped, with exit code 101, or 1 if something wasn't saved.
+- A NOT SAVED report that can't be printed, or that nobody reads in time, goes to the log.
 - A log line is dropped if standard error is full, and the work goes on.
 - If the folder is moved or removed, saves fail until it's made again, even of events that would have been skipped.
 - Only one worker can use a folder at a time.

@@ -9,6 +9,7 @@ pub table Work   | overtime: Duration {
   writing        | 300ms
   finishing      | 500ms
   reading        | 600ms
+  printing       | 700ms
 }
 
 // It has no end until a stop begins, or ever without `--grace`.
@@ -34,7 +35,7 @@ pub fn start_at_cancel(limit: Duration?) {
 
 fn is_counting() -> Bool { Countdown.end_of(:starting_fills) is not none }
 
-fn time_left(work: Work) -> Duration {
+pub fn time_left(work: Work) -> Duration {
   max((Countdown.end_of(work) else return forever) - Clock.monotonic(), 0s)
 }
 

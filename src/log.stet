@@ -21,3 +21,8 @@ pub DroppingLog is Log {
 
   fn record(self, record: system.LogRecord) { @line(record.text()) }
 }
+
+// The runtime's own last message doesn't go through this log, and waits for room. This drops it.
+pub fn close_stderr() {
+  if Exec.standard_stream(:error) is :ok(stream) { Net.close(stream) }
+}

@@ -13,6 +13,7 @@ import tls
 import ./archive
 import ./config { Link, Options }
 import ./log { DroppingLog }
+import ./printer
 import ./worker
 
 fn collect(links: [Link], options: Options) -> u8 {
@@ -28,21 +29,26 @@ fn collect(links: [Link], options: Options) -> u8 {
 
   var saved = archive.open(folder)
 
-  // Saving a long event may take any time. A second Ctrl-C still ends the program at once.
-  (lost, _) = sockets.until_signal([:int, :term, :hup], forever, () => {
+  // The worker keeps to `--grace` itself, since being killed would lose the open events without a
+  // report. A second Ctrl-C still ends the program at once.
+  (code, _) = sockets.until_signal([:int, :term, :hup], forever, () => printer.run(() => {
     Log.line("watching {links.size} loggers")
 
     // The worker logs each outage once, so the client needn't log every try.
     with Tls = tls.Off {}, Http = client.new_pool(quiet: true) {
-      worker.run(links, edit saved, options)
+      exit_code(worker.run(links, edit saved, options))
     }
-  })
+  }))
 
-  if lost > 0 {
-    return io.report(1, "strain-collector: couldn't save {lost} of the events")
+  code
+}
+
+fn exit_code(lost: Int) -> u8 {
+  if lost == 0 {
+    0
+  } else {
+    io.report(1, "strain-collector: couldn't save {lost} of the events")
   }
-
-  0
 }
 
 fn main() -> u8 {

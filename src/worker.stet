@@ -3,13 +3,14 @@
 import backoff
 import cores
 import io
-import system
+import system { Stdout }
 import tasks
 import ./archive { Archive, Stored }
 import ./collector { Collector }
 import ./config { Link, Options }
 import ./event { Event, Outline }
 import ./grace { Work }
+import ./printer
 import ./protocol
 import ./report
 import ./survey { Survey }
@@ -21,7 +22,6 @@ const first_retry_delay = 100ms
 const longest_retry_delay = 2s
 
 const save_retry_delay = 5s
-const print_timeout = 5s
 
 // This is long enough to find every range in a small folder, so that even the first requests are in
 // order. It's too short to matter to a new event.
@@ -87,7 +87,7 @@ fn collect(links: [Link], edit saved: Archive, options: Options) -> Int {
     Log.line("ran out of time to save the events")
   }
 
-  _ = print(fill_each(edit saved, edit survey, State.all_fills(), :starting_fills))
+  printer.print(fill_each(edit saved, edit survey, State.all_fills(), :starting_fills))
 
   // Even with nothing to save, an earlier batch may have failed to update the ledger.
   grace.allow(:finishing, () => saved.end_batch())
@@ -99,17 +99,20 @@ fn collect(links: [Link], edit saved: Archive, options: Options) -> Int {
     grace.allow(:reading, () => saved.begin_batch()) catch _ {}
   }
 
-  lost_fills = leave_fills(saved.still_here(unwritten))
-  print_lost(saved, lost + lost_fills)
+  unfilled = saved.still_here(unwritten)
+  failed = unfilled.filter(file => State.has_fill_failed(file))
+  count = print_lost(saved, lost + failed.map(file => State.fill_for(file)))
+  log_files_left(unfilled.size - failed.size)
+  count
 }
 
-// Logs how many of these files there was no time for. Returns the other fills, which have failed.
-fn leave_fills(files: [Window]) -> List<Event> {
-  failed = files.filter(file => State.has_fill_failed(file))
-  left = files.size - failed.size
-  if left == 1 { Log.line("stopped with 1 file left to fill") }
-  if left > 1 { Log.line("stopped with {left} files left to fill") }
-  failed.map(file => State.fill_for(file))
+fn log_files_left(count: Int) {
+  if count == 0 { return }
+
+  // The log may share a pipe with the reports, which would leave no room for this line.
+  _ = printer.flush()
+  if count == 1 { return Log.line("stopped with 1 file left to fill") }
+  Log.line("stopped with {count} files left to fill")
 }
 
 spec fn are_stored_or_reported(events: [Event]) -> Bool {
@@ -137,9 +140,10 @@ fn print_lost(saved: Archive, lost: [Event]) -> Int {
 fn tell(reports: Str) {
   claim reports.is_empty()
     or io.write_stdout(reports.bytes) returned _
+    or Stdout.write_unbuffered(reports.bytes, _) returned :done
     or every line in reports.lines() { Log.line(system.unquoted_line(line)) called }
 
-  if print(reports) { return }
+  if printer.print_last(reports) { return }
   for line in reports.lines() { Log.line(system.unquoted_line(line)) }
 }
 
@@ -246,7 +250,7 @@ fn catch_up(edit saved: Archive, edit survey: Survey, poll: Duration, is_retryin
     if is_done or Clock.monotonic() >= until or tasks.is_canceled() { break }
   }
 
-  _ = print(reports)
+  printer.print(reports)
   write_index(edit survey)
   tasks.sleep(max(until - Clock.monotonic(), 0s)) is :woke
 }
@@ -347,7 +351,7 @@ fn save(edit saved: Archive, edit survey: Survey, take events: List<Event>) -> L
   }
 
   grace.allow(:finishing, () => saved.end_batch())
-  _ = print(reports)
+  printer.print(reports)
   unsaved
 }
 
@@ -360,16 +364,4 @@ fn fills_ahead_of(closed: Event) -> List<Window> {
 // A stop doesn't interrupt a save while it has time.
 fn store(edit saved: Archive, finished: Event) -> Stored? {
   grace.allow(:writing, () => saved.store(finished))
-}
-
-// A reader that has gone or stalled mustn't keep later events from being saved. Returns false if
-// the reports weren't all printed.
-fn print(reports: Str) -> Bool {
-  if reports.is_empty() { return true }
-  tasks.uncanceled(print_timeout, () => io.write_stdout(reports)) catch e {
-    Log.line("couldn't print a report: {e}")
-    return false
-  }
-
-  true
 }

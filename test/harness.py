@@ -32,6 +32,27 @@ class TimedLogger(Logger):
         assert pause < LONGEST_PAUSE, f"{case}: {self.name} wasn't asked for {pause:.1f} s"
 
 
+class Pipe:
+    """A named pipe, so that the test can fill it without changing how the worker's end blocks."""
+
+    def __init__(self, path):
+        os.mkfifo(path)
+        self.own_end = os.open(path, os.O_RDWR | os.O_NONBLOCK)
+        self.workers_end = os.open(path, os.O_WRONLY)
+        self.printed = b""
+
+    def fill(self):
+        with contextlib.suppress(BlockingIOError):
+            while True:
+                os.write(self.own_end, b".")
+
+    def has_printed(self, text):
+        with contextlib.suppress(BlockingIOError):
+            while True:
+                self.printed += os.read(self.own_end, 1 << 16)
+        return text in self.printed
+
+
 @contextlib.contextmanager
 def running(loggers, folder, *options, stdout=subprocess.PIPE, stderr=None):
     serve(loggers, "loggers.json")

@@ -1,51 +1,16 @@
 #!/usr/bin/env python3
 """Checks that a folder of 50,000 files, thousands of them unfilled, holds up no new truck."""
-import json
 import os
 import sys
 import threading
 import time
-from datetime import datetime, timezone
 
 sys.dont_write_bytecode = True
+from folders import PERIOD, indexed, path_of, south_lacks, write_event
 from harness import TimedLogger, running, stop, wait_until
-from loggers import reading
 
-FILES, UNFILLED, PERIOD = 50_000, 2000, 10_000
+FILES, UNFILLED = 50_000, 2000
 OPTIONS = ["--before", "100ms", "--after", "100ms", "--patience", "1s"]
-
-
-def stamp(number):
-    seconds, micros = divmod(number * PERIOD, 1_000_000)
-    return f"{datetime.fromtimestamp(seconds, timezone.utc):%Y-%m-%dT%H-%M-%S}.{micros:06}Z"
-
-
-def path_of(first, last):
-    return f"events/{stamp(first)}_{stamp(last)}.json"
-
-
-def write_event(first, count, is_whole):
-    """Writes a file as the worker does. South's samples are unfetched unless it's whole."""
-    last = first + count - 1
-    samples = ",".join(
-        f'{{"number":{n},"time_us":{n * PERIOD},"microstrain":{reading(n)}}}'
-        for n in range(first, last + 1)
-    )
-    held = f'"missing":[],"samples":[{samples}]'
-    lacking = f'"missing":[{{"first":{first},"last":{last},"reason":"unfetched"}}],"samples":[]'
-    loggers = ",".join(
-        f'{{"name":"{name}","period_us":{PERIOD},"oldest":0,{account}}}'
-        for name, account in [("north", held), ("south", held if is_whole else lacking)]
-    )
-    with open(path_of(first, last), "w") as file:
-        file.write(f'{{"from_us":{first * PERIOD},"to_us":{last * PERIOD},"triggers":[')
-        file.write(f'{{"time_us":{first * PERIOD},"logger":"north"}}],"loggers":[{loggers}]}}\n')
-    return path_of(first, last)
-
-
-def south_lacks(path):
-    with open(path) as file:
-        return [gap["reason"] for gap in json.load(file)["loggers"][1]["missing"]]
 
 
 def measure(worker, table, row):
@@ -71,14 +36,6 @@ paths += [write_event(long_ago + 1000 * n, 1000, True) for n in range(FILES - UN
 unfilled = [write_event(long_ago + 1000 * n, 500, False) for n in range(FILES - UNFILLED, FILES)]
 recent = write_event(north.latest() - 3000, 1000, False)
 unfilled_bytes = sum(os.path.getsize(path) for path in unfilled)
-
-
-def indexed():
-    if not os.path.exists("events/.index"):
-        return 0
-    with open("events/.index", "rb") as file:
-        return file.read().count(b"\n")
-
 
 # The first start reads every file, while south is dead.
 south.is_silent = True

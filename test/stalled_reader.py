@@ -1,36 +1,13 @@
 #!/usr/bin/env python3
 """Checks that events are still fetched and saved while nobody reads what the worker prints."""
-import contextlib
 import fcntl
 import glob
-import os
 import subprocess
 import sys
 
 sys.dont_write_bytecode = True
-from harness import checked_events, running, stop, wait_until
+from harness import Pipe, checked_events, running, stop, wait_until
 from loggers import Logger
-
-
-class Pipe:
-    """A named pipe, so that the test can fill it without changing how the worker's end blocks."""
-
-    def __init__(self, path):
-        os.mkfifo(path)
-        self.own_end = os.open(path, os.O_RDWR | os.O_NONBLOCK)
-        self.workers_end = os.open(path, os.O_WRONLY)
-        self.printed = b""
-
-    def fill(self):
-        with contextlib.suppress(BlockingIOError):
-            while True:
-                os.write(self.own_end, b".")
-
-    def has_printed(self, text):
-        with contextlib.suppress(BlockingIOError):
-            while True:
-                self.printed += os.read(self.own_end, 1 << 16)
-        return text in self.printed
 
 
 def stall(folder, stderr):

@@ -1,0 +1,121 @@
+// Prints the reports in a task of its own, so that a stop with a time limit can get on with saving
+// while a reader keeps them waiting.
+import io
+import system { Stdout }
+import tasks
+import ./grace
+import ./log
+
+const print_timeout = 5s
+
+// The runtime gives the rest of a write that has begun this long, even after a cancel.
+const torn_write_timeout = 2s
+
+// If output was lost, the runtime says so as the program ends, and waits up to this long for room.
+const last_message_timeout = 5s
+
+// A reader that keeps up loses nothing, even if the worker itself is running late.
+const shortest_wait = 50ms
+
+const lost_output_code: u8 = 101
+
+const queue_changed = tasks.Notify.new()
+
+// A report stays in the queue until it has been printed or dropped.
+pub type Reports { queue: Deque<Text> = Deque(), is_closed: Bool = false }
+
+fn Reports.push(edit self, take reports: Text) {
+  @queue.push_back(reports)
+  queue_changed.wake_all()
+}
+
+fn Reports.drop_first(edit self) {
+  _ = @queue.pop_front()
+  queue_changed.wake_all()
+}
+
+fn Reports.close(edit self) {
+  @is_closed = true
+  queue_changed.wake_all()
+}
+
+fn Reports.first(self) -> Text? { @queue.first() }
+
+fn Reports.is_empty(self) -> Bool { @queue.is_empty() }
+
+fn Reports.is_idle(self) -> Bool { @queue.is_empty() and not @is_closed }
+
+pub shared port Unprinted = Reports { push, drop_first, close, first, is_empty, is_idle }
+
+default Unprinted = Reports {}
+
+// Prints what `work` gives to `print`, and returns its exit code.
+pub fn run(work: fn() -> u8) -> u8 {
+  (code, _) = tasks.all(() => end(work()), () => tasks.uncanceled(forever, print_queue))
+  code
+}
+
+// A write that has begun can't be canceled in time, so an unread report ends the program here.
+fn end(code: u8) -> u8 {
+  is_read = flush()
+  if not is_read { Log.line("couldn't print a report: nobody read it in time") }
+  if time_left() < last_message_timeout { log.close_stderr() }
+  if not is_read {
+    tasks.quit(if code == 0 { lost_output_code } else { code })
+  }
+
+  Unprinted.close()
+  code
+}
+
+fn print_queue() {
+  while queue_changed.wait_until(forever, () => not Unprinted.is_idle()) {
+    _ = write(Unprinted.first() else return)
+    Unprinted.drop_first()
+  }
+}
+
+// Waits until the reports have been printed or dropped, except during a stop with a time limit.
+pub fn print(reports: Str) {
+  if reports.is_empty() { return }
+  Unprinted.push(reports)
+  tasks.uncanceled(
+    forever,
+    () => grace.give_way(
+      () => true,
+      () => {
+        _ = queue_changed.wait_until(forever, () => Unprinted.is_empty())
+      },
+    ),
+  )
+}
+
+// Waits for the reports so far. Returns false if the stop's time runs out first.
+pub fn flush() -> Bool {
+  tasks.uncanceled(forever, () => queue_changed.wait_until(time_left(), () => Unprinted.is_empty()))
+}
+
+// Prints a stop's last reports, after the others. Returns false if they weren't all printed.
+pub fn print_last(reports: Str) -> Bool {
+  claim if result {
+    io.write_stdout(reports.bytes) returned _
+      or Stdout.write_unbuffered(reports.bytes, _) returned :done
+  }
+
+  if not flush() { return false }
+  if time_left() > print_timeout + torn_write_timeout { return write(reports) }
+  tasks.uncanceled(time_left(), () => Stdout.write_unbuffered(reports, 0)) is :done
+}
+
+fn time_left() -> Duration { max(grace.time_left(:printing), shortest_wait) }
+
+// A reader that has gone or stalled mustn't keep later events from being saved. Returns false if
+// the reports weren't all printed.
+fn write(reports: Str) -> Bool {
+  tasks.uncanceled(print_timeout, () => io.write_stdout(reports)) catch e {
+    Log.line("couldn't print a report: {e}")
+    return false
+  }
+
+  true
+}
