@@ -49,7 +49,9 @@ with running([north, south], "events", *OPTIONS) as worker:
 # The next start reads none of them, and then south comes back.
 with running([north, south], "events", *OPTIONS) as worker:
     time.sleep(6)
-    hidden_bytes = os.path.getsize("events/.ledger") + os.path.getsize("events/.index")
+
+    # If the index isn't loaded during the search's head start, it's read once more.
+    hidden_bytes = os.path.getsize("events/.ledger") + 2 * os.path.getsize("events/.index")
     assert measure(worker, "io", "rchar") < hidden_bytes + unfilled_bytes / 10
 
     reports = []
