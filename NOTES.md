@@ -34,7 +34,7 @@
 - A start gives the search for ranges 0.1 s before it asks the loggers. In a large folder, a range that hasn't been found yet can be passed by a later sample.
 - A file that can't be read in that search is tried again every 5 s, and only the first such failure is logged.
 - Files that gain samples are filled before those that only turn overwritten, at a stop too. A stop saves the open events before either.
-- Once `--grace` has run out, no fill is begun except ahead of an event. The files left to fill don't include those that have been moved away, or whose fill has failed.
+- Once `--grace` has run out, no fill is begun except ahead of an event. The files left to fill don't include those that have been moved away, or whose fill has failed. If the folder can't be listed in 0.2 s by then, a file that was moved since the last listing still counts.
 - A write that's under way when `--grace` runs out gets 0.3 s more, and so do the open events. A fill that has replaced its file by then is reported as filled, even if there's no time to sync the folder, which is logged. One that hangs while it replaces the file has failed.
 - With `--grace`, a fill that's under way when the stop begins is put off if there are events to save, and begun again after them.
 - Samples that have arrived for a file are written before an event that lacks them is joined to it, so a `filled` report may come just before the `saved` one.

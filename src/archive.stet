@@ -294,6 +294,8 @@ pub fn Archive.still_here(self, windows: [Window]) -> List<Window> {
 pub fn Archive.readable_during(self, window: Window) -> List<Event> {
   claim never uses files except [io.read]
 
+  // None can be read now, and a stop that's out of time may ask about thousands of windows.
+  if tasks.is_canceled() { return [] }
   @entries.filter_map(entry => {
     if entry.window.overlaps(window) {
       read_event(@folder, entry) catch _ { none }
@@ -556,7 +558,13 @@ fn list(folder: Path) -> List<Entry> {
     }
   }
 
-  entries = cores.without_blocking(() => io.list_names(folder)).filter_map(name => {
+  // There may be too many names to go through in the time that a stop has left.
+  names = cores.without_blocking(() => io.list_names(folder))
+  cores.compute(() => entries_named(names)) else fail io.error(folder, :canceled)
+}
+
+fn entries_named(names: [Text]) -> List<Entry> {
+  entries = names.filter_map(name => {
     event_file.window_named(name).map(window => Entry { name, window })
   })
 

@@ -23,6 +23,9 @@ const longest_retry_delay = 2s
 
 const save_retry_delay = 5s
 
+// A folder that takes longer than this to list needs the rest of a stop's last second to count.
+const late_listing_timeout = 200ms
+
 // This is long enough to find every range in a small folder, so that even the first requests are in
 // order. It's too short to matter to a new event.
 const survey_head_start = 100ms
@@ -94,16 +97,19 @@ fn collect(links: [Link], edit saved: Archive, options: Options) -> Int {
   write_index(edit survey)
 
   unwritten = State.fills_during(timeline.all_time)
-  if not (lost.is_empty() and unwritten.is_empty()) {
-    // If the folder can't be listed now, the last listing will do.
-    grace.allow(:reading, () => saved.begin_batch()) catch _ {}
-  }
+  if not (lost.is_empty() and unwritten.is_empty()) { list_again(edit saved) }
 
   unfilled = saved.still_here(unwritten)
   failed = unfilled.filter(file => State.has_fill_failed(file))
   count = print_lost(saved, lost + failed.map(file => State.fill_for(file)))
   log_files_left(unfilled.size - failed.size)
   count
+}
+
+// If the folder can't be listed now, the last listing will do.
+fn list_again(edit saved: Archive) {
+  limit = grace.time_left(:starting_fills) + late_listing_timeout
+  grace.allow(:reading, () => tasks.limit_waits(limit, () => saved.begin_batch())) catch _ {}
 }
 
 fn log_files_left(count: Int) {

@@ -4,6 +4,7 @@ import contextlib
 import fcntl
 import glob
 import os
+import re
 import shutil
 import subprocess
 import sys
@@ -17,7 +18,7 @@ OPTIONS = ["--before", "100ms", "--after", "100ms"]
 
 
 @contextlib.contextmanager
-def backlog(files, *options, **streams):
+def backlog(files, *options, is_failing=False, **streams):
     """Gives a worker that has found every file while south was silent, and has now heard from it.
 
     South only has the samples of the last 10 files.
@@ -25,6 +26,8 @@ def backlog(files, *options, **streams):
     north, south = TimedLogger("north", PERIOD, 600), TimedLogger("south", PERIOD, 600)
     shutil.rmtree("events", ignore_errors=True)
     os.mkdir("events")
+    if is_failing:
+        os.makedirs("events/.draft/in-the-way")
     now = north.latest()
     paths = [write_event(now - 100_000 - 100 * n, 2, False) for n in range(files - 10, 0, -1)]
     paths += [write_event(now - 1000 * n, 101, False) for n in range(10, 0, -1)]
@@ -37,10 +40,39 @@ def backlog(files, *options, **streams):
 
 
 def stop_in_time(worker, grace):
-    """Returns the exit code, and what the worker printed if the test reads that."""
     worker.terminate()
-    report = worker.communicate(timeout=grace + 1)[0]
-    return worker.returncode, report
+    return worker.wait(timeout=grace + 1)
+
+
+def read(path):
+    with open(path) as file:
+        return file.read()
+
+
+def files_left():
+    [count] = re.findall(r"stopped with (\d+) files? left to fill", read("log")) or [0]
+    return int(count)
+
+
+def many_files():
+    """There's only time for a few of 20,000 fills."""
+    with open("log", "w") as log, open("out", "w") as out:
+        with backlog(20_000, "--grace", "300ms", stdout=out, stderr=log) as (worker, _, paths):
+            assert stop_in_time(worker, 0.3) == 0
+    filled = [f"events/{name}" for name in re.findall("^filled (.*)", read("out"), re.MULTILINE)]
+    assert sorted(filled) == [path for path in paths if south_lacks(path) != ["unfetched"]]
+    assert set(paths[-10:]) <= set(filled)
+    assert files_left() == len(paths) - len(filled)
+
+
+def many_failures():
+    """Thousands of fills have failed, and there's no time to look at their files for the report."""
+    with open("log", "w") as log, open("out", "w") as out:
+        streams = {"stdout": out, "stderr": log}
+        with backlog(50_000, "--grace", "3s", is_failing=True, **streams) as (worker, _, paths):
+            assert stop_in_time(worker, 3) == 1
+    failed = set(re.findall(r"couldn't fill the event from (\S+)", read("log")))
+    assert read("out").count("NOT SAVED") == len(failed) == len(paths) - files_left()
 
 
 def nobody_reads(name, stderr):
@@ -53,7 +85,7 @@ def nobody_reads(name, stderr):
         north.trip()
         time.sleep(1)
         stopped_at = time.time()
-        assert stop_in_time(worker, 3) == (101, None)
+        assert stop_in_time(worker, 3) == 101
     event = path_of(north.trips[0] - 10, north.trips[0] + 10)
     assert os.path.getmtime(event) < stopped_at + 2, "the event waited for the reader"
     assert checked_events("events")[-11:] == [[[], []]] * 11
@@ -71,7 +103,7 @@ def half_read(name, seconds):
         wait_until(lambda: len(glob.glob(f"{name}/*.json")) == 100, "the events")
         time.sleep(seconds)
         pipe.fill()
-        assert stop_in_time(worker, 0.1) == (101, None)
+        assert stop_in_time(worker, 0.1) == 101
     assert pipe.has_printed(b"saved ") and pipe.printed.count(b"saved ") < 100
 
 
@@ -99,11 +131,12 @@ def nobody_reads_a_loss():
         with running([north], "loss", "--grace", "500ms", **streams) as worker:
             wait_until(lambda: len(north.asked_at) > 3, "the trip to be heard of")
             shutil.rmtree("loss")
-            assert stop_in_time(worker, 0.5) == (1, None)
-    with open("loss.log") as log:
-        assert "NOT SAVED" in log.read()
+            assert stop_in_time(worker, 0.5) == 1
+    assert "NOT SAVED" in read("loss.log")
 
 
+many_files()
+many_failures()
 nobody_reads("reports", stderr=subprocess.DEVNULL)
 nobody_reads("reports_and_log", stderr=subprocess.STDOUT)
 half_read("still_writing", 0.5)
