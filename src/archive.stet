@@ -458,6 +458,7 @@ fn write(folder: Path, name: Text, merged: Event, is_new: Bool, edit ledger: Led
   claim never uses files except [drafts.create, drafts.update, Ledger.write, io.exists]
   claim if succeeds { drafts.create returned _ or drafts.update returned _ }
   claim is_new or drafts.create never called
+  claim if fails MovedFile { name: moved } { fail_if_moved(_, moved) failed MovedFile }
   claim before drafts.create(used, _, created, contents) {
     used == folder and created == name and contents == event_file.encode(merged).bytes
   }

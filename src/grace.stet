@@ -44,9 +44,9 @@ pub fn is_over(work: Work) -> Bool { time_left(work) == 0s }
 // Runs `f` in spite of a stop, and only cancels it when there's no more time for the work.
 pub fn allow<R, E>(work: Work, f: fn() -> R fails E) -> R fails E {
   tasks.uncanceled(forever, () => tasks.cancel_when(f, () => {
-    if stop_began.wait_until(forever, is_counting) and not is_over(work) {
-      _ = tasks.sleep(time_left(work))
-    }
+    if not stop_began.wait_until(forever, is_counting) { return }
+    left = time_left(work)
+    if left > 0s { _ = tasks.sleep(left) }
   }))
 }
 
