@@ -49,6 +49,7 @@
 - If a sample is fetched twice with different readings, the first is kept.
 - If a logger's period changes between runs, an event that spans both lists it once for each period.
 - An event that can't be saved is kept in memory and tried again every 5 s. If it still can't be at a stop, it's printed as NOT SAVED, with the ranges of all its samples that aren't in a readable file. An earlier run, or a save that failed late, may have left some or all of them there.
+- Once `--grace` has run out, a failed fill whose file there's no time to read only lists the samples that were fetched for it. An event's files are still read, but one that takes over 0.1 s counts as unreadable, and so do those after it. That's logged.
 - A damaged event file that's in the way of a save is renamed to end in `.damaged-` and the time. One that lists a logger twice, or has a field added, counts as damaged. Its name is then free again, and the triggers in its window count as never saved.
 - A save that needs a new name or has a new trigger fails if `.ledger` can't be written first. A failure to update it afterward is only logged, and is tried again after the next save and at a stop.
 - A `.ledger` that can't be read at all is renamed like a damaged event file.

@@ -294,8 +294,6 @@ pub fn Archive.still_here(self, windows: [Window]) -> List<Window> {
 pub fn Archive.readable_during(self, window: Window) -> List<Event> {
   claim never uses files except [io.read]
 
-  // None can be read now, and a stop that's out of time may ask about thousands of windows.
-  if tasks.is_canceled() { return [] }
   @entries.filter_map(entry => {
     if entry.window.overlaps(window) {
       read_event(@folder, entry) catch _ { none }

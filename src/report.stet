@@ -26,7 +26,7 @@ pub fn saved(stored: Stored) -> Text {
 // The samples in `files` aren't lost, so they're in none of its ranges.
 pub fn not_saved(collected: Event, files: [Event]) -> Text {
   window = collected.window
-  var report = "NOT SAVED: {moment(window.first)} to {moment(window.last)}\n"
+  var report = not_saved_heading(window)
   for recording in collected.recordings {
     numbers = recording.numbers(window)
     kept = saved_samples(recording.logger, numbers, files)
@@ -39,12 +39,32 @@ pub fn not_saved(collected: Event, files: [Event]) -> Text {
       number => kept.first_missing(Span { start: number, end: number + 1 }) is none
     )
     report.add(gap_lines(known, window))
-    for run in fetched_runs(unsaved, window) {
-      report.add(range_line("fetched but not saved", run, recording.logger.period))
-    }
+    report.add(fetched_lines(unsaved, window))
   }
 
   report
+}
+
+// For a failed fill whose file there's no time to read. That file accounts for the other samples.
+pub fn not_filled(arrived: Event) -> Text {
+  var report = not_saved_heading(arrived.window)
+  for recording in arrived.recordings {
+    if recording.track.samples.is_empty() { continue }
+    report.add("  {recording.logger.name}:\n{fetched_lines(recording, arrived.window)}")
+  }
+
+  report
+}
+
+fn not_saved_heading(window: Window) -> Text {
+  "NOT SAVED: {moment(window.first)} to {moment(window.last)}\n"
+}
+
+fn fetched_lines(recording: Recording, window: Window) -> Text {
+  period = recording.logger.period
+  fetched_runs(recording, window)
+    .map(run => range_line("fetched but not saved", run, period))
+    .join("")
 }
 
 fn saved_samples(logger: Logger, numbers: Span, files: [Event]) -> Track {

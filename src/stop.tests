@@ -304,3 +304,59 @@ test "the events that there's no time to save are NOT SAVED, unless they've been
     expect event_names().map(sample_counts) == List.filled(20, [301, 301])
   })
 }
+
+test "a fill whose write has failed is reported in the same way with a time limit" {
+  with_backlog(10, each("", "--grace 3s"), worker => {
+    set_disk_fault(:full)
+    set_peer("south", :ok)
+    wait(3s)
+    expect end_run(worker) == 1 and lines_about_files_left(worker) == []
+    expect worker.stdout().count("NOT SAVED") == 10 and worker.stdout().starts_with("""
+      NOT SAVED: 1970-01-01T00:00:10.000Z to 1970-01-01T00:00:11.000Z
+        north: 101 of 101 samples are in the folder already
+        south: 0 of 101 samples
+          fetched but not saved: 1000 to 1100 (1970-01-01T00:00:10.000Z to 1970-01-01T00:00:11.000Z)
+      NOT SAVED
+      """)
+  })
+}
+
+test "a failed fill whose file can't be read in time calls none of that file's samples missing" {
+  with_backlog(10, "--grace 3s", worker => {
+    set_disk_fault(:full)
+    set_peer("south", :ok)
+    wait(3s)
+    set_disk_fault(:stalled("events"))
+    worker.signal(:term)
+    expect worker.wait_for_exit(4s) == 1 and lines_about_files_left(worker) == []
+    expect worker.stdout().count("NOT SAVED") == 10 and worker.stdout().starts_with("""
+      NOT SAVED: 1970-01-01T00:00:10.000Z to 1970-01-01T00:00:11.000Z
+        south:
+          fetched but not saved: 1000 to 1100 (1970-01-01T00:00:10.000Z to 1970-01-01T00:00:11.000Z)
+      NOT SAVED
+      """)
+  })
+}
+
+test "an event that there's no time for doesn't call the samples in its file lost" {
+  Peers.second = 200
+  Peers.trips = [("north", 19_000)]
+  scenarios.run(main.main, autostart: false, () => {
+    list_loggers()
+    _ = run_once()
+
+    // The earlier trip's save takes all of the time.
+    Peers.trips.insert(0, ("north", 5000))
+    set_peer("south", :stall)
+    worker = start_run("--grace 100ms")
+    wait(2s)
+    set_disk_fault(:slow(800ms))
+    worker.signal(:term)
+    expect worker.wait_for_exit(1100ms) == 1 and worker.stdout().ends_with("""
+      NOT SAVED: 1970-01-01T00:03:09.000Z to 1970-01-01T00:03:12.000Z
+        north: 301 of 301 samples are in the folder already
+        south: 301 of 301 samples are in the folder already
+
+      """)
+  })
+}
