@@ -18,7 +18,7 @@
 11. No sample stays unfetched in the folder while the worker runs and its logger would send it, unless its request fails for another sample's sake.
 12. A fill never loses or changes a saved reading, and never brings back a moved file, even after a failed write, a kill or a power cut, within README.md's limits for archiving.
 13. Looking for unfetched ranges doesn't hold up the fetching for a new truck, and a file that's waiting for a logger doesn't keep its samples in memory.
-14. With `--grace`, a stop ends within a second of that time, however many files are waiting to be filled. It only runs later where a NOT SAVED report would otherwise break rule 1.
+14. With `--grace`, a stop ends within a second of that time, however many files are waiting to be filled. It only runs later where a NOT SAVED report would otherwise break rule 1, or beyond README.md's limits.
 15. A file that's left for lack of time is just as it was, and a later run fills it.
 
 ## Other rules
