@@ -46,3 +46,55 @@ I saw each of these. README.md or NOTES.md names the first five.
 - Stops at ten points while a 410 MB file was read and filled.
 - Output to a paused or closed terminal, a full socket, a file and a full disk, with and without `--grace`.
 - 200 silent loggers beside a good one, extreme values of the options, a folder reached through a link, a second worker, and `nohup`.
+
+## 2027-01-07, second review, of ee0ece2
+The code is the same as above, and those six bugs aren't repeated here. I ran the built program against pretend loggers on real sockets. Unless a case says otherwise, they're north and south, each with a period of 10,000 µs, and the options are the defaults.
+
+### Bugs, worst first
+1. **Putting back a damaged copy of an archived file leads to the good one being replaced by an empty event.**
+   - Input: `--before 1s --after 2s`, loggers that keep 20 s, the clock at 110 s, and a trip at north's 10000. Save the event, stop, and run `mv events/*.json archive/`. Copy the file back, but cut short at 8,192 bytes, as an interrupted copy leaves it. Run again at 200 s, with the trip still listed. Stop, and run the same `mv`.
+   - Right: the archive still has 301 of 301 from each logger, by rule 8. README.md says that a new file never takes a name that has been used. Its one limit about damaged files needs a kill, and there was none.
+   - Got: the copy was set aside, and an event with 0 of 301 from each was saved under the archived file's name, with no `-2`. The `mv` replaced the only whole file with it. The same happened when the copy was whole, but had a `"note"` field added.
+   - NOTES.md says that a damaged file's name "is then free again", which here breaks its own rule 8.
+2. **After a restart, an archived event with one unreadable sample loses a new truck.**
+   - Input: north keeps 20 s and south 10 minutes. North trips, and one of south's readings in that window is `null`. Wait until the file has south's other 1,500 samples. Stop, archive the file, and start again, with the trip still listed. South trips 2 s later.
+   - Right: the new event is whole, as it is if the file is left in the folder. The old event is skipped, so none of its samples is wanted. Even a wanted range that keeps failing mustn't keep a logger's trips from being heard, by rule 5.
+   - Got: south was asked for the archived event's samples, and logged as failed. Its trip was heard so late that the new event had 0 of 1,501 from north, all overwritten. Both of two runs did this.
+3. **On a link that fails some requests, a fill loses samples that an open event gets.**
+   - Input: 1 kHz loggers that keep 60 s, and a 30 s file that began 45 s ago, with all of south's samples unfetched. South answers every second request with status 503, whatever it asks for.
+   - Right: 30,001 of 30,001, by rule 11, since south would send them all and none is unreadable. An open event with the same window and link gets them all.
+   - Got: 1,000 of 30,001, and the rest overwritten. With half of the requests failing at random, it got 24,444, and the open event again got all.
+   - It's the same with a logger that's busy for 50 ms after each reply. South came back 45 s after a trip, and in 23 s the fill got 10,636 of 15,001, logging "keeps failing" ten times. Back at 40 s, with the event still open, it sent them all in 1.6 s.
+4. **While an event waits for the disk, a logger that comes back isn't asked for its samples.**
+   - Input: `--before 1s --after 2s --patience 3s`, and loggers that keep 20 s. North trips while south is silent, and south answers 10 s later. Delay the save's first fsync by 30 s, with `strace -f -p PID -e trace=fsync,fdatasync -e inject=fsync,fdatasync:delay_enter=30000000:when=1`.
+   - Right: 301 of 301 from south, as on a sound disk. README.md says that a hung disk holds up no fetching, apart from a rename.
+   - Got: none of the 83 requests that south answered in the next 22 s asked for a sample. The file ended with 0 of 301 from south, all overwritten. The same happened with the disk full for that long (`error=ENOSPC`), and with the folder moved away.
+5. **A long list of archived trips on two loggers stops all the watching for minutes at a start.**
+   - Input: loggers that keep 30 s, and that each list 200,000 old trips, a minute apart, with south's 50 ms after north's. The folder has no event file, and its `.ledger` has them all as saved (I generated it). North trips 2 s after the start.
+   - Right: the truck's event is whole. Each list is under a sixth of the 16 MiB that README.md allows. When only north lists the 200,000, the longest pause is 0.4 s.
+   - Got: neither logger was asked for 167 s, nothing was logged about it, and the truck's event had 0 of 1,501 from each. With 100,000 trips it was 38 s and 352 of 1,501, and with 50,000 it was 8 s.
+   - README.md only warns that 30,000 open events held up the requests for 2 s.
+6. **An event that joins many files takes minutes to save, and new events wait behind it.**
+   - Input: 1 kHz loggers, and 2,000 files of 15 s each, 30 s apart, with north whole and south unfetched. South comes back with a stuck gauge, listing a trip every 10 s across them all. North trips 3 s later, outside that window.
+   - Right: both events are saved within seconds of closing. Joining a trigger to the same samples in one 2 GB file takes 9 s.
+   - Got: the truck's event was saved after 287 s. The join took about 73 s with 1,000 files, and 22 s with 500. With 1,000 files and `--grace 20s`, a stop 20 s after the truck lost its event as NOT SAVED, though all of it had been fetched.
+7. **A longer `--after` brings an archived event back, and calls its saved samples overwritten.**
+   - Input: `--before 1s --after 2s`, loggers that keep 20 s, the clock at 110 s, and trips at north's 10000 and 10400. Save both, stop, and archive only the first. Run again at 200 s with `--after 4s`.
+   - Right: the first event is skipped. NOTES.md says that's so even if `--after` has changed, and rule 1 that it isn't accounted for again. No trigger is new.
+   - Got: the second file was replaced by one from 99 s to 108 s, with both triggers. It and its report call 9900 to 10299 overwritten, though the archive has 9900 to 10200.
+
+### Gaps that could hurt, for the owner to decide
+I saw each of these. README.md or NOTES.md names the rule behind each.
+- **One unreadable sample in an open event keeps that logger's trips from being heard** until the event is saved. South tripped 18 s after such an event's trigger, and north, which keeps 20 s, gave that truck 80 of 1,501.
+- **One reply with a wrong clock ends a fill for good.** South's first reply after an outage was 1,024 weeks ahead, as in a GPS rollover. Its range became overwritten, and wasn't fetched though every later reply showed that south had it.
+- **A slow logger that's catching up keeps new events off the disk.** With 40 files to fill at 500 samples a second, a new event was saved after 122 s, and not 15 s. A kill in that time would lose the other loggers' samples too.
+- **Renaming a logger brings its archived events back empty,** under `-2` names, even if only a capital changes.
+- **If the folder is away for a few seconds while a fill arrives,** the samples are dropped with no log line. They weren't asked for again when it was back, and the stop exited with 0.
+- **A link to an archived file keeps the worker from starting,** if its name overlaps another file's. It exits with 1 before it asks any logger.
+
+### Tried, and found sound
+- Replies that are chunked, HTTP/1.0, closed without notice, dripped, endless, deeply nested, redirected, or 503 with an hour's `Retry-After`. Also extra fields, a byte-order mark, extreme readings, and a logger's name that looks like a part of the file.
+- URLs with a query, a final slash or a host's name, and `http_proxy` set.
+- Standard output and error closed, or sharing one file, and a log whose reader has gone.
+- Adding a logger between runs, a restart on a link slower than its logger, and reading back and extending a 2 GB event.
+- 88,000 polls beside a logger that always times out, with no growth in memory or open files.
