@@ -704,12 +704,39 @@ test "an archived event isn't called NOT SAVED when the disk is full" with Peers
   })
 }
 
+const second_name = "1970-01-01T00-01-39.000000Z_1970-01-01T00-01-42.000000Z-2.json"
+
+fn contents_of(path: Str) -> Text { read_file(path) else panic("the file is there") }
+
 test "a file that's damaged after it was saved is saved again" with Peers = StillBridge {} {
   on_still_bridge(() => {
     _ = run_once()
-    write_file("events/{first_name}", "damaged")
+    write_file("events/{first_name}", each("damaged", contents_of("events/{first_name}")[..8192]))
     _ = run_once()
-    expect event_names() == [first_name] and sample_counts(first_name) == [301, 301]
+    expect event_names() == [second_name] and sample_counts(second_name) == [301, 301]
+
+    saved = contents_of("events/{second_name}")
+    expect run_once().stdout() == "" and event_names() == [second_name]
+    expect contents_of("events/{second_name}") == saved
+  })
+}
+
+test "a damaged copy that's put back doesn't cost the archived original"
+    with Peers = StillBridge {} {
+  on_still_bridge(() => {
+    _ = run_once()
+    move_all_away()
+    original = contents_of("archive/{first_name}")
+    annotated = original.replace(`"from_us"`, `"note":"a crane","from_us"`)
+    write_file("events/{first_name}", each(original[..8192], annotated))
+    Peers.second = 200
+    expect run_once().stderr().contains("moved a damaged event")
+
+    gone = Range { first: 9900, last: 10_200, reason: "overwritten" }
+    expect event_names() == [second_name]
+    expect read_event("events/{second_name}").loggers.map(each => each.missing) == [[gone], [gone]]
+    move_all_away()
+    expect contents_of("archive/{first_name}") == original
   })
 }
 
