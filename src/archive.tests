@@ -214,6 +214,42 @@ test "whatever the disk does, a name is used up just if a file got it, and no tr
   }
 }
 
+// A copy that's put back may be whole. The worker saves an event with one of three triggers.
+type Move = save(Time) | restart | archive | damage | put_back(is_damaged: Bool)
+type Time = Int where 1 <= it <= 3
+
+test "whatever is damaged, archived or put back, no file is made anew under a used name" (
+  moves: [Move],
+) {
+  io.make_folders("events")
+  var archive = open("events"), archived = Map<Text, Text>(), used = Set<Text>()
+  for move in moves + [:save(1)] {
+    match move {
+      :save(time) => {
+        whole = saved_names().filter(name => io.read_text("events/{name}") != "damaged")
+        archive.begin_batch()
+        if archive.store(tripped([time])) is some(stored) {
+          expect used.add(stored.name) or whole.has(stored.name)
+        }
+
+        archive.end_batch()
+      }
+      :restart => {
+        archive = open("events")
+        used.extend(saved_names())
+      }
+      :archive => for name in saved_names() {
+        archived[name] = io.read_text("events/{name}")
+        io.remove("events/{name}")
+      }
+      :damage => for name in saved_names() { io.save("events/{name}", "damaged") }
+      :put_back(is_damaged) => for name, contents in archived {
+        io.save("events/{name}", if is_damaged { "damaged" } else { contents })
+      }
+    }
+  }
+}
+
 test "a file is rewritten for a new sample or a newly overwritten one, but not for `oldest` alone" {
   (numbers, oldest, outcome): (List<Int>, Int, Outcome) =
     each(([5, 7], 0, :unchanged), ([], 6, :unchanged), ([], 7, :filled), ([6], 0, :filled))

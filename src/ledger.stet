@@ -43,8 +43,8 @@ pub type Ledger {
     every trigger in @triggers { (old @triggers).has(trigger) }
   }
 
-  // A name stays used until it's given back.
-  claim every method except [release, forget, apply] {
+  // A name stays used, whatever becomes of its file, unless it's given back because no file got it.
+  claim every method except [release, apply] {
     every name in old @names { @names.has(name) }
   }
 
