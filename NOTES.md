@@ -12,9 +12,9 @@
 5. Each logger is asked first for the wanted sample that it will overwrite first, whether an open event or a file lacks it. The one exception is a file's range whose requests keep failing, which mustn't keep that logger's trips from being heard or its later events from being fetched.
 6. A logger that's silent or catching up never delays fetching from the others, and a silent one can't keep an event from being saved.
 7. A sample that has been saved is never lost by a later save.
-8. Moving files into one archive, however often, never replaces a file that's there, within the limits that README.md gives.
+8. Moving files into one archive, however often, never replaces a file there with one that the worker made anew, even after a damaged copy was put back, within the limits that README.md gives.
 9. A trigger that was never saved is never skipped as if it had been, even after a failed save, a kill or a power cut.
-10. While no file is moved or deleted, no event is skipped and no name gets a number, even after a failed save, a kill or a power cut. The one exception is that the name of a file that was joined into a longer one stays used.
+10. While no file is moved or deleted, no event is skipped and no name gets a number, even after a failed save, a kill or a power cut. The exception is that a name stays used after its file is joined into a longer one, or set aside as damaged.
 11. No sample stays unfetched in the folder while the worker runs and its logger would send it, unless its request fails for another sample's sake.
 12. A fill never loses or changes a saved reading, and never brings back a moved file, even after a failed write, a kill or a power cut, within README.md's limits for archiving.
 13. Looking for unfetched ranges doesn't hold up the fetching for a new truck, and a file that's waiting for a logger doesn't keep its samples in memory.
@@ -50,7 +50,7 @@
 - If a logger's period changes between runs, an event that spans both lists it once for each period.
 - An event that can't be saved is kept in memory and tried again every 5 s. If it still can't be at a stop, it's printed as NOT SAVED, with the ranges of all its samples that aren't in a readable file. An earlier run, or a save that failed late, may have left some or all of them there.
 - Once `--grace` has run out, a failed fill whose file there's no time to read only lists the samples that were fetched for it. An event's files are still read, but one that takes over 0.1 s counts as unreadable, and so do those after it. That's logged.
-- A damaged event file that's in the way of a save is renamed to end in `.damaged-` and the time. One that lists a logger twice, or has a field added, counts as damaged. Its name is then free again, and the triggers in its window count as never saved.
+- A damaged event file that's in the way of a save is renamed to end in `.damaged-` and the time. One that lists a logger twice, or has a field added, counts as damaged. The triggers in its window then count as never saved.
 - A save that needs a new name or has a new trigger fails if `.ledger` can't be written first. A failure to update it afterward is only logged, and is tried again after the next save and at a stop.
 - A `.ledger` that can't be read at all is renamed like a damaged event file.
 - If a file is put back beside a later one with the same window, they're joined under the later one's name.

@@ -610,9 +610,5 @@ fn set_aside(folder: Path, edit ledger: Ledger, file: DamagedFile) {
     ledger.write()
     cores.without_blocking(() => io.rename_new(path_of(folder, file.name), path_of(folder, aside)))
     Log.line("moved a damaged event to {aside}: {file.message}")
-  } catch e {
-    // It still has its name, here or in an archive.
-    ledger.reserve(file.name)
-    if e is not io.Error { reason: :missing, .. } { fail e }
-  }
+  } catch io.Error { reason: :missing, .. } {}
 }

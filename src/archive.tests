@@ -176,7 +176,7 @@ test "whenever the power fails as a damaged file is set aside, its event is save
   Fs.power_loss_after = each(0..30)
   _ = store("events", tripped([1])) catch _ { none }
   Disk.restart(each(0..8))
-  expect store("events", tripped([1])).name == edition(1)
+  expect store("events", tripped([1])).name == edition(2)
 }
 
 test "whenever the power fails, a name is used up just if a file got it, and no trigger is lost" {

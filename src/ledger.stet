@@ -18,7 +18,7 @@ type Change =
   | reserved(name: Text)                        // A file has this name, or is about to.
   | saved(name: Text, triggers: List<Trigger>)  // It's on the disk, with these new triggers.
   | released(name: Text)                        // No file got the name after all.
-  | spoiled(name: Text)                         // The file is damaged, so it never counted.
+  | spoiled(name: Text)                         // The file is damaged, so only its name counts.
 
 Change is Json { is_saved = true }
 
@@ -131,12 +131,13 @@ pub fn Ledger.release(edit self, name: Str) {
   if @has_name(name) { @apply(:released(name)) }
 }
 
-// Forgets a damaged file's name, and the triggers in its window, so that they're saved again.
+// Forgets the triggers in a damaged file's window, so that they're saved again. Its name stays
+// used, since an archive may have the file whole.
 pub fn Ledger.forget(edit self, name: Str) { @apply(:spoiled(name)) }
 
 fn Ledger.apply(edit self, change: Change) {
   match change {
-    :reserved(name) => {
+    :reserved(name) | :spoiled(name) => {
       _ = @names.add(name)
       _ = @settled.swap_remove(name)
     }
@@ -145,7 +146,7 @@ fn Ledger.apply(edit self, change: Change) {
       _ = @settled.add(name)
       @triggers.extend(triggers)
     }
-    :released(name) | :spoiled(name) => {
+    :released(name) => {
       _ = @names.swap_remove(name)
       _ = @settled.swap_remove(name)
     }

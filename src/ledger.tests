@@ -29,7 +29,7 @@ test "a ledger reads back, and doesn't grow when it's told what it knows" {
   expect back.lines == ledger.lines and Log.line never called
 }
 
-test "a damaged event's name and triggers are forgotten, and no others" {
+test "a damaged event's triggers are forgotten, but not its name or any others" {
   var ledger = with_two_files()
   name = event_file.name_for(Window { first: 21, last: 30 })
   ledger.note_saved(name, [trip(21), trip(30)])
@@ -37,7 +37,7 @@ test "a damaged event's name and triggers are forgotten, and no others" {
   ledger.write()
 
   back = Ledger.read("events")
-  expect back.names == Set.of(["a", "b"]) and back.triggers == Set.of([trip(10), trip(20)])
+  expect back.names == Set.of(["a", "b", name]) and back.triggers == Set.of([trip(10), trip(20)])
 }
 
 test "a changed byte is logged and mended, and makes up nothing" {
