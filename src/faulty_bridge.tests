@@ -1,0 +1,127 @@
+// Two loggers for the scenarios, whose clock runs. North is sound, but south may have a poor link.
+// Times are in seconds from the epoch.
+import json
+import server/scenarios { FakeResponse, PeerRequest, Peers, peer_address, wait, write_file }
+import sim
+import ./bridge { Range, Sample, Trip, parameter }
+import ./event_file
+import ./still_bridge { read_event }
+import ./timeline { Window }
+
+// A link that's `losing` fails that many requests in a row, and then lets one through. A logger
+// that's `busy` fails those that come that soon after a good reply.
+pub type Link = sound | losing(Int) | busy(Duration)
+
+pub shared type FaultyBridge {
+  pub period: Int = 10_000,
+  pub kept_seconds: Map<Text, Int> = Map.of_pairs([("north", 60), ("south", 60)]),
+  pub trips: List<(Text, Int)> = [],
+  pub link: Link = :sound,
+  // A request that fails takes this long.
+  pub failure_ms: Int = 0,
+  // The loggers' clock is this far ahead of the scene's.
+  pub offset_us: Int = 0,
+  pub south_requests: Int = 0,
+  pub replied_at: Moment? = none,
+}
+
+fn FaultyBridge.is_lost(self, at: Moment) -> Bool {
+  match @link {
+    :sound => false
+    :losing(count) => @south_requests % (count + 1) != 0
+    :busy(time) => @replied_at is some(replied_at) and at - replied_at <= time
+  }
+}
+
+pub FaultyBridge is Peers {
+  fn respond(edit self, request: PeerRequest) -> FakeResponse {
+    if request.peer == "south" {
+      @south_requests += 1
+      if @is_lost(request.at) { return FakeResponse { status: 500, delay_ms: @failure_ms } }
+      @replied_at = request.at
+    }
+
+    next = (request.at.micros() + @offset_us) / @period + 1
+    oldest = max(next - @kept_seconds[request.peer] * 1_000_000 / @period, 0)
+    trips = @trips
+      .filter_map(((logger, number)) => if logger == request.peer { number } else { none })
+      .filter(number => parameter(request, "trips_from") <= number < next)
+
+    from = max(parameter(request, "from"), oldest)
+    to = min(min(parameter(request, "to"), next), from + parameter(request, "limit"))
+    body = json.object()
+      .put("period_us", @period)
+      .put("oldest", oldest)
+      .put("next", next)
+      .put("trips", trips)
+      .put("samples", samples_of(from, to, @period))
+      .finish()
+    FakeResponse { body }
+  }
+}
+
+fn samples_of(from: Int, to: Int, period: Int) -> List<Sample> {
+  List.filled_by(max(to - from, 0), i => {
+    Sample { number: from + i, time_us: (from + i) * period, microstrain: (from + i) % 100 }
+  })
+}
+
+with Peers = FaultyBridge {}
+
+// Lists the loggers, and sets their clock.
+pub fn begin_at(second: Int) {
+  sim.set_max_delay(0ms)
+  Peers.offset_us = second * 1_000_000 - Clock.now().micros()
+  entries = ["north", "south"].map(name => {
+    json.object()
+      .put("name", name)
+      .put("url", peer_address(name))
+      .put("period_us", Peers.period)
+      .finish()
+  })
+
+  write_file("loggers.json", json.object().raw_list("loggers", entries).finish())
+}
+
+pub fn wait_until(second: Int) {
+  wait((second * 1_000_000 - Peers.offset_us - Clock.now().micros()) * 1us)
+}
+
+pub fn name_of(from: Int, to: Int) -> Text {
+  event_file.name_for(Window { first: from * 1_000_000, last: to * 1_000_000 })
+}
+
+// Writes a file with all of north's samples and none of south's, and returns its name.
+pub fn write_unfilled(from: Int, to: Int) -> Text {
+  first = from * 1_000_000 / Peers.period
+  last = to * 1_000_000 / Peers.period
+  triggers: List<Trip> = [Trip { time_us: from * 1_000_000, logger: "north" }]
+  loggers = [
+    account("north", [], samples_of(first, last + 1, Peers.period)),
+    account("south", [Range { first, last, reason: "unfetched" }], []),
+  ]
+
+  contents = json.object()
+    .put("from_us", from * 1_000_000)
+    .put("to_us", to * 1_000_000)
+    .put("triggers", triggers)
+    .raw_list("loggers", loggers)
+    .finish()
+  write_file("events/{name_of(from, to)}", contents)
+  name_of(from, to)
+}
+
+fn account(name: Str, missing: List<Range>, samples: List<Sample>) -> Text {
+  json.object()
+    .put("name", name)
+    .put("period_us", Peers.period)
+    .put("oldest", 0)
+    .put("missing", missing)
+    .put("samples", samples)
+    .finish()
+}
+
+// Returns each logger's missing ranges.
+pub fn missing_from(name: Str) -> List<List<Range>> {
+  read_event("events/{name}").loggers.map(each => each.missing)
+}
