@@ -19,7 +19,7 @@ fn start_worker(options: Str = "") -> HostProcess {
 }
 
 // The samples from 100 s to 130 s are wanted, and the loggers begin to overwrite them in 15 s.
-fn race_the_ring(is_fill: Bool, seconds: Int, options: Str = "") {
+fn race_the_ring(is_fill: Bool, time: Duration, options: Str = "") {
   from_second(145, () => {
     if is_fill {
       _ = write_unfilled(100, 130)
@@ -28,7 +28,7 @@ fn race_the_ring(is_fill: Bool, seconds: Int, options: Str = "") {
     }
 
     worker = start_worker("--before 0s --after 30s {options}")
-    wait(seconds * 1s)
+    wait(time)
     expect end_run(worker) == 0 and event_names() == [name_of(100, 130)]
     expect missing_from(name_of(100, 130)) == [[], []]
     expect not worker.stderr().contains("keeps failing")
@@ -39,5 +39,45 @@ test "on a poor link, a fill gets every sample, as an open event does" {
   set_time_limit(120s)
   Peers.period = 1000
   Peers.link = each(Link.losing(1), Link.busy(50ms))
-  race_the_ring(is_fill: each(false, true), seconds: 5)
+  race_the_ring(is_fill: each(false, true), time: 5s)
+}
+
+// These are the worst links that README.md allows.
+type PoorLink = losing(Losses) | busy(BusyMs) | stalling
+type Losses = Int where 1 <= it <= 4
+type BusyMs = Int where 1 <= it <= 1400
+type Batches = Int where 1 <= it <= 10
+
+// Returns how long a request takes to get through, if it's just tried again after each pause.
+fn use_link(link: PoorLink) -> Duration {
+  retry_times = [100ms, 300ms, 700ms, 1500ms]
+  match link {
+    :losing(count) => {
+      Peers.link = :losing(count)
+      retry_times[count - 1]
+    }
+    :busy(ms) => {
+      Peers.link = :busy(ms * 1ms)
+      retry_times.first_where(time => time > ms * 1ms) else panic("the last is long enough")
+    }
+    :stalling => {
+      Peers.link = :losing(1)
+      Peers.failure_ms = 60_000
+      2100ms
+    }
+  }
+}
+
+test "on any poor link, samples come as fast as trying each request again would get them" (
+  link: PoorLink,
+  batches: Batches,
+  is_fill: Bool,
+) {
+  set_time_limit(120s)
+  Peers.period = 100_000
+  Peers.kept_seconds["south"] = 600
+
+  // One more request is for the trips.
+  time = (use_link(link) + 10ms) * (batches + 1) + 500ms
+  race_the_ring(is_fill, time, "--batch {301.ceil_div(batches)}")
 }

@@ -1,8 +1,8 @@
 // Two loggers for the scenarios, whose clock runs. North is sound, but south may have a poor link.
 // Times are in seconds from the epoch.
 import json
-import server/scenarios { FakeResponse, PeerRequest, Peers, peer_address, wait, write_file }
 import sim
+import server/scenarios { FakeResponse, PeerRequest, Peers, peer_address, wait, write_file }
 import ./bridge { Range, Sample, Trip, parameter }
 import ./event_file
 import ./still_bridge { read_event }
