@@ -20,13 +20,14 @@
 13. Looking for unfetched ranges doesn't hold up the fetching for a new truck, and a file that's waiting for a logger doesn't keep its samples in memory.
 14. With `--grace`, a stop ends within a second of that time, however many files are waiting to be filled. It only runs later where a NOT SAVED report would otherwise break rule 1, or beyond README.md's limits.
 15. A file that's left for lack of time is just as it was, and a later run fills it.
+16. Where a failed request would succeed if it were just tried again, it costs no sample of a fill or an open event, and nothing is logged as "keeps failing", within README.md's limits for a poor link.
 
 ## Other rules
 - A window includes both of its ends, so two that share only an instant overlap.
 - An event is saved once every logger has sent its samples and has answered from `--before` past the window's end, when no new trigger can overlap it.
 - Otherwise it's saved `--patience` after that should have happened, counting `--after` and `--before` from when its latest trigger was heard of. A logger that's still sending samples, for any event or file, gets `--patience` from its latest ones.
 - A logger is only given up on once a request that was sent during that wait has failed or brought nothing. So a long `--poll` or `--timeout`, or a suspended worker, makes the wait longer.
-- A failed request is tried again after 0.1 s, and the pause doubles up to 2 s. The worker never stops trying a logger. A single failure of a file's range isn't logged, and doesn't count toward giving up on the logger.
+- A failed request is tried again after 0.1 s, and the pause doubles up to 2 s. The worker never stops trying a logger. A file's range that fails isn't logged until it keeps failing, and doesn't count toward giving up on the logger.
 - A file's unfetched range is wanted if a listed logger has that name and period, whichever run saved it, and even if no logger lists its trip.
 - A file is filled once one logger's ranges in it are all fetched or overwritten. A part is written when that logger has sent no more for `--patience`, or at a stop.
 - A range that's only known to be partly overwritten counts as a part that has arrived. The part before a range that keeps failing is written after `--patience`, even while the logger sends other samples.

@@ -286,24 +286,44 @@ test "what has arrived for a file is kept for the one that replaces it" {
   expect collector.fill_for(longer).recordings[north].track == track_of([60, 61, 62, 63, 64])
 }
 
-// North's next request fails, and then it answers one for no samples.
-fn Collector.fail_once(edit self) -> Span {
+// North's next request fails each time that it's repeated, and then it answers one for no samples.
+fn Collector.fail_round(edit self) -> Span {
   asked = @wanted(north)
-  expect @note_failure(north, asked, 0s) is not none and @wanted(north) == span(0, 0)
+  while @note_failure(north, asked, 0s) == :repeated { expect @wanted(north) == asked }
+  expect @wanted(north) == span(0, 0)
   @hear(north, span(0, 200))
   asked
 }
 
-test "a range keeps its place until it has failed three times, and then takes turns" {
+test "a request is repeated five times, or less if it's slow or another range is stuck" {
+  (took, has_stuck, tries) = each((0s, false, 5), (0s, true, 3), (1s, false, 2), (1m, true, 2))
+  var collector = new_collector()
+  for first in [40, 60] { _ = collector.find_file(first, first + 9) }
+  collector.hear(north, span(0, 200))
+  if has_stuck {
+    for _ in 0..2 { _ = collector.fail_round() }
+  }
+
+  asked = collector.wanted(north)
+  for _ in 0..tries {
+    expect collector.wanted(north) == asked
+    _ = collector.note_failure(north, asked, took)
+    _ = tasks.sleep(2s)  // The stuck range's turn doesn't cut in.
+  }
+
+  expect collector.wanted(north) == span(0, 0)
+}
+
+test "a range keeps its place until it has failed two rounds, and then takes turns" {
   var collector = new_collector()
   for first in [40, 60] { _ = collector.find_file(first, first + 9) }
   collector.hear(north, span(0, 200), trips: [100])
-  for first in [40, 40, 40, 60, 60, 60] { expect collector.fail_once() == span(first, first + 10) }
+  for first in [40, 40, 60, 60] { expect collector.fail_round() == span(first, first + 10) }
   expect collector.wanted(north) == span(96, 107)
 
   for wanted in [span(40, 50), span(60, 70), span(40, 45), span(45, 50), span(60, 65)] {
     _ = tasks.sleep(2s)
-    expect collector.fail_once() == wanted and collector.wanted(north) == span(96, 107)
+    expect collector.fail_round() == wanted and collector.wanted(north) == span(96, 107)
   }
 }
 
@@ -314,7 +334,7 @@ test "an open event that overlaps a stuck range is fetched on both sides of it" 
   expect collector.wanted(north) == span(96, 99)
   expect collector.note_failure(north, span(96, 99), 0s) is none
   collector.hear(north, span(0, 200), sent: span(96, 99))
-  for _ in 0..3 { expect collector.fail_once() == span(99, 102) }
+  for _ in 0..2 { expect collector.fail_round() == span(99, 102) }
   expect collector.wanted(north) == span(102, 107)
 }
 
@@ -322,7 +342,7 @@ test "the part before a stuck range is due, though the logger goes on sending la
   var collector = new_collector()
   file = collector.find_file(60, 70)
   collector.hear(north, span(0, 200), trips: [100], sent: span(60, 65))
-  for _ in 0..3 { _ = collector.fail_once() }
+  for _ in 0..2 { _ = collector.fail_round() }
   expect collector.due_after(0s) == [] and collector.due_after(29s) == []
   collector.hear(north, span(0, 200), sent: span(96, 97))
   expect collector.due_after(1s) == [file]

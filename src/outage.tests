@@ -45,6 +45,13 @@ fn starts_asked_of(logger: Str) -> List<Int> {
   Peers.answered.filter(((name, from, to)) => name == logger and from < to).map(asked => asked.1)
 }
 
+// Counts the logger's requests for samples, without their repeats.
+fn rounds_asked_of(logger: Str) -> Int {
+  var requests = Peers.answered.filter(asked => asked.0 == logger)
+  requests.dedup()
+  requests.count(((_, from, to)) => from < to)
+}
+
 test "a file is filled when its logger comes back" {
   after_outage("", worker => {
     set_peer("south", :ok)
@@ -220,7 +227,7 @@ test "a range that kept failing is fetched once it can be read" {
     Peers.trips.push(("north", 11_500))
     wait(40s)
     expect sample_counts(later_name) == [301, 0] and worker.stderr().count("south") == 5
-    expect starts_asked_of("south").size < 70
+    expect rounds_asked_of("south") < 70
 
     Peers.unreadable = none
     wait(3s)

@@ -1,30 +1,38 @@
-// Tells a file's range that a logger can't send from a logger that's silent, and decides when such
-// a range is tried again.
+// Tells a file's range that a logger can't send from a poor link or a silent logger, and decides
+// when such a range is tried again.
 //
-// After a request for a range fails, the logger is asked for no samples until it answers. If the
-// range fails several times though the logger answers in between, it's stuck. Other samples then go
-// ahead of it, and it gets a try now and then.
+// A request that fails is repeated a few times, with no other in between, since on a poor link that
+// one would take the turn that works. After such a round, the logger is asked for no samples until
+// it answers. If the range then fails another round, it's stuck. Other samples go ahead of it, and
+// it gets a round now and then.
 import ./spans { Spans }
 import ./timeline { Bound, Span }
 import ./track { Track }
 
-const failures_until_stuck = 3
+// No trips are heard during a round, so one whose requests stall ends after two of them.
+const slow_round = 2s
+
 const shortest_pause = 2s
 
 // A stuck range is halved at each try, to get the samples around an unreadable one. The pieces take
 // turns, so too many would make each wait long.
 const most_pieces = 8
 
-// `first_stuck` and `more_stuck` say whether the logger had a stuck range before this failure.
-pub type Setback = doubtful | first_stuck | more_stuck
+// What follows a failure: the same request after a pause, or one for no samples. `first_stuck` is
+// `doubtful` too, and the logger had no stuck range before.
+pub type Setback = repeated | doubtful | first_stuck
+
+// The requests that have failed since the logger last answered: the latest, how many there are, and
+// how long they took.
+data Round { asked: Span, failures: Int, took: Duration }
 
 pub type Retries {
   pub readonly stuck: Spans = Spans.new(),
-  // A request for a range has failed, and the logger hasn't answered since.
+  // A round has failed, and the logger hasn't answered since.
   pub readonly is_in_doubt: Bool = false,
-  // The range that last failed, and how many more failures will make it stuck.
+  round: Round? = none,
+  // The range that will be stuck if it fails another round.
   suspect: Span? = none,
-  tries_left: Size = 0,
   // The next try is for the first stuck range from here on.
   turn: Bound = 0,
   pause: Duration = shortest_pause,
@@ -44,10 +52,18 @@ pub fn Retries.note_failure(edit self, asked: Span, took: Duration) -> Setback {
     if @stuck.has(number) { (old @stuck).has(number) or asked.has(number) }
   }
 
+  round = Round {
+    asked,
+    failures: (@round?.failures else 0) + 1,
+    took: (@round?.took else 0s) + took,
+  }
+
+  @round = round
   had_stuck = not @stuck.list.is_empty()
+  if round.failures < round_length(round.took >= slow_round, had_stuck) { return :repeated }
   @is_in_doubt = true
 
-  // A range that stalls its requests takes no more than half of the logger's time.
+  // A range that stalls its requests takes no more than two thirds of the logger's time.
   @pause = max(shortest_pause, took)
   if @stuck.covers(asked.start) {
     @turn = asked.end
@@ -57,12 +73,18 @@ pub fn Retries.note_failure(edit self, asked: Span, took: Duration) -> Setback {
       @stuck.put(Span { ..asked, start: middle })
     }
   } else {
-    if @suspect?.end != asked.end { @tries_left = failures_until_stuck }
+    if @suspect?.end == asked.end { @stuck.put(asked) }
     @suspect = asked
-    if @tries_left > 1 { @tries_left -= 1 } else { @stuck.put(asked) }
   }
 
-  if had_stuck { :more_stuck } else if @stuck.list.is_empty() { :doubtful } else { :first_stuck }
+  if had_stuck or @stuck.list.is_empty() { :doubtful } else { :first_stuck }
+}
+
+// A logger with one stuck range may have many, and long rounds would hold up its later events.
+table round_length(is_slow: Bool, has_stuck: Bool) -> Int {
+  true  | _     => 2
+  false | true  => 3
+  false | false => 5
 }
 
 // A range is forgiven once the logger sends any of it.
@@ -75,6 +97,7 @@ pub fn Retries.note_answer(edit self, sent: Track, now: MonotonicTime) {
   // The pause begins here, so that even on a slow link another request fits in it.
   if @is_in_doubt { @retry_at = now + @pause }
   @is_in_doubt = false
+  @round = none
   if @suspect is some(asked) and sent.has_any_in(asked) { @suspect = none }
   @drop_stuck(span => sent.has_any_in(span))
 }
@@ -83,9 +106,14 @@ pub fn Retries.drop_stuck(edit self, is_dropped: fn(Span) -> Bool) {
   @stuck = @stuck.filter(span => not is_dropped(span))
 }
 
-// Returns the stuck ranges in the order of their turns, or none of them during a pause.
+// Returns the stuck ranges in the order of their turns, or none of them during a pause or another
+// range's round.
 pub fn Retries.due(self, now: MonotonicTime) -> List<Span> {
   claim every span in result { @stuck.list.has(span) }
+
+  if @round is some(round) {
+    return @stuck.list.filter(span => span.has(round.asked.start))
+  }
 
   if now < @retry_at { return [] }
   at = @stuck.count_below(@turn)

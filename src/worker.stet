@@ -213,14 +213,14 @@ fn follow(at: Int, link: Link, options: Options) {
           is_failing = true
           State.note_try(at, asked_at)
         }
+        some(:repeated) => {}
         // The next request shows whether the logger is at fault, or just this range.
-        some(:doubtful) => {}
+        some(:doubtful) => continue
         some(:first_stuck) => {
           Span { start, end } = request.wanted
           Log.line("{name} keeps failing to send {start} to {end - 1}: {e.message}")
+          continue
         }
-        // There may be many such ranges, and a pause for each would hold up the later events.
-        some(:more_stuck) => continue
       }
 
       failures += 1
