@@ -1,9 +1,12 @@
 // These tests run the real main with the loggers in faulty_bridge.tests, and check that requests
 // that fail cost no sample that the logger would send.
 import server/scenarios { HostProcess, Peers, start_command, wait }
-import ./faulty_bridge { FaultyBridge, Link, begin_at, missing_from, name_of, write_unfilled }
+import ./bridge { Range }
+import ./faulty_bridge {
+  FaultyBridge, Link, begin_at, missing_from, name_of, wait_until, write_unfilled,
+}
 import ./main
-import ./still_bridge { end_run, event_names }
+import ./still_bridge { end_run, event_names, move_all_away }
 
 with scenarios, Peers = FaultyBridge {}
 
@@ -80,4 +83,38 @@ test "on any poor link, samples come as fast as trying each request again would 
   // One more request is for the trips.
   time = (use_link(link) + 10ms) * (batches + 1) + 500ms
   race_the_ring(is_fill, time, "--batch {301.ceil_div(batches)}")
+}
+
+fn unfetched(first: Int, last: Int) -> Range { Range { first, last, reason: "unfetched" } }
+
+// North trips at 100 s and keeps 20 s. South keeps ten minutes, but can't read these samples.
+fn with_unreadable(numbers: [Int], story: fn(HostProcess)) {
+  Peers.kept_seconds = Map.of_pairs([("north", 20), ("south", 600)])
+  Peers.trips = [("north", 10_000)]
+  Peers.unreadable = numbers
+  from_second(99, () => story(start_worker()))
+}
+
+test "an unreadable sample in an open event doesn't cost the next truck" {
+  with_unreadable([10_000], _ => {
+    Peers.trips.push(("south", 11_800))
+    wait_until(135)
+    expect event_names().has(name_of(113, 128)) and missing_from(name_of(113, 128)) == [[], []]
+    wait_until(250)
+    expect missing_from(name_of(95, 110)) == [[], [unfetched(10_000, 10_000)]]
+  })
+}
+
+test "an unreadable sample in an archived event doesn't cost the next truck after a restart" {
+  with_unreadable([10_000], first => {
+    wait_until(250)
+    expect missing_from(name_of(95, 110)) == [[], [unfetched(10_000, 10_000)]]
+    expect end_run(first) == 0
+    move_all_away()
+
+    _ = start_worker()
+    Peers.trips.push(("south", 25_200))
+    wait_until(350)
+    expect event_names() == [name_of(247, 262)] and missing_from(name_of(247, 262)) == [[], []]
+  })
 }

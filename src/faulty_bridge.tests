@@ -1,5 +1,5 @@
-// Two loggers for the scenarios, whose clock runs. North is sound, but south may have a poor link.
-// Times are in seconds from the epoch.
+// Two loggers for the scenarios, whose clock runs. North is sound, but south may have a poor link
+// or unreadable samples. Times are in seconds from the epoch.
 import json
 import sim
 import server/scenarios { FakeResponse, PeerRequest, Peers, peer_address, wait, write_file }
@@ -17,6 +17,8 @@ pub shared type FaultyBridge {
   pub kept_seconds: Map<Text, Int> = Map.of_pairs([("north", 60), ("south", 60)]),
   pub trips: List<(Text, Int)> = [],
   pub link: Link = :sound,
+  // South's readings of these samples are null.
+  pub unreadable: List<Int> = [],
   // A request that fails takes this long.
   pub failure_ms: Int = 0,
   // The loggers' clock is this far ahead of the scene's.
@@ -56,6 +58,11 @@ pub FaultyBridge is Peers {
       .put("trips", trips)
       .put("samples", samples_of(from, to, @period))
       .finish()
+    if request.peer == "south" and @unreadable.any(number => from <= number < to) {
+      broken = body.replace(`"microstrain":`, `"microstrain":null,"was":`)
+      return FakeResponse { body: broken, delay_ms: @failure_ms }
+    }
+
     FakeResponse { body }
   }
 }
