@@ -118,3 +118,43 @@ test "an unreadable sample in an archived event doesn't cost the next truck afte
     expect event_names() == [name_of(247, 262)] and missing_from(name_of(247, 262)) == [[], []]
   })
 }
+
+// The event with the unreadable samples is new, or a restart opens it again, or it's only a file.
+type Place = new_event | restarted | archived | file
+type Offset = Int where 0 <= it <= 150
+type Offsets = List<Offset> where 1 <= it.size <= 4
+type Delay = Int where 0 <= it <= 15
+
+test "wherever samples are unreadable, their event is saved in time and later trucks are whole" (
+  offsets: Offsets,
+  place: Place,
+  delay: Delay,
+  is_stalling: Bool,
+) {
+  set_time_limit(120s)
+  Peers.period = 100_000
+  Peers.kept_seconds = Map.of_pairs([("north", 20), ("south", 600)])
+  Peers.unreadable = offsets.map(offset => 950 + offset)
+  Peers.failure_ms = if is_stalling { 60_000 } else { 0 }
+  from_second(100, () => {
+    if place is :file { _ = write_unfilled(95, 110) } else { Peers.trips = [("north", 1000)] }
+    if place is :restarted | :archived {
+      first = start_worker("--poll 1s")
+      wait_until(112)
+      expect end_run(first) == 0
+      if place is :archived { move_all_away() }
+    }
+
+    // South is never quiet for as long as the patience.
+    trucks = [120 + delay, 142 + delay, 164 + delay]
+    Peers.trips.extend(trucks.map(second => ("south", second * 10)))
+    _ = start_worker("--poll 1s")
+    wait_until(152)
+    expect event_names().has(name_of(95, 110)) == (place is not :archived)
+
+    wait_until(205)
+    for second in trucks {
+      expect missing_from(name_of(second - 5, second + 10)) == [[], []]
+    }
+  })
+}

@@ -137,6 +137,10 @@ pub fn Collector.has_fill_failed(self, file: Window) -> Bool {
 
 // Notes that a request failed after `took`. Returns none unless it was for a file's range.
 pub fn Collector.note_failure(edit self, logger: Int, asked: Span, took: Duration) -> Setback? {
+  // Every failure counts toward the request that only brings trips.
+  claim 0 <= logger < @sources.size
+    and @sources[logger].retries.failures() == (old @sources)[logger].retries.failures() + 1
+
   // Only a file's range can lose its place in the order.
   claim 0 <= logger < (old @sources).size
     and if result is none {

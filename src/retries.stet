@@ -38,6 +38,10 @@ pub type Retries {
   pause: Duration = shortest_pause,
   retry_at: MonotonicTime = MonotonicTime.distant_past(),
 }
+  // Whatever is asked for, five failures in a row are followed by a request that only brings trips.
+  claim @is_in_doubt or @failures() < 5
+
+pub fn Retries.failures(self) -> Int { @round?.failures else 0 }
 
 pub fn Retries.new() -> Retries {
   claim result.stuck.list.is_empty() and not result.is_in_doubt
@@ -52,11 +56,7 @@ pub fn Retries.note_failure(edit self, asked: Span, took: Duration) -> Setback {
     if @stuck.has(number) { (old @stuck).has(number) or asked.has(number) }
   }
 
-  round = Round {
-    asked,
-    failures: (@round?.failures else 0) + 1,
-    took: (@round?.took else 0s) + took,
-  }
+  round = Round { asked, failures: @failures() + 1, took: (@round?.took else 0s) + took }
 
   @round = round
   had_stuck = not @stuck.list.is_empty()
