@@ -9,7 +9,7 @@
 2. That's so even when the worker is told to stop.
 3. A sample is only called overwritten if its logger no longer has it. Any other missing sample is called unfetched.
 4. Triggers whose windows overlap end up in one event, however late they're heard of, and no sample is stored twice.
-5. Each logger is asked first for the wanted sample that it will overwrite first, whether an open event or a file lacks it. The one exception is a file's range whose requests keep failing, which mustn't keep that logger's trips from being heard or its later events from being fetched.
+5. Each logger is asked first for the wanted sample that it will overwrite first, whether an open event or a file lacks it. The one exception is samples whose requests keep failing, whichever event they're in. They never keep that logger's trips from being heard, or its later samples from being fetched.
 6. A logger that's silent or catching up never delays fetching from the others, and a silent one can't keep an event from being saved.
 7. A sample that has been saved is never lost by a later save.
 8. Moving files into one archive, however often, never replaces a file there with one that the worker made anew, even after a damaged copy was put back, within the limits that README.md gives.
@@ -25,13 +25,13 @@
 ## Other rules
 - A window includes both of its ends, so two that share only an instant overlap.
 - An event is saved once every logger has sent its samples and has answered from `--before` past the window's end, when no new trigger can overlap it.
-- Otherwise it's saved `--patience` after that should have happened, counting `--after` and `--before` from when its latest trigger was heard of. A logger that's still sending samples, for any event or file, gets `--patience` from its latest ones.
-- A logger is only given up on once a request that was sent during that wait has failed or brought nothing. So a long `--poll` or `--timeout`, or a suspended worker, makes the wait longer.
-- A failed request is tried again after 0.1 s, and the pause doubles up to 2 s. The worker never stops trying a logger. A file's range that fails isn't logged until it keeps failing, and doesn't count toward giving up on the logger.
+- Otherwise it's saved `--patience` after that should have happened, counting `--after` and `--before` from when its latest trigger was heard of. A logger that's still sending samples, for any event or file, gets `--patience` from its latest ones, unless all that the event still needs from it keeps failing.
+- A logger is only given up on once a request that was sent during that wait has failed or brought nothing, or the samples that are left keep failing. So a long `--poll` or `--timeout`, or a suspended worker, makes the wait longer.
+- A failed request is tried again after 0.1 s, and the pause doubles up to 2 s. The worker never stops trying a logger. A failed request for a file's range, or for one that keeps failing, isn't logged as an outage, and doesn't count toward giving up on the logger.
 - A file's unfetched range is wanted if a listed logger has that name and period, whichever run saved it, and even if no logger lists its trip.
 - A file is filled once one logger's ranges in it are all fetched or overwritten. A part is written when that logger has sent no more for `--patience`, or at a stop.
 - A range that's only known to be partly overwritten counts as a part that has arrived. The part before a range that keeps failing is written after `--patience`, even while the logger sends other samples.
-- A logger's ranges that keep failing take turns, one every 2 s, or less often if a try takes longer. Such a range is skipped in an open event too. An open event's other requests are retried in place until it's saved.
+- A logger's ranges that keep failing take turns, one every 2 s, or less often if a try takes longer.
 - A start gives the search for ranges 0.1 s before it asks the loggers. In a large folder, a range that hasn't been found yet can be passed by a later sample.
 - A file that can't be read in that search is tried again every 5 s, and only the first such failure is logged.
 - Files that gain samples are filled before those that only turn overwritten, at a stop too. A stop saves the open events before either.

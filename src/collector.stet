@@ -157,19 +157,48 @@ fn Source.next_wanted(self, agenda: Agenda, now: MonotonicTime) -> Span {
   claim @may_be_asked_for(result, agenda)
 
   if @retries.is_in_doubt { return no_samples }
-  if @due_retry(now) is some(run) { return run }
-  for_event = @first_for_event(agenda)
-  for_file =
-    @first_lacking(timeline.all_numbers, @retries.stuck) else return for_event else no_samples
+  if @due_retry(agenda, now) is some(run) { return run }
+  @first_needed(timeline.all_numbers, agenda, @retries.stuck) else no_samples
+}
+
+fn Source.due_retry(self, agenda: Agenda, now: MonotonicTime) -> Span? {
+  for span in @retries.due(now) {
+    if @first_needed(span, agenda) is some(run) and run.start < @memory.end { return run }
+  }
+
+  none
+}
+
+// Returns the oldest run of these samples that an open event or a file needs, leaving out those in
+// `skipped`.
+fn Source.first_needed(self, numbers: Span, agenda: Agenda, skipped: Spans = Spans.new()) -> Span? {
+  claim if result is some(run) {
+    numbers.start <= run.start < run.end <= numbers.end
+      and every number in run.start..run.end { @is_wanted(number, agenda) }
+  }
+
+  claim every number in numbers.start..numbers.end {
+    if @is_wanted(number, agenda) and not skipped.has(number) {
+      result is some(run) and run.start <= number
+    }
+  }
+
+  for_event = @first_for_event(numbers, agenda, skipped)
+  for_file = @first_lacking(numbers, skipped) else return for_event
 
   // An event's request stops short of a file's range, so as not to fail for its sake.
   for_event?.clipped(Span { start: 0, end: for_file.start }) else for_file
 }
 
-fn Source.first_for_event(self, agenda: Agenda) -> Span? {
-  for open in agenda.events {
-    numbers = open.window.numbers(@logger.period).clipped(@not_overwritten()) else continue
-    if @retries.stuck.first_outside(numbers, @track) is some(wanted) { return wanted }
+fn Source.first_for_event(self, numbers: Span, agenda: Agenda, skipped: Spans) -> Span? {
+  held = try numbers.clipped(@not_overwritten())
+  period = @logger.period
+  from = agenda.events.partition_point(open => open.window.numbers(period).end <= held.start)
+  for at in from..agenda.events.size {
+    taken = agenda.events[at].window.numbers(period)
+    if taken.start >= held.end { break }
+    shared = taken.clipped(held) else continue
+    if skipped.first_outside(shared, @track) is some(wanted) { return wanted }
   }
 
   none
@@ -192,6 +221,29 @@ pub fn Collector.note_try(edit self, logger: Int, asked_at: MonotonicTime) {
 
   @check_position(logger)
   @sources[logger].tried_at = asked_at
+}
+
+// Notes that a request failed after `took`. Returns none if that counts against the logger, as the
+// failure of a file's range or a stuck one doesn't.
+pub fn Collector.note_failure(edit self, logger: Int, asked: Span, took: Duration) -> Setback? {
+  // Every failure counts toward the request that only brings trips.
+  claim 0 <= logger < @sources.size
+    and @sources[logger].retries.failures() == (old @sources)[logger].retries.failures() + 1
+
+  // Only the samples that were asked for can lose their place in the order.
+  claim @sources.size == (old @sources).size and every i, source in @sources {
+    every number: Int {
+      if source.retries.stuck.has(number) {
+        (old @sources)[i].retries.stuck.has(number) or (i == logger and asked.has(number))
+      }
+    }
+  }
+
+  @check_position(logger)
+  edit source = @sources[logger]
+  is_excused = source.first_lacking(asked) == asked or source.retries.stuck.overlaps(asked)
+  setback = source.retries.note_failure(asked, took, source.memory.end)
+  if setback is :repeated and not is_excused { none } else { setback }
 }
 
 pub fn Collector.receive(edit self, logger: Int, reply: Reply, now: MonotonicTime) {
@@ -286,11 +338,20 @@ fn Source.receive(edit self, reply: Reply, agenda: Agenda, now: MonotonicTime) {
   is_filling = @backlog.receive(reply.track)
   if is_filling or @track.samples.size > held_before { @delivered_at = now }
   @memory = reply.memory
-  @review_retries(reply.track, now)
+  @review_retries(reply.track, agenda, now)
 
   // If the logger's clock was set back, its trips since then are below `trips_from`, so it's asked
   // for all of them. Hearing of a trip twice does no harm.
   @trips_from = if reply.memory.end < @trips_from { 0 } else { reply.memory.end }
+}
+
+fn Source.review_retries(edit self, sent: Track, agenda: Agenda, now: MonotonicTime) {
+  claim identical(self, Source { ..old self, retries: @retries })
+
+  var retries = @retries
+  retries.note_answer(sent, now)
+  retries.drop_stuck(span => @first_needed(span, agenda) is none)
+  @retries = retries
 }
 
 // An open event has the trigger, and all of its window.
@@ -443,15 +504,16 @@ spec fn Source.has_open_samples_of(self, earlier: Source, agenda: Agenda) -> Boo
   }
 }
 
-// Each logger has nothing more for the event, or has been waited for long enough and was asked
-// during that wait.
+// Each logger has nothing more for the event, or has been waited for long enough, and either was
+// asked during that wait or only has samples left that are stuck.
 spec fn Collector.is_over(self, open: OpenEvent, now: MonotonicTime) -> Bool {
   every source in @sources {
     source.has_no_more_for(open.window, @margins)
       or (now >= open.heard_at + @margins.after + @margins.before + @patience
-        and now >= source.delivered_at + @patience
-        and source.tried_at >= open.heard_at + @margins.after + @margins.before
-        and source.tried_at >= source.delivered_at)
+        and (source.has_only_stuck_for(open.window, @margins)
+          or (now >= source.delivered_at + @patience
+            and source.tried_at >= open.heard_at + @margins.after + @margins.before
+            and source.tried_at >= source.delivered_at)))
   }
 }
 
@@ -459,6 +521,12 @@ spec fn Collector.is_over(self, open: OpenEvent, now: MonotonicTime) -> Bool {
 spec fn Source.has_no_more_for(self, window: Window, margins: Margins) -> Bool {
   @trips_from * @logger.period - margins.before.micros() > window.last
     and every number: Int { not @wants(number, window) }
+}
+
+// The same, apart from samples that are stuck.
+spec fn Source.has_only_stuck_for(self, window: Window, margins: Margins) -> Bool {
+  @trips_from * @logger.period - margins.before.micros() > window.last
+    and every number: Int { not @wants(number, window) or @retries.stuck.has(number) }
 }
 
 fn Collector.is_finished(self, open: OpenEvent, now: MonotonicTime) -> Bool {
@@ -472,6 +540,7 @@ fn Collector.is_finished(self, open: OpenEvent, now: MonotonicTime) -> Bool {
     waiting_since = max(settled_at, source.delivered_at)
     source.is_done_with(open.window, @margins)
       or (now >= waiting_since + @patience and source.tried_at >= waiting_since)
+      or (now >= settled_at + @patience and source.is_stuck_on(open.window, @margins))
   })
 }
 
@@ -479,8 +548,21 @@ fn Collector.is_finished(self, open: OpenEvent, now: MonotonicTime) -> Bool {
 fn Source.is_done_with(self, window: Window, margins: Margins) -> Bool {
   claim result == @has_no_more_for(window, margins)
 
+  @is_past(window, margins) and @first_wanted(window) is none
+}
+
+// Stuck samples aren't on their way, whatever else the logger sends.
+fn Source.is_stuck_on(self, window: Window, margins: Margins) -> Bool {
+  claim result == @has_only_stuck_for(window, margins)
+
+  if not @is_past(window, margins) { return false }
+  numbers = window.numbers(@logger.period).clipped(@not_overwritten()) else return true
+  @retries.stuck.first_outside(numbers, @track) is none
+}
+
+fn Source.is_past(self, window: Window, margins: Margins) -> Bool {
   last_overlapping_trip = (window.last + margins.before.micros()) / @logger.period
-  @trips_from > last_overlapping_trip and @first_wanted(window) is none
+  @trips_from > last_overlapping_trip
 }
 
 fn Collector.close(edit self, closing: Agenda) -> List<Event> {

@@ -289,7 +289,7 @@ test "what has arrived for a file is kept for the one that replaces it" {
 // North's next request fails each time that it's repeated, and then it answers one for no samples.
 fn Collector.fail_round(edit self) -> Span {
   asked = @wanted(north)
-  while @note_failure(north, asked, 0s) == :repeated { expect @wanted(north) == asked }
+  while @note_failure(north, asked, 0s) is none | some(:repeated) { expect @wanted(north) == asked }
   expect @wanted(north) == span(0, 0)
   @hear(north, span(0, 200))
   asked
@@ -346,4 +346,22 @@ test "the part before a stuck range is due, though the logger goes on sending la
   expect collector.due_after(0s) == [] and collector.due_after(29s) == []
   collector.hear(north, span(0, 200), sent: span(96, 97))
   expect collector.due_after(1s) == [file]
+}
+
+test "an open event's range gets stuck too, but not the part that's yet to be taken" {
+  var collector = new_collector()
+  collector.hear(north, span(0, 200), trips: [198])
+  for _ in 0..2 { expect collector.fail_round() == span(194, 205) }
+  expect collector.wanted(north) == span(200, 205)
+}
+
+test "an event with a stuck range is closed after the patience, though the logger sends later ones" {
+  var collector = new_collector()
+  collector.hear(north, span(0, 200), trips: [100, 150])
+  collector.hear(south, span(0, 100), sent: span(48, 54))
+  for _ in 0..2 { _ = collector.fail_round() }
+  expect collector.finished_after(39s).is_empty()
+  collector.hear(north, span(0, 200), sent: span(146, 147))
+  expect gaps_of(collector.finished_after(1s)[0], north)
+    == [Gap { numbers: span(96, 107), reason: :unfetched }]
 }

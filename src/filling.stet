@@ -135,43 +135,6 @@ pub fn Collector.has_fill_failed(self, file: Window) -> Bool {
     and found.retry_at is not none
 }
 
-// Notes that a request failed after `took`. Returns none unless it was for a file's range.
-pub fn Collector.note_failure(edit self, logger: Int, asked: Span, took: Duration) -> Setback? {
-  // Every failure counts toward the request that only brings trips.
-  claim 0 <= logger < @sources.size
-    and @sources[logger].retries.failures() == (old @sources)[logger].retries.failures() + 1
-
-  // Only a file's range can lose its place in the order.
-  claim 0 <= logger < (old @sources).size
-    and if result is none {
-      identical(self, old self)
-    } else {
-      every number in asked.start..asked.end { (old @sources)[logger].lacks(number) }
-    }
-
-  @check_position(logger)
-  edit source = @sources[logger]
-  if source.first_lacking(asked) != asked { return none }
-  source.retries.note_failure(asked, took)
-}
-
-fn Source.review_retries(edit self, sent: Track, now: MonotonicTime) {
-  claim identical(self, Source { ..old self, retries: @retries })
-
-  var retries = @retries
-  retries.note_answer(sent, now)
-  retries.drop_stuck(span => @first_lacking(span) is none)
-  @retries = retries
-}
-
-fn Source.due_retry(self, now: MonotonicTime) -> Span? {
-  for span in @retries.due(now) {
-    if @first_lacking(span) is some(run) and run.start < @memory.end { return run }
-  }
-
-  none
-}
-
 // Returns the time of the oldest sample that any logger has said it has, or 0 if none has answered.
 pub fn Collector.held_since(self) -> Time {
   times = @sources.filter_map(source => {

@@ -1,5 +1,5 @@
-// Tells a file's range that a logger can't send from a poor link or a silent logger, and decides
-// when such a range is tried again.
+// Tells a range that a logger can't send from a poor link or a silent logger, and decides when such
+// a range is tried again.
 //
 // A request that fails is repeated a few times, with no other in between, since on a poor link that
 // one would take the turn that works. After such a round, the logger is asked for no samples until
@@ -19,8 +19,8 @@ const shortest_pause = 2s
 const most_pieces = 8
 
 // What follows a failure: the same request after a pause, or one for no samples. `first_stuck` is
-// `doubtful` too, and the logger had no stuck range before.
-pub type Setback = repeated | doubtful | first_stuck
+// `doubtful` too, and has the range that's stuck, if the logger had none before.
+pub type Setback = repeated | doubtful | first_stuck(Span)
 
 // The requests that have failed since the logger last answered: the latest, how many there are, and
 // how long they took.
@@ -49,22 +49,27 @@ pub fn Retries.new() -> Retries {
   Retries {}
 }
 
-// `took` is how long the request was under way.
-pub fn Retries.note_failure(edit self, asked: Span, took: Duration) -> Setback {
+// `took` is how long the request was under way. The samples from `next` on hadn't been taken when
+// the logger last answered, so they aren't at fault.
+pub fn Retries.note_failure(edit self, asked: Span, took: Duration, next: Bound) -> Setback {
+  claim @failures() == (old self).failures() + 1
+
   // No other samples are put behind for this range's sake.
   claim every number: Int {
     if @stuck.has(number) { (old @stuck).has(number) or asked.has(number) }
   }
 
-  round = Round { asked, failures: @failures() + 1, took: (@round?.took else 0s) + took }
-
+  var round = Round { asked, failures: @failures(), took: (@round?.took else 0s) + took }
+  round.failures += 1
   @round = round
   had_stuck = not @stuck.list.is_empty()
   if round.failures < round_length(round.took >= slow_round, had_stuck) { return :repeated }
   @is_in_doubt = true
+  failed = asked.clipped(Span { start: 0, end: next })
 
   // A range that stalls its requests takes no more than two thirds of the logger's time.
   @pause = max(shortest_pause, took)
+  if asked.size() == 0 { return :repeated }
   if @stuck.covers(asked.start) {
     @turn = asked.end
     if @stuck.list.size < most_pieces {
@@ -72,12 +77,15 @@ pub fn Retries.note_failure(edit self, asked: Span, took: Duration) -> Setback {
       @stuck.put(Span { ..asked, end: middle })
       @stuck.put(Span { ..asked, start: middle })
     }
+  } else if failed is some(range) and @suspect?.clipped(range) is not none {
+    @stuck.put(range)
+    @suspect = none
+    if not had_stuck { return :first_stuck(range) }
   } else {
-    if @suspect?.end == asked.end { @stuck.put(asked) }
     @suspect = asked
   }
 
-  if had_stuck or @stuck.list.is_empty() { :doubtful } else { :first_stuck }
+  :doubtful
 }
 
 // A logger with one stuck range may have many, and long rounds would hold up its later events.
@@ -112,7 +120,7 @@ pub fn Retries.due(self, now: MonotonicTime) -> List<Span> {
   claim every span in result { @stuck.list.has(span) }
 
   if @round is some(round) {
-    return @stuck.list.filter(span => span.has(round.asked.start))
+    return @stuck.list.filter(span => span.clipped(round.asked) is not none)
   }
 
   if now < @retry_at { return [] }

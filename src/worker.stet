@@ -216,8 +216,7 @@ fn follow(at: Int, link: Link, options: Options) {
         some(:repeated) => {}
         // The next request shows whether the logger is at fault, or just this range.
         some(:doubtful) => continue
-        some(:first_stuck) => {
-          Span { start, end } = request.wanted
+        some(:first_stuck(Span { start, end })) => {
           Log.line("{name} keeps failing to send {start} to {end - 1}: {e.message}")
           continue
         }
