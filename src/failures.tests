@@ -158,3 +158,17 @@ test "wherever samples are unreadable, their event is saved in time and later tr
     }
   })
 }
+
+test "the good samples of ten files are fetched, though each has an unreadable one" {
+  set_time_limit(120s)
+  Peers.kept_seconds["south"] = 2000
+  Peers.unreadable = List.filled_by(10, i => 10_050 + 1000 * i)
+  from_second(1000, () => {
+    names = List.filled_by(10, i => write_unfilled(99 + 10 * i, 102 + 10 * i))
+    _ = start_worker()
+    wait(10m)
+    for i, number in Peers.unreadable {
+      expect missing_from(names[i]) == [[], [unfetched(number, number)]]
+    }
+  })
+}
