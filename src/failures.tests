@@ -172,3 +172,79 @@ test "the good samples of ten files are fetched, though each has an unreadable o
     }
   })
 }
+
+// A run of unreadable samples in one of twelve events, which have 31 samples each.
+data Burst { event: Position, offset: ShortOffset, length: Length }
+type Position = Int where 0 <= it <= 11
+type ShortOffset = Int where 0 <= it <= 30
+type Length = Int where 1 <= it <= 5
+type Bursts = List<Burst> where it.size <= 20
+type Batch = Int where 1 <= it <= 40
+type Weather = fair | losing | busy
+
+// Returns the numbers of south's samples that the files lack.
+fn lacking_from_south() -> List<Int> {
+  event_names()
+    .flat_map(name => missing_from(name)[1])
+    .flat_map(range => List.filled_by(range.last + 1 - range.first, i => range.first + i))
+}
+
+test "however many samples are unreadable, all the others are fetched, in 4 s for each" (
+  bursts: Bursts,
+  batch: Batch,
+  weather: Weather,
+  is_fill: Bool,
+) {
+  set_time_limit(120s)
+  Peers.period = 100_000
+  Peers.kept_seconds["south"] = 10_000
+  Peers.link = match weather {
+    :fair => :sound
+    :losing => :losing(1)
+    :busy => :busy(50ms)
+  }
+
+  for Burst { event, offset, length } in bursts {
+    for at in offset..min(offset + length, 31) {
+      Peers.unreadable.push_unique(1000 + 100 * event + at)
+    }
+  }
+
+  from_second(1000, () => {
+    for i in 0..12 {
+      if is_fill {
+        _ = write_unfilled(100 + 10 * i, 103 + 10 * i)
+      } else {
+        Peers.trips.push(("north", 1000 + 100 * i))
+      }
+    }
+
+    worker = start_worker("--before 0s --after 3s --poll 2s --batch {batch}")
+    wait(5s + 150ms * 12 * 31.ceil_div(batch) + 4s * Peers.unreadable.size)
+    expect end_run(worker) == 0 and event_names().size == 12
+    expect lacking_from_south() == Peers.unreadable.sorted()
+  })
+}
+
+test "the samples around a burst of unreadable ones are fetched before a short ring loses them" {
+  set_time_limit(120s)
+  (first, last) = each((9600, 9999), (10_000, 10_000), (10_300, 10_900))
+  with_unreadable(List.filled_by(last + 1 - first, i => first + i), worker => {
+    Peers.kept_seconds["south"] = 20
+    wait_until(130)
+    expect end_run(worker) == 0 and lacking_from_south() == Peers.unreadable
+  })
+}
+
+test "a sample that stalls its requests doesn't keep a long fill from racing the ring" {
+  set_time_limit(120s)
+  Peers.period = 1000
+  Peers.unreadable = [100_000]
+  Peers.failure_ms = 60_000
+  from_second(145, () => {
+    _ = write_unfilled(100, 130)
+    worker = start_worker()
+    wait_until(160)
+    expect end_run(worker) == 0 and lacking_from_south().all(number => number < 101_000)
+  })
+}
