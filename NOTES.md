@@ -15,7 +15,7 @@
 8. Moving files into one archive, however often, never replaces a file there with one that the worker made anew, even after a damaged copy was put back, within the limits that README.md gives.
 9. A trigger that was never saved is never skipped as if it had been, even after a failed save, a kill or a power cut.
 10. While no file is moved or deleted, no event is skipped and no name gets a number, even after a failed save, a kill or a power cut. The exception is that a name stays used after its file is joined into a longer one, or set aside as damaged.
-11. No sample stays unfetched in the folder while the worker runs and its logger would send it, unless its request fails for another sample's sake.
+11. No sample stays unfetched in the folder while the worker runs and its logger would send it, however many unreadable ones there are around it. README.md says how long that takes.
 12. A fill never loses or changes a saved reading, and never brings back a moved file, even after a failed write, a kill or a power cut, within README.md's limits for archiving.
 13. Looking for unfetched ranges doesn't hold up the fetching for a new truck, and a file that's waiting for a logger doesn't keep its samples in memory.
 14. With `--grace`, a stop ends within a second of that time, however many files are waiting to be filled. It only runs later where a NOT SAVED report would otherwise break rule 1, or beyond README.md's limits.
@@ -31,7 +31,8 @@
 - A file's unfetched range is wanted if a listed logger has that name and period, whichever run saved it, and even if no logger lists its trip.
 - A file is filled once one logger's ranges in it are all fetched or overwritten. A part is written when that logger has sent no more for `--patience`, or at a stop.
 - A range that's only known to be partly overwritten counts as a part that has arrived. The part before a range that keeps failing is written after `--patience`, even while the logger sends other samples.
-- A logger's ranges that keep failing take turns, one every 2 s, or less often if a try takes longer.
+- A range that keeps failing is halved whenever its logger has nothing else to send, and otherwise every 2 s, or less often if a round of tries takes longer. The oldest goes first, and its ends before its middle.
+- Once there's nothing left to halve, the unreadable ranges take turns at that slower pace, a sample at a time. When one is sent, the rest of its range gets its place back.
 - A start gives the search for ranges 0.1 s before it asks the loggers. In a large folder, a range that hasn't been found yet can be passed by a later sample.
 - A file that can't be read in that search is tried again every 5 s, and only the first such failure is logged.
 - Files that gain samples are filled before those that only turn overwritten, at a stop too. A stop saves the open events before either.

@@ -157,16 +157,18 @@ fn Source.next_wanted(self, agenda: Agenda, now: MonotonicTime) -> Span {
   claim @may_be_asked_for(result, agenda)
 
   if @retries.is_in_doubt { return no_samples }
-  if @due_retry(agenda, now) is some(run) { return run }
+  in_order = @next_in_order(agenda)
+  due = @retries.due(now, is_idle: not @has_taken(in_order)) else return in_order
+  @retries.part_to_try(@first_needed(due, agenda) else return in_order)
+}
+
+fn Source.next_in_order(self, agenda: Agenda) -> Span {
   @first_needed(timeline.all_numbers, agenda, @retries.stuck) else no_samples
 }
 
-fn Source.due_retry(self, agenda: Agenda, now: MonotonicTime) -> Span? {
-  for span in @retries.due(now) {
-    if @first_needed(span, agenda) is some(run) and run.start < @memory.end { return run }
-  }
-
-  none
+// Whether the logger is known to have taken any of these samples.
+fn Source.has_taken(self, numbers: Span) -> Bool {
+  numbers.size() > 0 and numbers.start < @memory.end
 }
 
 // Returns the oldest run of these samples that an open event or a file needs, leaving out those in
@@ -207,11 +209,19 @@ fn Source.first_for_event(self, numbers: Span, agenda: Agenda, skipped: Spans) -
 // Whether the logger is known to have a wanted sample, so that there's no reason to pause.
 pub fn Collector.has_backlog(self, logger: Int, now: MonotonicTime) -> Bool {
   @check_position(logger)
-  wanted = @sources[logger].next_wanted(@agenda, now)
-  wanted.size() > 0 and wanted.start < @sources[logger].memory.end
+  source = @sources[logger]
+  source.has_taken(source.next_wanted(@agenda, now))
 }
 
-// Notes that the request sent at `asked_at` has failed, or has left the logger with no backlog.
+// Whether the logger has sent all the wanted samples that it's known to have, apart from stuck
+// ones.
+pub fn Collector.is_caught_up(self, logger: Int) -> Bool {
+  @check_position(logger)
+  source = @sources[logger]
+  not source.has_taken(source.next_in_order(@agenda))
+}
+
+// Notes that the request sent at `asked_at` has failed, or has left the logger caught up.
 pub fn Collector.note_try(edit self, logger: Int, asked_at: MonotonicTime) {
   claim identical(self, Collector { ..old self, sources: @sources })
   claim @sources.size == (old @sources).size and every i, source in @sources {
@@ -225,7 +235,13 @@ pub fn Collector.note_try(edit self, logger: Int, asked_at: MonotonicTime) {
 
 // Notes that a request failed after `took`. Returns none if that counts against the logger, as the
 // failure of a file's range or a stuck one doesn't.
-pub fn Collector.note_failure(edit self, logger: Int, asked: Span, took: Duration) -> Setback? {
+pub fn Collector.note_failure(
+  edit self,
+  logger: Int,
+  asked: Span,
+  took: Duration,
+  batch: Bound,
+) -> Setback? {
   // Every failure counts toward the request that only brings trips.
   claim 0 <= logger < @sources.size
     and @sources[logger].retries.failures() == (old @sources)[logger].retries.failures() + 1
@@ -242,7 +258,7 @@ pub fn Collector.note_failure(edit self, logger: Int, asked: Span, took: Duratio
   @check_position(logger)
   edit source = @sources[logger]
   is_excused = source.first_lacking(asked) == asked or source.retries.stuck.overlaps(asked)
-  setback = source.retries.note_failure(asked, took, source.memory.end)
+  setback = source.retries.note_failure(asked, took, batch, source.memory.end)
   if setback is :repeated and not is_excused { none } else { setback }
 }
 
@@ -350,7 +366,7 @@ fn Source.review_retries(edit self, sent: Track, agenda: Agenda, now: MonotonicT
 
   var retries = @retries
   retries.note_answer(sent, now)
-  retries.drop_stuck(span => @first_needed(span, agenda) is none)
+  retries.drop_stuck(span => not @has_taken(@first_needed(span, agenda) else no_samples))
   @retries = retries
 }
 

@@ -287,9 +287,12 @@ test "what has arrived for a file is kept for the one that replaces it" {
 }
 
 // North's next request fails each time that it's repeated, and then it answers one for no samples.
-fn Collector.fail_round(edit self) -> Span {
+fn Collector.fail_round(edit self, batch: Int = 1000) -> Span {
   asked = @wanted(north)
-  while @note_failure(north, asked, 0s) is none | some(:repeated) { expect @wanted(north) == asked }
+  while @note_failure(north, asked, 0s, batch) is none | some(:repeated) {
+    expect @wanted(north) == asked
+  }
+
   expect @wanted(north) == span(0, 0)
   @hear(north, span(0, 200))
   asked
@@ -307,23 +310,53 @@ test "a request is repeated five times, or less if it's slow or another range is
   asked = collector.wanted(north)
   for _ in 0..tries {
     expect collector.wanted(north) == asked
-    _ = collector.note_failure(north, asked, took)
+    _ = collector.note_failure(north, asked, took, 1000)
     _ = tasks.sleep(2s)  // The stuck range's turn doesn't cut in.
   }
 
   expect collector.wanted(north) == span(0, 0)
 }
 
-test "a range keeps its place until it has failed two rounds, and then takes turns" {
+test "a range keeps its place until it has failed two rounds, and is then halved every 2 s" {
   var collector = new_collector()
   for first in [40, 60] { _ = collector.find_file(first, first + 9) }
   collector.hear(north, span(0, 200), trips: [100])
   for first in [40, 40, 60, 60] { expect collector.fail_round() == span(first, first + 10) }
   expect collector.wanted(north) == span(96, 107)
 
-  for wanted in [span(40, 50), span(60, 70), span(40, 45), span(45, 50), span(60, 65)] {
+  for wanted in [span(40, 45), span(45, 50), span(47, 50), span(40, 42), span(48, 50)] {
     _ = tasks.sleep(2s)
     expect collector.fail_round() == wanted and collector.wanted(north) == span(96, 107)
+  }
+}
+
+test "an idle logger's pieces don't wait, and then its unreadable ranges take turns" {
+  var collector = new_collector()
+  for first in [40, 60] { _ = collector.find_file(first, first + 1) }
+  collector.hear(north, span(0, 200))
+  for _ in 0..4 { _ = collector.fail_round() }
+  for number in [40, 41, 60, 61] { expect collector.fail_round() == span(number, number + 1) }
+
+  var tried = List<Span>()
+  for _ in 0..5 {
+    expect not collector.has_backlog(north, Clock.monotonic())
+    _ = tasks.sleep(2s)
+    tried.push(collector.fail_round())
+  }
+
+  expect Set.of(tried) == Set.of([span(40, 41), span(41, 42), span(60, 61), span(61, 62)])
+
+  // Once one of them is sent, the rest of its range has its place again.
+  collector.hear(north, span(0, 200), sent: span(60, 61))
+  expect collector.wanted(north) == span(61, 62)
+}
+
+test "only one batch is put behind at first, and twice as much each time that the next fails" {
+  var collector = new_collector()
+  _ = collector.find_file(40, 139)
+  collector.hear(north, span(0, 200))
+  for first in [40, 50, 70, 110] {
+    for _ in 0..2 { expect collector.fail_round(batch: 10) == span(first, 140) }
   }
 }
 
@@ -332,7 +365,7 @@ test "an open event that overlaps a stuck range is fetched on both sides of it" 
   _ = collector.find_file(99, 101)
   collector.hear(north, span(0, 200), trips: [100])
   expect collector.wanted(north) == span(96, 99)
-  expect collector.note_failure(north, span(96, 99), 0s) is none
+  expect collector.note_failure(north, span(96, 99), 0s, 1000) is none
   collector.hear(north, span(0, 200), sent: span(96, 99))
   for _ in 0..2 { expect collector.fail_round() == span(99, 102) }
   expect collector.wanted(north) == span(102, 107)
@@ -352,6 +385,7 @@ test "an open event's range gets stuck too, but not the part that's yet to be ta
   var collector = new_collector()
   collector.hear(north, span(0, 200), trips: [198])
   for _ in 0..2 { expect collector.fail_round() == span(194, 205) }
+  collector.hear(north, span(0, 201))
   expect collector.wanted(north) == span(200, 205)
 }
 

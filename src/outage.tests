@@ -207,6 +207,9 @@ test "a range that keeps failing holds up neither trips nor later events" {
     wait(80s)
     expect missing_from_south(first_name)
       == [Range { first: 10_000, last: 10_000, reason: "unfetched" }]
+    Peers.answered = []
+    wait(20s)
+    expect 2 <= rounds_asked_of("south") <= 10
     expect worker.stderr().count("south") == 3 and worker.stderr().count("keeps failing") == 1
 
     Peers.second = 400
@@ -227,7 +230,7 @@ test "a range that kept failing is fetched once it can be read" {
     Peers.trips.push(("north", 11_500))
     wait(40s)
     expect sample_counts(later_name) == [301, 0] and worker.stderr().count("south") == 5
-    expect rounds_asked_of("south") < 70
+    expect rounds_asked_of("south") < 200  // Each halving takes 0.3 s.
 
     Peers.unreadable = none
     wait(3s)

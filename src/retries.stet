@@ -3,8 +3,10 @@
 //
 // A request that fails is repeated a few times, with no other in between, since on a poor link that
 // one would take the turn that works. After such a round, the logger is asked for no samples until
-// it answers. If the range then fails another round, it's stuck. Other samples go ahead of it, and
-// it gets a round now and then.
+// it answers. If the range then fails another round, it's stuck, and other samples go ahead of it.
+//
+// A stuck range is halved until each piece has been sent, or is one unreadable sample. Those are
+// then tried again now and then.
 import ./spans { Spans }
 import ./timeline { Bound, Span }
 import ./track { Track }
@@ -14,9 +16,8 @@ const slow_round = 2s
 
 const shortest_pause = 2s
 
-// A stuck range is halved at each try, to get the samples around an unreadable one. The pieces take
-// turns, so too many would make each wait long.
-const most_pieces = 8
+// With this many pieces, the oldest are finished first, so that the list stops growing.
+const many_pieces = 1000
 
 // What follows a failure: the same request after a pause, or one for no samples. `first_stuck` is
 // `doubtful` too, and has the range that's stuck, if the logger had none before.
@@ -28,13 +29,17 @@ data Round { asked: Span, failures: Int, took: Duration }
 
 pub type Retries {
   pub readonly stuck: Spans = Spans.new(),
+  // The parts of the stuck ranges that are yet to be asked for by themselves.
+  pieces: Spans = Spans.new(),
   // A round has failed, and the logger hasn't answered since.
   pub readonly is_in_doubt: Bool = false,
   round: Round? = none,
   // The range that will be stuck if it fails another round.
   suspect: Span? = none,
-  // The next try is for the first stuck range from here on.
+  // With no pieces left, the next try is for the first stuck range from here on. Each lap tries
+  // another of its samples.
   turn: Bound = 0,
+  laps: Size = 0,
   pause: Duration = shortest_pause,
   retry_at: MonotonicTime = MonotonicTime.distant_past(),
 }
@@ -49,9 +54,15 @@ pub fn Retries.new() -> Retries {
   Retries {}
 }
 
-// `took` is how long the request was under way. The samples from `next` on hadn't been taken when
-// the logger last answered, so they aren't at fault.
-pub fn Retries.note_failure(edit self, asked: Span, took: Duration, next: Bound) -> Setback {
+// `took` is how long the request was under way, and `batch` is the most samples in a reply. Those
+// from `next` on hadn't been taken when the logger last answered, so they aren't at fault.
+pub fn Retries.note_failure(
+  edit self,
+  asked: Span,
+  took: Duration,
+  batch: Bound,
+  next: Bound,
+) -> Setback {
   claim @failures() == (old self).failures() + 1
 
   // No other samples are put behind for this range's sake.
@@ -65,20 +76,19 @@ pub fn Retries.note_failure(edit self, asked: Span, took: Duration, next: Bound)
   had_stuck = not @stuck.list.is_empty()
   if round.failures < round_length(round.took >= slow_round, had_stuck) { return :repeated }
   @is_in_doubt = true
-  failed = asked.clipped(Span { start: 0, end: next })
 
-  // A range that stalls its requests takes no more than two thirds of the logger's time.
-  @pause = max(shortest_pause, took)
+  // A range that stalls its requests takes no more than half of the time that others need.
+  @pause = max(shortest_pause, round.took)
   if asked.size() == 0 { return :repeated }
-  if @stuck.covers(asked.start) {
-    @turn = asked.end
-    if @stuck.list.size < most_pieces {
-      middle = asked.start + asked.size() / 2
-      @stuck.put(Span { ..asked, end: middle })
-      @stuck.put(Span { ..asked, start: middle })
-    }
-  } else if failed is some(range) and @suspect?.clipped(range) is not none {
+  if @pieces.overlaps(asked) {
+    @pieces.cut(asked)
+    if asked.size() > 1 { @add_halves(asked) }
+  } else if @stuck.first_from(asked.start) is some(range) and range.has(asked.start) {
+    if asked.start < @turn { @laps += 1 }
+    @turn = range.end
+  } else if @suspect?.clipped(asked) is not none and @at_fault(asked, batch, next) is some(range) {
     @stuck.put(range)
+    @add_halves(range)
     @suspect = none
     if not had_stuck { return :first_stuck(range) }
   } else {
@@ -88,6 +98,20 @@ pub fn Retries.note_failure(edit self, asked: Span, took: Duration, next: Bound)
   :doubtful
 }
 
+// Only one reply's samples can be at fault. But right after a stuck range, it takes twice as many
+// as that has, so that a long run of unreadable samples is soon passed.
+fn Retries.at_fault(self, asked: Span, batch: Bound, next: Bound) -> Span? {
+  earlier = @stuck.first_from(asked.start - 1)
+  passed = if earlier is some(range) and range.end == asked.start { range.size() } else { 0 }
+  asked.clipped(Span { start: 0, end: min(next, asked.start + max(batch, 2 * passed)) })
+}
+
+fn Retries.add_halves(edit self, range: Span) {
+  middle = range.start + range.size() / 2
+  @pieces.put(Span { ..range, end: middle })
+  @pieces.put(Span { ..range, start: middle })
+}
+
 // A logger with one stuck range may have many, and long rounds would hold up its later events.
 table round_length(is_slow: Bool, has_stuck: Bool) -> Int {
   true  | _     => 2
@@ -95,7 +119,6 @@ table round_length(is_slow: Bool, has_stuck: Bool) -> Int {
   false | false => 5
 }
 
-// A range is forgiven once the logger sends any of it.
 pub fn Retries.note_answer(edit self, sent: Track, now: MonotonicTime) {
   claim not @is_in_doubt
   claim every number: Int {
@@ -107,23 +130,61 @@ pub fn Retries.note_answer(edit self, sent: Track, now: MonotonicTime) {
   @is_in_doubt = false
   @round = none
   if @suspect is some(asked) and sent.has_any_in(asked) { @suspect = none }
-  @drop_stuck(span => sent.has_any_in(span))
+  first = sent.samples.first() else return
+  numbers = Span { start: first.number, end: first.number + sent.samples.size }
+  if @pieces.overlaps(numbers) {
+    @stuck.cut(numbers)
+    @pieces.cut(numbers)
+  } else {
+    // A sample that was unreadable has been sent, so the rest of its range gets its place back.
+    @stuck.remove(numbers)
+  }
 }
 
 pub fn Retries.drop_stuck(edit self, is_dropped: fn(Span) -> Bool) {
   @stuck = @stuck.filter(span => not is_dropped(span))
+  @pieces = @pieces.filter(span => not is_dropped(span))
 }
 
-// Returns the stuck ranges in the order of their turns, or none of them during a pause or another
-// range's round.
-pub fn Retries.due(self, now: MonotonicTime) -> List<Span> {
-  claim every span in result { @stuck.list.has(span) }
-
-  if @round is some(round) {
-    return @stuck.list.filter(span => span.clipped(round.asked) is not none)
+// Returns the stuck samples that are due a try. The pieces don't wait for the pause if the logger
+// is idle, with no other samples to send.
+pub fn Retries.due(self, now: MonotonicTime, is_idle: Bool) -> Span? {
+  claim if result is some(span) {
+    every number in span.start..span.end { @stuck.has(number) }
   }
 
-  if now < @retry_at { return [] }
-  at = @stuck.count_below(@turn)
-  @stuck.list[at..] + @stuck.list[..at]
+  if @round is some(round) { return @stuck.first_within(round.asked) }
+  is_paused = now < @retry_at
+  if (is_idle or not is_paused) and @next_piece() is some(piece) {
+    return @stuck.first_within(piece)
+  }
+
+  if is_paused { none } else { @stuck.first_from(@turn) else @stuck.list.first() }
+}
+
+// Unreadable samples come in runs, so the good ones are likeliest to be at the ends of a stuck
+// range, or else in a large piece. The oldest range is the first to be overwritten.
+fn Retries.next_piece(self) -> Span? {
+  pieces = @pieces.list
+  outer = pieces.first_where(piece => @is_at_an_end(piece)) else {
+    return if pieces.size < many_pieces { pieces.min_by(piece => -piece.size()) } else { pieces[0] }
+  }
+
+  range = try @stuck.first_from(outer.start)
+  last = @pieces.first_from(range.end - 1) else return outer
+  if last.end == range.end and last.size() > outer.size() { last } else { outer }
+}
+
+fn Retries.is_at_an_end(self, piece: Span) -> Bool {
+  not @stuck.covers(piece.start - 1) or not @stuck.covers(piece.end)
+}
+
+// Returns what to ask for, of the wanted samples that are due: all of a piece, or else just one.
+pub fn Retries.part_to_try(self, wanted: Span) -> Span {
+  require wanted.size() > 0
+  claim wanted.start <= result.start < result.end <= wanted.end
+
+  if @pieces.overlaps(wanted) { return wanted }
+  start = wanted.start + @laps % wanted.size()
+  Span { start, end: start + 1 }
 }

@@ -42,8 +42,11 @@ pub fn Spans.covers(self, number: Int) -> Bool {
   @first_from(number) is some(span) and span.start <= number
 }
 
-pub fn Spans.overlaps(self, numbers: Span) -> Bool {
-  @first_from(numbers.start)?.clipped(numbers) is not none
+pub fn Spans.overlaps(self, numbers: Span) -> Bool { @first_within(numbers) is not none }
+
+// Returns what `numbers` shares with the first range that it overlaps.
+pub fn Spans.first_within(self, numbers: Span) -> Span? {
+  @first_from(numbers.start)?.clipped(numbers)
 }
 
 // Returns the first run of `numbers` that are neither in this set nor held.
@@ -86,6 +89,22 @@ pub fn Spans.remove(edit self, numbers: Span) {
   from = @count_below(numbers.start)
   to = @list.partition_point(span => span.start < numbers.end)
   @list.remove_range(from, to)
+}
+
+// Removes just these numbers, and keeps the rest of each range.
+pub fn Spans.cut(edit self, numbers: Span) {
+  claim every number: Int {
+    @has(number) == ((old self).has(number) and not numbers.has(number))
+  }
+
+  first = @first_from(numbers.start)
+  last = @first_from(numbers.end)
+  @remove(numbers)
+  if first is some(span) and span.start < numbers.start {
+    @put(Span { ..span, end: numbers.start })
+  }
+
+  if last is some(span) and span.start < numbers.end { @put(Span { ..span, start: numbers.end }) }
 }
 
 pub fn Spans.filter(self, is_kept: fn(Span) -> Bool) -> Spans {

@@ -36,6 +36,7 @@ const samples_wanted = tasks.Notify.new()
 shared port State = Collector {
   next_request,
   has_backlog,
+  is_caught_up,
   receive,
   note_try,
   note_failure,
@@ -195,7 +196,7 @@ fn follow(at: Int, link: Link, options: Options) {
   claim before State.receive(logger, reply, _) { logger == at and last protocol.ask returned reply }
   claim after protocol.ask(_, _, _, _) returned reply { State.receive(at, reply) called }
   claim before State.note_try(logger, _) { logger == at }
-  claim before State.note_failure(logger, _, _) { logger == at }
+  claim before State.note_failure(logger, _, _, _) { logger == at }
 
   name = link.logger.name
   var failures = 0, is_failing = false
@@ -204,7 +205,7 @@ fn follow(at: Int, link: Link, options: Options) {
     request = State.next_request(at, asked_at)
     reply = protocol.ask(link.client, link.logger.period, request, options.batch) catch e {
       if tasks.is_canceled() { return }
-      match State.note_failure(at, request.wanted, Clock.monotonic() - asked_at) {
+      match State.note_failure(at, request.wanted, Clock.monotonic() - asked_at, options.batch) {
         none => {
           if not is_failing {
             Log.line("{name} failed, and will be tried again: {e.message}")
@@ -229,11 +230,11 @@ fn follow(at: Int, link: Link, options: Options) {
 
     failures = 0
     State.receive(at, reply, Clock.monotonic())
-    has_backlog = State.has_backlog(at, Clock.monotonic())
-    if not has_backlog { State.note_try(at, asked_at) }
+    is_caught_up = State.is_caught_up(at)
+    if is_caught_up { State.note_try(at, asked_at) }
 
     // A logger that only answers when it's asked for no samples hasn't recovered.
-    if is_failing and not (has_backlog and reply.track.samples.is_empty()) {
+    if is_failing and (is_caught_up or not reply.track.samples.is_empty()) {
       Log.line("{name} is answering again")
       is_failing = false
     }
