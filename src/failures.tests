@@ -248,3 +248,19 @@ test "a sample that stalls its requests doesn't keep a long fill from racing the
     expect end_run(worker) == 0 and lacking_from_south().all(number => number < 101_000)
   })
 }
+
+test "on any poor link, an unreadable sample doesn't keep a later truck from being fetched" (
+  link: PoorLink,
+) {
+  set_time_limit(120s)
+  Peers.period = 100_000
+  Peers.kept_seconds["south"] = 600
+  Peers.trips = [("north", 1000), ("south", 1300)]
+  Peers.unreadable = [1000]
+  _ = use_link(link)
+  from_second(112, () => {
+    worker = start_worker()
+    wait_until(200)
+    expect end_run(worker) == 0 and missing_from(name_of(125, 140)) == [[], []]
+  })
+}
