@@ -249,9 +249,7 @@ test "a sample that stalls its requests doesn't keep a long fill from racing the
   })
 }
 
-test "on any poor link, an unreadable sample doesn't keep a later truck from being fetched" (
-  link: PoorLink,
-) {
+test "on any poor link, an unreadable sample keeps no other from being fetched" (link: PoorLink) {
   set_time_limit(120s)
   Peers.period = 100_000
   Peers.kept_seconds["south"] = 600
@@ -260,7 +258,8 @@ test "on any poor link, an unreadable sample doesn't keep a later truck from bei
   _ = use_link(link)
   from_second(112, () => {
     worker = start_worker()
-    wait_until(200)
+    wait_until(300)
     expect end_run(worker) == 0 and missing_from(name_of(125, 140)) == [[], []]
+    expect lacking_from_south() == [1000]
   })
 }

@@ -11,7 +11,11 @@ import ./spans { Spans }
 import ./timeline { Bound, Span }
 import ./track { Track }
 
-// No trips are heard during a round, so one whose requests stall ends after two of them.
+// The tries in a round.
+const long_round = 5
+const short_round = 3
+
+// No trips are heard during a round, so one that has taken this long ends after two tries.
 const slow_round = 2s
 
 const shortest_pause = 2s
@@ -34,6 +38,9 @@ pub type Retries {
   // A round has failed, and the logger hasn't answered since.
   pub readonly is_in_doubt: Bool = false,
   round: Round? = none,
+  // How many rounds have failed since samples last came, and whether those took a long one.
+  vain_rounds: Size = 0,
+  is_link_poor: Bool = false,
   // The range that will be stuck if it fails another round.
   suspect: Span? = none,
   // With no pieces left, the next try is for the first stuck range from here on. Each lap tries
@@ -73,13 +80,13 @@ pub fn Retries.note_failure(
   var round = Round { asked, failures: @failures(), took: (@round?.took else 0s) + took }
   round.failures += 1
   @round = round
-  had_stuck = not @stuck.list.is_empty()
-  if round.failures < round_length(round.took >= slow_round, had_stuck) { return :repeated }
+  if not @is_in_doubt and round.failures < @length_of(round) { return :repeated }
   @is_in_doubt = true
 
   // A range that stalls its requests takes no more than half of the time that others need.
   @pause = max(shortest_pause, round.took)
   if asked.size() == 0 { return :repeated }
+  @vain_rounds += 1
   if @pieces.overlaps(asked) {
     @pieces.cut(asked)
     if asked.size() > 1 { @add_halves(asked) }
@@ -87,10 +94,11 @@ pub fn Retries.note_failure(
     if asked.start < @turn { @laps += 1 }
     @turn = range.end
   } else if @suspect?.clipped(asked) is not none and @at_fault(asked, batch, next) is some(range) {
+    is_first = @stuck.list.is_empty()
     @stuck.put(range)
     @add_halves(range)
     @suspect = none
-    if not had_stuck { return :first_stuck(range) }
+    if is_first { return :first_stuck(range) }
   } else {
     @suspect = asked
   }
@@ -112,11 +120,15 @@ fn Retries.add_halves(edit self, range: Span) {
   @pieces.put(Span { ..range, start: middle })
 }
 
-// A logger with one stuck range may have many, and long rounds would hold up its later events.
-table round_length(is_slow: Bool, has_stuck: Bool) -> Int {
-  true  | _     => 2
-  false | true  => 3
-  false | false => 5
+// A logger with one stuck range may have many, and long rounds would hold up its later events. But
+// short ones never get through a poor link, so now and then a long one finds out.
+fn Retries.length_of(self, round: Round) -> Int {
+  if round.took >= slow_round { return 2 }
+  if @stuck.list.is_empty() or @is_link_poor or @vain_rounds % 8 == 7 {
+    long_round
+  } else {
+    short_round
+  }
 }
 
 pub fn Retries.note_answer(edit self, sent: Track, now: MonotonicTime) {
@@ -127,10 +139,13 @@ pub fn Retries.note_answer(edit self, sent: Track, now: MonotonicTime) {
 
   // The pause begins here, so that even on a slow link another request fits in it.
   if @is_in_doubt { @retry_at = now + @pause }
+  failures = @failures()
   @is_in_doubt = false
   @round = none
   if @suspect is some(asked) and sent.has_any_in(asked) { @suspect = none }
   first = sent.samples.first() else return
+  @vain_rounds = 0
+  @is_link_poor = failures >= short_round
   numbers = Span { start: first.number, end: first.number + sent.samples.size }
   if @pieces.overlaps(numbers) {
     @stuck.cut(numbers)
