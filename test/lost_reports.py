@@ -1,0 +1,112 @@
+#!/usr/bin/env python3
+"""Checks that a stop accounts for every open event in the log, when nobody reads the reports."""
+import contextlib
+import glob
+import json
+import os
+import re
+import sys
+import threading
+
+sys.dont_write_bytecode = True
+from folders import PERIOD
+from harness import Pipe, running, wait_until
+from loggers import Logger
+
+OPTIONS = ["--before", "1s", "--after", "2s", "--patience", "300s"]
+
+WHOLE_REPORT = re.compile(
+    r"^NOT SAVED: .*\n"
+    r"  north: 0 of 301 samples\n"
+    r"    fetched but not saved: (\d+) to .*\)\n"
+    r"  south: 0 of 301 samples\n"
+    r"    unfetched: \1 to .*\)\n",
+    re.MULTILINE,
+)
+
+
+class North(Logger):
+    """Lists a trip every 10 s, and keeps all of their samples."""
+
+    def __init__(self, events):
+        super().__init__("north", PERIOD, ring_seconds=100_000)
+        self.trips = [1000 * n for n in range(1, events + 1)]
+        self.sent = 0
+        self.is_done = False
+
+    def latest(self):
+        return self.trips[-1] + 10_000
+
+    def answer(self, query):
+        self.is_done = self.sent == 301 * len(self.trips)
+        reply = super().answer(query)
+        reply["oldest"] = 0
+        self.sent += len(reply["samples"])
+        return reply
+
+
+@contextlib.contextmanager
+def open_events(folder, events, *options, **streams):
+    """Gives a worker that has all of north's samples, and is waiting for south's."""
+    north, south = North(events), Logger("south", PERIOD, 100_000, is_silent=True)
+    with running([north, south], folder, *OPTIONS, *options, **streams) as worker:
+        wait_until(lambda: north.is_done, "north's samples")
+        yield worker
+
+
+@contextlib.contextmanager
+def reading(pipe, size, pause):
+    """Reads so many bytes after each pause, and all the rest once the block ends."""
+    is_over = threading.Event()
+
+    def read():
+        while not is_over.wait(pause):
+            with contextlib.suppress(BlockingIOError):
+                pipe.printed += os.read(pipe.own_end, size)
+
+    reader = threading.Thread(target=read)
+    reader.start()
+    try:
+        yield
+    finally:
+        is_over.set()
+        reader.join()
+    pipe.has_printed(b"")
+
+
+def full_pipe(name):
+    pipe = Pipe(name)
+    pipe.fill()
+    return pipe
+
+
+def check_accounts(folder, events, log):
+    """Each event is in a file or in a whole report."""
+    firsts = {int(first) for first in WHOLE_REPORT.findall(log.printed.decode())}
+    for path in glob.glob(f"{folder}/*.json"):
+        with open(path) as file:
+            firsts.add(json.load(file)["from_us"] // PERIOD)
+    assert len(firsts) == events, f"{folder}: {events - len(firsts)} events vanished"
+
+
+def out_of_time():
+    """The time runs out while the events are being saved."""
+    out, log = full_pipe("late.out"), Pipe("late.log")
+    streams = {"stdout": out.workers_end, "stderr": log.workers_end}
+    with reading(log, 4096, 0.004), open_events("late", 2000, "--grace", "1ms", **streams) as worker:
+        worker.terminate()
+        assert worker.wait() == 1, worker.returncode
+    check_accounts("late", 2000, log)
+
+
+def nobody_reads_the_log():
+    out, log = full_pipe("unread.out"), full_pipe("unread.log")
+    streams = {"stdout": out.workers_end, "stderr": log.workers_end}
+    with open_events("unread", 1000, "--grace", "1s", **streams) as worker:
+        os.rename("unread", "unread.gone")
+        worker.terminate()
+        assert worker.wait(timeout=2) == 1
+
+
+nobody_reads_the_log()
+out_of_time()
