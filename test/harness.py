@@ -44,7 +44,7 @@ class Pipe:
     def fill(self):
         with contextlib.suppress(BlockingIOError):
             while True:
-                os.write(self.own_end, b".")
+                os.write(self.own_end, b"\n")
 
     def has_printed(self, text):
         with contextlib.suppress(BlockingIOError):

@@ -1,12 +1,14 @@
 #!/usr/bin/env python3
 """Checks that a stop accounts for every open event in the log, when nobody reads the reports."""
 import contextlib
+import fcntl
 import glob
 import json
 import os
 import re
 import sys
 import threading
+import time
 
 sys.dont_write_bytecode = True
 from folders import PERIOD
@@ -99,14 +101,52 @@ def out_of_time():
     check_accounts("late", 2000, log)
 
 
-def nobody_reads_the_log():
-    out, log = full_pipe("unread.out"), full_pipe("unread.log")
+def all_lost(output, grace, size, pause):
+    """No event can be saved, and the reports fill the log's pipe several times over."""
+    folder = f"{output}-{grace}-{size}"
+    log = Pipe(f"{folder}.log")
+    out = log if output == "shared" else full_pipe(f"{folder}.out")
     streams = {"stdout": out.workers_end, "stderr": log.workers_end}
-    with open_events("unread", 1000, "--grace", "1s", **streams) as worker:
-        os.rename("unread", "unread.gone")
+    options = ["--grace", grace] if grace else []
+    with open_events(folder, 500, *options, **streams) as worker:
+        if output == "closed":
+            os.close(out.own_end)
+        os.rename(folder, f"{folder}.gone")
+        log.fill()
+        with reading(log, size, pause):
+            worker.terminate()
+            assert worker.wait() == 1, worker.returncode
+    check_accounts(folder, 500, log)
+
+
+def shared_with_saved():
+    """The reports of the events that were saved are still on their way down the log's pipe."""
+    log = Pipe("shared.log")
+    streams = {"stdout": log.workers_end, "stderr": log.workers_end}
+    with open_events("shared", 2000, "--grace", "1ms", **streams) as worker:
+        fcntl.fcntl(log.own_end, fcntl.F_SETPIPE_SZ, 4096)
+        worker.terminate()
+        time.sleep(0.5)
+        with reading(log, 4096, 0.03):
+            assert worker.wait() == 1, worker.returncode
+    check_accounts("shared", 2000, log)
+
+
+def nobody_reads_the_log(is_full):
+    folder = f"unread-{is_full}"
+    out, log = full_pipe(f"{folder}.out"), (full_pipe if is_full else Pipe)(f"{folder}.log")
+    streams = {"stdout": out.workers_end, "stderr": log.workers_end}
+    with open_events(folder, 500, "--grace", "1s", **streams) as worker:
+        os.rename(folder, f"{folder}.gone")
         worker.terminate()
         assert worker.wait(timeout=2) == 1
 
 
-nobody_reads_the_log()
 out_of_time()
+shared_with_saved()
+for is_full in [True, False]:
+    nobody_reads_the_log(is_full)
+for output in ["stalled", "closed", "shared"]:
+    all_lost(output, None, 4096, 0.004)
+    all_lost(output, "1ms", 4096, 0.004)
+    all_lost(output, "1ms", 16_384, 0.1)
