@@ -1,12 +1,11 @@
 # Notes
 
 ## Open questions about the spec
-- The `--grace` ticket says that an unread report gives exit code 101 "as today". Today that's only so if part of it was printed: one that's dropped whole after its 5 s leaves the code at 0. That's kept, and any report that's dropped because `--grace` ran out gives 101. Should every dropped report give 101?
-- That ticket doesn't say what becomes of an open event that can't be saved in time. It's reported as NOT SAVED, with exit code 1, which keeps both the time limit and rule 2. Should the stop run late to save it instead?
+None.
 
 ## Rules that must always hold
 1. Every sample in an event's window is either saved or reported missing, by logger and exact range, and never both. An event that was saved and moved away isn't accounted for again.
-2. That's so even when the worker is told to stop.
+2. That's so even when the worker is told to stop: afterward, every open event is in a file, archived or reported, if the log is being read.
 3. A sample is only called overwritten if its logger no longer has it. Any other missing sample is called unfetched.
 4. Triggers whose windows overlap end up in one event, however late they're heard of, and no sample is stored twice.
 5. Each logger is asked first for the wanted sample that it will overwrite first, whether an open event or a file lacks it. The one exception is samples whose requests keep failing, whichever event they're in. They never keep that logger's trips from being heard, or its later samples from being fetched.
@@ -18,7 +17,7 @@
 11. No sample stays unfetched in the folder while the worker runs and its logger would send it, however many unreadable ones there are around it. README.md says how long that takes.
 12. A fill never loses or changes a saved reading, and never brings back a moved file, even after a failed write, a kill or a power cut, within README.md's limits for archiving.
 13. Looking for unfetched ranges doesn't hold up the fetching for a new truck, and a file that's waiting for a logger doesn't keep its samples in memory.
-14. With `--grace`, a stop ends within a second of that time, however many files are waiting to be filled. It only runs later where a NOT SAVED report would otherwise break rule 1, or beyond README.md's limits.
+14. With `--grace`, a stop ends within a second of that time, however many files are waiting to be filled. It only runs later to keep a NOT SAVED report true or to get it whole into a log that's being read, or beyond README.md's limits. It doesn't run late to save an open event.
 15. A file that's left for lack of time is just as it was, and a later run fills it.
 16. Where a failed request would succeed if it were just tried again, it costs no sample of a fill or an open event, and nothing is logged as "keeps failing", within README.md's limits for a poor link.
 
@@ -56,9 +55,9 @@
 - A save that needs a new name or has a new trigger fails if `.ledger` can't be written first. A failure to update it afterward is only logged, and is tried again after the next save and at a stop.
 - A `.ledger` that can't be read at all is renamed like a damaged event file.
 - If a file is put back beside a later one with the same window, they're joined under the later one's name.
-- A report that nobody reads within 5 s is dropped, perhaps in the middle of a line, and the work goes on. The events are saved even if the exit code is then 101.
+- A report that nobody reads within 5 s is dropped, perhaps in the middle of a line, and the work goes on. One that's dropped whole doesn't change the exit code. The events are saved even if the exit code is 101.
 - Once a stop with `--grace` has begun, saving and filling don't wait for the reader. Any report that's still unread 0.7 s after the time has run out is dropped, with exit code 101, or 1 if something wasn't saved.
-- A NOT SAVED report that can't be printed, or that nobody reads in time, goes to the log.
-- A log line is dropped if standard error is full, and the work goes on.
+- If the NOT SAVED reports can't all be printed, or nobody reads them in time, they all go to the log, after a blank line. With `--grace`, that's 0.3 s after the time has run out, or 0.15 s after they're ready if that's later. Any other report that's unread by then is dropped.
+- Any other log line is dropped if standard error is full, and the work goes on.
 - If the folder is moved or removed, saves fail until it's made again, even of events that would have been skipped.
 - Only one worker can use a folder at a time.

@@ -10,6 +10,7 @@ pub table Work   | overtime: Duration {
   finishing      | 500ms
   reading        | 600ms
   printing       | 700ms
+  logging        | 800ms
 }
 
 // It has no end until a stop begins, or ever without `--grace`.

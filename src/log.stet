@@ -1,8 +1,13 @@
 // A log that never waits. The usual one blocks every task while standard error is full, so a
 // stalled reader would stop the fetching and the saving.
 import exec { Exec }
+import io
 import net { ConnId, Net }
 import system
+import tasks
+
+// A reader that pauses for longer than this has stalled.
+const longest_pause = 5s
 
 pub type DroppingLog { stream: ConnId? }
 
@@ -20,6 +25,21 @@ pub DroppingLog is Log {
   }
 
   fn record(self, record: system.LogRecord) { @line(record.text()) }
+}
+
+// Writes text that mustn't be dropped while anyone is reading. A full log has `first_wait` to show
+// that it's being read, and after that its reader may pause for longer.
+pub fn write_whole(text: Str, first_wait: Duration) {
+  :ok(stream) = Exec.standard_stream(:error) else return io.print_error(text)
+
+  // An earlier write may have stopped in the middle of a line.
+  whole = "\n{text}"
+  :sent(at_once) = Net.write_some(stream, whole) else return
+  rest = whole.bytes[at_once..]
+  tasks.uncanceled(forever, () => {
+    (_, read) = net.write_counted(stream, rest, min(first_wait, longest_pause))
+    if 0 < read < rest.size { _ = net.write_counted(stream, rest[read..], longest_pause) }
+  })
 }
 
 // The runtime's own last message doesn't go through this log, and waits for room. This drops it.

@@ -10,6 +10,7 @@ import ./collector { Collector }
 import ./config { Link, Options }
 import ./event { Event, Outline }
 import ./grace { Work }
+import ./log
 import ./printer
 import ./protocol
 import ./report
@@ -175,13 +176,9 @@ fn read_in_time(saved: Archive, window: Window, least: Duration) -> List<Event>?
 
 // For a report that's the only record of what it says.
 fn tell(reports: Str) {
-  claim reports.is_empty()
-    or io.write_stdout(reports.bytes) returned _
-    or Stdout.write_unbuffered(reports.bytes, _) returned :done
-    or every line in reports.lines() { Log.line(system.unquoted_line(line)) called }
+  claim printer.was_printed(reports) or log.write_whole(reports, _) called
 
-  if printer.print_last(reports) { return }
-  for line in reports.lines() { Log.line(system.unquoted_line(line)) }
+  if not printer.print_last(reports) { printer.log_last(reports) }
 }
 
 // Each try asks afresh what's most urgent, since a trigger may have come in the meantime.

@@ -6,6 +6,7 @@ import glob
 import json
 import os
 import re
+import select
 import sys
 import threading
 import time
@@ -126,10 +127,28 @@ def shared_with_saved():
     with open_events("shared", 2000, "--grace", "1ms", **streams) as worker:
         fcntl.fcntl(log.own_end, fcntl.F_SETPIPE_SZ, 4096)
         worker.terminate()
-        time.sleep(0.5)
+        time.sleep(0.4)
         with reading(log, 4096, 0.03):
             assert worker.wait() == 1, worker.returncode
     check_accounts("shared", 2000, log)
+
+
+def reader_pauses():
+    """Once the log's reader has shown that it's there, the stop waits for it."""
+    out, log = full_pipe("pause.out"), Pipe("pause.log")
+    streams = {"stdout": out.workers_end, "stderr": log.workers_end}
+    with open_events("pause", 500, "--grace", "1ms", **streams) as worker:
+        os.rename("pause", "pause.gone")
+        worker.terminate()
+        while b"NOT SAVED" not in log.printed:
+            select.select([log.own_end], [], [], 10)
+            log.printed += os.read(log.own_end, 16_384)
+        time.sleep(0.05)
+        log.printed += os.read(log.own_end, 16_384)
+        time.sleep(1.5)
+        with reading(log, 4096, 0.004):
+            assert worker.wait() == 1, worker.returncode
+    check_accounts("pause", 500, log)
 
 
 def nobody_reads_the_log(is_full):
@@ -144,6 +163,7 @@ def nobody_reads_the_log(is_full):
 
 out_of_time()
 shared_with_saved()
+reader_pauses()
 for is_full in [True, False]:
     nobody_reads_the_log(is_full)
 for output in ["stalled", "closed", "shared"]:
