@@ -55,6 +55,10 @@ pub type Retries {
 
 pub fn Retries.failures(self) -> Int { @round?.failures else 0 }
 
+spec fn Retries.is_unreadable(self, number: Int) -> Bool {
+  @stuck.has(number) and not @pieces.has(number)
+}
+
 pub fn Retries.new() -> Retries {
   claim result.stuck.list.is_empty() and not result.is_in_doubt
 
@@ -77,26 +81,32 @@ pub fn Retries.note_failure(
     if @stuck.has(number) { (old @stuck).has(number) or asked.has(number) }
   }
 
+  // However many pieces there are, a sample only counts as unreadable once it has failed by itself.
+  claim every number: Int {
+    if @is_unreadable(number) {
+      (old self).is_unreadable(number) or (asked.start == number and asked.size() == 1)
+    }
+  }
+
   var round = Round { asked, failures: @failures(), took: (@round?.took else 0s) + took }
   round.failures += 1
+  @is_in_doubt = @is_in_doubt or round.failures >= @length_of(round)
   @round = round
-  if not @is_in_doubt and round.failures < @length_of(round) { return :repeated }
-  @is_in_doubt = true
+  if not @is_in_doubt { return :repeated }
 
   // A range that stalls its requests takes no more than half of the time that others need.
   @pause = max(shortest_pause, round.took)
   if asked.size() == 0 { return :repeated }
   @vain_rounds += 1
   if @pieces.overlaps(asked) {
-    @pieces.cut(asked)
-    if asked.size() > 1 { @add_halves(asked) }
+    if asked.size() > 1 { @halve(asked) } else { @pieces.cut(asked) }
   } else if @stuck.first_from(asked.start) is some(range) and range.has(asked.start) {
     if asked.start < @turn { @laps += 1 }
     @turn = range.end
   } else if @suspect?.clipped(asked) is not none and @at_fault(asked, batch, next) is some(range) {
     is_first = @stuck.list.is_empty()
     @stuck.put(range)
-    @add_halves(range)
+    @halve(range)
     @suspect = none
     if is_first { return :first_stuck(range) }
   } else {
@@ -114,7 +124,13 @@ fn Retries.at_fault(self, asked: Span, batch: Bound, next: Bound) -> Span? {
   asked.clipped(Span { start: 0, end: min(next, asked.start + max(batch, 2 * passed)) })
 }
 
-fn Retries.add_halves(edit self, range: Span) {
+fn Retries.halve(edit self, range: Span) {
+  claim identical(self, Retries { ..old self, pieces: @pieces })
+  claim every number: Int {
+    @pieces.has(number) == ((old @pieces).has(number) or range.has(number))
+  }
+
+  @pieces.cut(range)
   middle = range.start + range.size() / 2
   @pieces.put(Span { ..range, end: middle })
   @pieces.put(Span { ..range, start: middle })
@@ -146,7 +162,7 @@ pub fn Retries.note_answer(edit self, sent: Track, now: MonotonicTime) {
   first = sent.samples.first() else return
   @vain_rounds = 0
   @is_link_poor = failures >= short_round
-  numbers = Span { start: first.number, end: first.number + sent.samples.size }
+  numbers = Span { start: first.number, end: sent.samples[sent.samples.size - 1].number + 1 }
   if @pieces.overlaps(numbers) {
     @stuck.cut(numbers)
     @pieces.cut(numbers)
