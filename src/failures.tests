@@ -263,3 +263,17 @@ test "on any poor link, an unreadable sample keeps no other from being fetched" 
     expect lacking_from_south() == [1000]
   })
 }
+
+test "hundreds of files with unreadable samples don't keep a new truck waiting" {
+  set_time_limit(120s)
+  Peers.period = 1_000_000
+  Peers.kept_seconds["south"] = 10_000
+  Peers.unreadable = List.filled_by(200, i => 103 + 10 * i)
+  Peers.trips = [("south", 2980)]
+  from_second(3000, () => {
+    for i in 0..200 { _ = write_unfilled(100 + 10 * i, 103 + 10 * i) }
+    _ = start_worker(each("", "--batch 2"))
+    wait(40s)
+    expect event_names().has(name_of(2975, 2990)) and missing_from(name_of(2975, 2990)) == [[], []]
+  })
+}
