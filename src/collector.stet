@@ -259,7 +259,7 @@ pub fn Collector.note_failure(
   edit source = @sources[logger]
   is_excused = source.first_lacking(asked) == asked or source.retries.stuck.overlaps(asked)
   setback = source.retries.note_failure(asked, took, batch, source.memory.end)
-  if setback is :repeated and not is_excused { none } else { setback }
+  if setback is :repeated | :hurried and not is_excused { none } else { setback }
 }
 
 pub fn Collector.receive(edit self, logger: Int, reply: Reply, now: MonotonicTime) {

@@ -289,7 +289,7 @@ test "what has arrived for a file is kept for the one that replaces it" {
 // North's next request fails each time that it's repeated, and then it answers one for no samples.
 fn Collector.fail_round(edit self, batch: Int = 1000) -> Span {
   asked = @wanted(north)
-  while @note_failure(north, asked, 0s, batch) is none | some(:repeated) {
+  while @note_failure(north, asked, 0s, batch) is none | some(:repeated | :hurried) {
     expect @wanted(north) == asked
   }
 

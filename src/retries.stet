@@ -23,9 +23,9 @@ const shortest_pause = 2s
 // With this many pieces, the oldest are finished first, so that the list stops growing.
 const many_pieces = 1000
 
-// What follows a failure: the same request after a pause, or one for no samples. `first_stuck` is
-// `doubtful` too, and has the range that's stuck, if the logger had none before.
-pub type Setback = repeated | doubtful | first_stuck(Span)
+// What follows a failure: the same request after a pause or at once, or one for no samples.
+// `first_stuck` is `doubtful` too, and has the range that's stuck, if the logger had none before.
+pub type Setback = repeated | hurried | doubtful | first_stuck(Span)
 
 // The requests that have failed since the logger last answered: the latest, how many there are, and
 // how long they took.
@@ -41,6 +41,9 @@ pub type Retries {
   // How many rounds have failed since samples last came, and whether those took a long one.
   vain_rounds: Size = 0,
   is_link_poor: Bool = false,
+  // A range has got stuck, and every request for no samples has been answered since. So the logger
+  // isn't just busy, and a pause for each of many such ranges would only hold up its later events.
+  is_hurried: Bool = false,
   // The range that will be stuck if it fails another round.
   suspect: Span? = none,
   // With no pieces left, the next try is for the first stuck range from here on. Each lap tries
@@ -92,7 +95,10 @@ pub fn Retries.note_failure(
   round.failures += 1
   @is_in_doubt = @is_in_doubt or round.failures >= @length_of(round)
   @round = round
-  if not @is_in_doubt { return :repeated }
+  if asked.size() == 0 { @is_hurried = false }
+  if not @is_in_doubt {
+    return if @is_hurried and not @stuck.overlaps(asked) { :hurried } else { :repeated }
+  }
 
   // A range that stalls its requests takes no more than half of the time that others need.
   @pause = max(shortest_pause, round.took)
@@ -108,6 +114,7 @@ pub fn Retries.note_failure(
     @stuck.put(range)
     @halve(range)
     @suspect = none
+    @is_hurried = true
     if is_first { return :first_stuck(range) }
   } else {
     @suspect = asked

@@ -212,6 +212,7 @@ fn follow(at: Int, link: Link, options: Options) {
           State.note_try(at, asked_at)
         }
         some(:repeated) => {}
+        some(:hurried) => continue
         // The next request shows whether the logger is at fault, or just this range.
         some(:doubtful) => continue
         some(:first_stuck(Span { start, end })) => {
