@@ -74,6 +74,12 @@ pub fn Spans.first_outside(self, numbers: Span, held: Track) -> Span? {
 
 // Adds a range, in place of any that it overlaps.
 pub fn Spans.put(edit self, numbers: Span) {
+  claim if every number in numbers.start..numbers.end { not (old self).has(number) } {
+    every number: Int {
+      @has(number) == ((old self).has(number) or numbers.has(number))
+    }
+  }
+
   if numbers.size() == 0 { return }
   @remove(numbers)
   @list.insert(@count_below(numbers.start), numbers)

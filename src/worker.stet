@@ -192,6 +192,12 @@ fn follow(at: Int, link: Link, options: Options) {
 
   claim before State.receive(logger, reply, _) { logger == at and last protocol.ask returned reply }
   claim after protocol.ask(_, _, _, _) returned reply { State.receive(at, reply) called }
+
+  // No failure goes uncounted, or the logger's trips might never be asked for.
+  claim before State.next_request(_, _) {
+    protocol.ask.calls.size == State.receive.calls.size + State.note_failure.calls.size
+  }
+
   claim before State.note_try(logger, _) { logger == at }
   claim before State.note_failure(logger, _, _, _) { logger == at }
 
