@@ -26,7 +26,7 @@ None.
 - An event is saved once every logger has sent its samples and has answered from `--before` past the window's end, when no new trigger can overlap it.
 - Otherwise it's saved `--patience` after that should have happened, counting `--after` and `--before` from when its latest trigger was heard of. A logger that's still sending samples, for any event or file, gets `--patience` from its latest ones, unless all that the event still needs from it keeps failing.
 - A logger is only given up on once a request that was sent during that wait has failed or brought nothing, or the samples that are left keep failing. So a long `--poll` or `--timeout`, or a suspended worker, makes the wait longer.
-- A failed request is tried again after 0.1 s, and the pause doubles up to 2 s. There's no pause before the request for trips that follows a round. The worker never stops trying a logger. A failed request for a file's range, or for one that keeps failing, isn't logged as an outage, and doesn't count toward giving up on the logger.
+- A failed request is tried again after 0.1 s, and the pause doubles up to 2 s. The request for trips that follows a round is sent at once, and its pauses begin again at 0.1 s. The worker never stops trying a logger. A failed request for a file's range, or for one that keeps failing, isn't logged as an outage, and doesn't count toward giving up on the logger.
 - A file's unfetched range is wanted if a listed logger has that name and period, whichever run saved it, and even if no logger lists its trip.
 - A file is filled once one logger's ranges in it are all fetched or overwritten. A part is written when that logger has sent no more for `--patience`, or at a stop.
 - A range that's only known to be partly overwritten counts as a part that has arrived. The part before a range that keeps failing is written after `--patience`, even while the logger sends other samples.

@@ -226,6 +226,18 @@ test "however many samples are unreadable, all the others are fetched, in 4 s fo
   })
 }
 
+test "the request for trips after a round is soon tried again, if the logger is busy" {
+  Peers.link = :busy(50ms)
+  Peers.kept_seconds["south"] = 600
+  Peers.unreadable = [10_000]
+  from_second(145, () => {
+    _ = write_unfilled(100, 101)
+    worker = start_worker()
+    wait(4s)
+    expect worker.stderr().contains("keeps failing")
+  })
+}
+
 test "the samples around a burst of unreadable ones are fetched before a short ring loses them" {
   set_time_limit(120s)
   (first, last) = each((9600, 9999), (10_000, 10_000), (10_300, 10_900))

@@ -219,10 +219,14 @@ fn follow(at: Int, link: Link, options: Options) {
         }
         some(:repeated) => {}
         some(:hurried) => continue
-        // The next request shows whether the logger is at fault, or just this range.
-        some(:doubtful) => continue
-        some(:first_stuck(Span { start, end })) => {
-          Log.line("{name} keeps failing to send {start} to {end - 1}: {e.message}")
+        // The next request shows whether the logger is at fault, or just this range. It's for the
+        // trips, so it doesn't inherit the round's long pause.
+        some(ended) => {
+          if ended is :first_stuck(Span { start, end }) {
+            Log.line("{name} keeps failing to send {start} to {end - 1}: {e.message}")
+          }
+
+          failures = 0
           continue
         }
       }
