@@ -4,22 +4,17 @@
 None.
 
 ## Rules that must always hold
-1. Every sample in an event's window is either saved or reported missing, by logger and exact range, and never both. An event that was saved and moved away isn't accounted for again.
-2. That's so even when the worker is told to stop: afterward, every open event is in a file, archived or reported, if the log is being read.
-3. A sample is only called overwritten if its logger no longer has it. Any other missing sample is called unfetched.
-4. Triggers whose windows overlap end up in one event, however late they're heard of, and no sample is stored twice.
-5. Each logger is asked first for the wanted sample that it will overwrite first, whether an open event or a file lacks it. The one exception is samples whose requests keep failing, whichever event they're in. They never keep that logger's trips from being heard, or its later samples from being fetched.
-6. A logger that's silent or catching up never delays fetching from the others, and a silent one can't keep an event from being saved.
-7. A sample that has been saved is never lost by a later save.
-8. Moving files into one archive, however often, never replaces a file there with one that the worker made anew, even after a damaged copy was put back, within the limits that README.md gives.
-9. A trigger that was never saved is never skipped as if it had been, even after a failed save, a kill or a power cut.
-10. While no file is moved or deleted, no event is skipped and no name gets a number, even after a failed save, a kill or a power cut. The exception is that a name stays used after its file is joined into a longer one, or set aside as damaged.
-11. No sample stays unfetched in the folder while the worker runs and its logger would send it, however many unreadable ones there are around it. README.md says how long that takes.
-12. A fill never loses or changes a saved reading, and never brings back a moved file, even after a failed write, a kill or a power cut, within README.md's limits for archiving.
-13. Looking for unfetched ranges doesn't hold up the fetching for a new truck, and a file that's waiting for a logger doesn't keep its samples in memory.
-14. With `--grace`, a stop ends within a second of that time, however many files are waiting to be filled. It only runs later to keep a NOT SAVED report true or to get it whole into a log that's being read, or beyond README.md's limits. It doesn't run late to save an open event.
-15. A file that's left for lack of time is just as it was, and a later run fills it.
-16. Where a failed request would succeed if it were just tried again, it costs no sample of a fill or an open event, and nothing is logged as "keeps failing", within README.md's limits for a poor link.
+They hold within the limits that README.md gives.
+
+1. Every sample in an event's window is either saved or reported missing, by logger and exact range, and never both. So after a stop, every open event is in a file, archived or reported, if the log is being read. An event that was saved and moved away isn't accounted for again.
+2. A sample is only called overwritten if its logger has said that it no longer has it. Any other missing sample is called unfetched.
+3. Triggers whose windows overlap end up in one event, however late they're heard of, and no sample is stored twice in the folder.
+4. Each logger is asked first for the wanted sample that it will overwrite first, whether an open event or a file lacks it, and no sample that it would send stays unfetched while the worker runs. Only samples whose requests keep failing lose their place, and they never keep that logger's trips from being heard or its other samples from being fetched. A failed request that would succeed if it were just tried again costs no sample, and isn't logged as "keeps failing".
+5. Neither a logger that's silent or catching up, nor the search for unfetched ranges, delays the fetching from the others or for a new truck. A silent logger can't keep an event from being saved, and a file that's waiting for one doesn't keep its samples in memory.
+6. No later save or fill loses a saved sample. A fill never changes a saved reading or brings back a moved file, even after a failed write, a kill or a power cut.
+7. Moving files into one archive, however often, never replaces a file there with one that the worker made anew, even after a damaged copy was put back. A name only gets a number if a file that had it was moved, deleted, joined into a longer one or set aside as damaged.
+8. An event is only skipped if all of its triggers were saved and its file has been moved or deleted, even after a failed save, a kill or a power cut.
+9. With `--grace`, a stop ends within a second of that time, however many files are waiting to be filled. A file that's left for lack of time is just as it was, and a later run fills it. The stop only runs later to keep a NOT SAVED report true or to get it whole into a log that's being read, and never to save an open event.
 
 ## Other rules
 - A window includes both of its ends, so two that share only an instant overlap.
