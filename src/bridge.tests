@@ -2,13 +2,14 @@
 // code with the worker. Times here are in seconds from the start of the scene.
 import json { Json }
 import server/scenarios {
-  FakeResponse, HostProcess, PeerRequest, Peers, main_host, peer_address, start_command, wait,
+  FakeResponse, HostProcess, PeerRequest, Peers, main_host, start_command, wait,
 }
+import ./fake_logger { FakeLogger, Sample, reading }
 
 const scene_start_us = 1_803_891_600_000_000
 
 // The loggers' names and periods.
-const gauges: List<(Text, Int)> = [("north", 100_000), ("south", 250_000), ("deck", 70_000)]
+pub const gauges: List<(Text, Int)> = [("north", 100_000), ("south", 250_000), ("deck", 70_000)]
 
 pub fn micros(second: Int) -> Int { scene_start_us + second * 1_000_000 }
 
@@ -21,10 +22,6 @@ pub fn number_at(name: Str, second: Int) -> Int { micros(second) / period_of(nam
 
 // A trip is at the time of its sample.
 pub fn trip_time(name: Str, second: Int) -> Int { number_at(name, second) * period_of(name) }
-
-fn reading(name: Str, number: Int) -> Int { (number * 7 + Int(name[0])) % 201 - 100 }
-
-pub data Sample is Json { number: Int, time_us: Int, microstrain: Int }
 
 // `numbers` are the samples that a logger sent at one time.
 pub data Delivery { logger: Text, at: Moment, numbers: List<Int> }
@@ -41,54 +38,23 @@ pub shared type Bridge {
   pub oldest: Map<Text, Int> = Map(),
 }
 
-pub fn parameter(request: PeerRequest, name: Str) -> Int {
-  (request.query.get(name) else "").to_int() else panic("a parameter is missing")
-}
-
 pub Bridge is Peers {
   fn respond(edit self, request: PeerRequest) -> FakeResponse {
-    expect request.route == ["GET", "readings"]
     name = request.peer
     period = period_of(name)
     next = min(request.at.micros(), micros(@last_seconds.get(name) else 1_000_000)) / period + 1
     oldest = next - (@ring_seconds.get(name) else 60) * 1_000_000 / period
     @oldest[name] = oldest
 
-    trips = @trips
-      .filter_map(((logger, second)) => if logger == name { number_at(name, second) } else { none })
-      .filter(number => parameter(request, "trips_from") <= number < next)
-
-    from = max(parameter(request, "from"), oldest)
-    var samples = List<Sample>()
-    for number in from..min(
-      min(parameter(request, "to"), next),
-      from + parameter(request, "limit"),
-    ) {
-      samples.push(Sample { number, time_us: number * period, microstrain: reading(name, number) })
-    }
-
-    if not samples.is_empty() {
-      numbers = samples.map(sample => sample.number)
+    trips = @trips.map(((logger, second)) => (copy logger, number_at(logger, second)))
+    readings = FakeLogger { name, period, oldest, next }.answer(request, trips)
+    if not readings.samples.is_empty() {
+      numbers = readings.samples.map(sample => sample.number)
       @deliveries.push(Delivery { logger: name, at: request.at, numbers })
     }
 
-    body = json.object()
-      .put("period_us", period)
-      .put("oldest", oldest)
-      .put("next", next)
-      .put("trips", trips)
-      .put("samples", samples)
-      .finish()
-    FakeResponse { body, delay_ms: @delays_ms.get(name) else 0 }
+    FakeResponse { body: readings.body(), delay_ms: @delays_ms.get(name) else 0 }
   }
-}
-
-pub fn loggers_file() -> Text {
-  entries = gauges.map(((name, period)) => {
-    json.object().put("name", name).put("url", peer_address(name)).put("period_us", period).finish()
-  })
-
-  json.object().raw_list("loggers", entries).finish()
 }
 
 pub fn start_worker(options: Str = "") -> HostProcess {

@@ -2,9 +2,10 @@
 // or unreadable samples. Times are in seconds from the epoch.
 import json
 import sim
-import server/scenarios { FakeResponse, PeerRequest, Peers, peer_address, wait, write_file }
-import ./bridge { Range, Sample, Trip, parameter }
+import server/scenarios { FakeResponse, PeerRequest, Peers, wait, write_file }
+import ./bridge { Range, Trip }
 import ./event_file
+import ./fake_logger { FakeLogger, Sample, list_loggers, samples_of }
 import ./still_bridge { read_event }
 import ./timeline { Window }
 
@@ -45,32 +46,14 @@ pub FaultyBridge is Peers {
 
     next = (request.at.micros() + @offset_us) / @period + 1
     oldest = max(next - @kept_seconds[request.peer] * 1_000_000 / @period, 0)
-    trips = @trips
-      .filter_map(((logger, number)) => if logger == request.peer { number } else { none })
-      .filter(number => parameter(request, "trips_from") <= number < next)
-
-    from = max(parameter(request, "from"), oldest)
-    to = min(min(parameter(request, "to"), next), from + parameter(request, "limit"))
-    body = json.object()
-      .put("period_us", @period)
-      .put("oldest", oldest)
-      .put("next", next)
-      .put("trips", trips)
-      .put("samples", samples_of(from, to, @period))
-      .finish()
-    if request.peer == "south" and @unreadable.any(number => from <= number < to) {
-      broken = body.replace(`"microstrain":`, `"microstrain":null,"was":`)
-      return FakeResponse { body: broken, delay_ms: @failure_ms }
+    logger = FakeLogger { name: request.peer, period: @period, oldest, next }
+    readings = logger.answer(request, @trips)
+    if request.peer == "south" and @unreadable.any(number => readings.has_any(number, number)) {
+      return FakeResponse { body: readings.body_with_null_readings(), delay_ms: @failure_ms }
     }
 
-    FakeResponse { body }
+    FakeResponse { body: readings.body() }
   }
-}
-
-fn samples_of(from: Int, to: Int, period: Int) -> List<Sample> {
-  List.filled_by(max(to - from, 0), i => {
-    Sample { number: from + i, time_us: (from + i) * period, microstrain: (from + i) % 100 }
-  })
 }
 
 with Peers = FaultyBridge {}
@@ -79,15 +62,7 @@ with Peers = FaultyBridge {}
 pub fn begin_at(second: Int) {
   sim.set_max_delay(0ms)
   Peers.offset_us = second * 1_000_000 - Clock.now().micros()
-  entries = ["north", "south"].map(name => {
-    json.object()
-      .put("name", name)
-      .put("url", peer_address(name))
-      .put("period_us", Peers.period)
-      .finish()
-  })
-
-  write_file("loggers.json", json.object().raw_list("loggers", entries).finish())
+  list_loggers([("north", Peers.period), ("south", Peers.period)])
 }
 
 pub fn wait_until(second: Int) {
@@ -104,7 +79,7 @@ pub fn write_unfilled(from: Int, to: Int) -> Text {
   last = to * 1_000_000 / Peers.period
   triggers: List<Trip> = [Trip { time_us: from * 1_000_000, logger: "north" }]
   loggers = [
-    account("north", [], samples_of(first, last + 1, Peers.period)),
+    account("north", [], samples_of("north", Peers.period, first, last + 1)),
     account("south", [Range { first, last, reason: "unfetched" }], []),
   ]
 

@@ -6,9 +6,10 @@ import server/scenarios {
 }
 import sim
 import ./bridge {
-  Bridge, Range, Saved, Trip, trip_time, number_at, loggers_file, read_and_check_events,
-  accounts_of, start_worker, wait_until_second,
+  Bridge, Range, Saved, Trip, trip_time, number_at, gauges, read_and_check_events, accounts_of,
+  start_worker, wait_until_second,
 }
+import ./fake_logger
 import ./report { labels_for }
 import ./still_bridge {
   StillBridge, end_run, event_names, list_loggers, move_all_away, move_away, names_in, read_event,
@@ -20,7 +21,7 @@ with scenarios, Peers = Bridge {}
 fn on_bridge(trips: [(Text, Int)], story: fn()) {
   Peers.trips = trips
   scenarios.run(main, autostart: false, () => {
-    write_file("loggers.json", loggers_file())
+    fake_logger.list_loggers(gauges)
     story()
   })
 }

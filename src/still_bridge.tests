@@ -2,10 +2,11 @@
 // archives their events. Each logger takes 100 samples a second, and keeps the last `kept`.
 import json
 import server/scenarios {
-  FakeResponse, HostProcess, PeerRequest, Peers, main_host, peer_address, read_file, remove_file,
-  start_command, wait, write_file,
+  FakeResponse, HostProcess, PeerRequest, Peers, main_host, read_file, remove_file, start_command,
+  wait, write_file,
 }
-import ./bridge { Sample, Saved, parameter }
+import ./bridge { Saved }
+import ./fake_logger { FakeLogger, parameter }
 
 const period = 10_000
 
@@ -34,47 +35,26 @@ pub StillBridge is Peers {
   fn respond(edit self, request: PeerRequest) -> FakeResponse {
     if request.peer == "south" and @south_replies_left == 0 { return FakeResponse { status: 500 } }
     next = @second * 100 + 1
-    oldest = max(next - @kept, 0)
-    trips = @trips
-      .filter_map(((logger, number)) => if logger == request.peer { number } else { none })
-      .filter(number => parameter(request, "trips_from") <= number < next)
-
-    from = max(parameter(request, "from"), oldest)
-    to = min(min(parameter(request, "to"), next), from + parameter(request, "limit"))
-    var samples = List<Sample>()
-    for number in from..to {
-      samples.push(Sample { number, time_us: number * period, microstrain: number % 100 })
-    }
-
+    logger = FakeLogger { name: request.peer, period, oldest: max(next - @kept, 0), next }
+    readings = logger.answer(request, @trips)
     @answered.push((copy request.peer, parameter(request, "from"), parameter(request, "to")))
-    if request.peer == "south" and from < to and @south_replies_left is some(left) {
+    if request.peer == "south" and readings.samples.size > 0 and @south_replies_left is some(left) {
       @south_replies_left = left - 1
     }
 
-    body = json.object()
-      .put("period_us", period)
-      .put("oldest", oldest)
-      .put("next", next)
-      .put("trips", trips)
-      .put("samples", samples)
-      .finish()
     if request.peer == "south"
         and @unreadable is some((first, last))
-        and max(from, first) < min(to, last + 1) {
-      broken = body.replace(`"microstrain":`, `"microstrain":null,"was":`)
-      return FakeResponse { body: broken, delay_ms: @unreadable_delay_ms }
+        and readings.has_any(first, last) {
+      body = readings.body_with_null_readings()
+      return FakeResponse { body, delay_ms: @unreadable_delay_ms }
     }
 
-    FakeResponse { body }
+    FakeResponse { body: readings.body() }
   }
 }
 
 pub fn list_loggers() {
-  entries = ["north", "south"].map(name => {
-    json.object().put("name", name).put("url", peer_address(name)).put("period_us", period).finish()
-  })
-
-  write_file("loggers.json", json.object().raw_list("loggers", entries).finish())
+  fake_logger.list_loggers([("north", period), ("south", period)])
 }
 
 pub fn start_run(options: Str = "") -> HostProcess {

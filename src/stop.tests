@@ -6,8 +6,9 @@ import server/scenarios {
   write_file,
 }
 import sim
-import ./bridge { Range, Sample, Trip }
+import ./bridge { Range, Trip }
 import ./event_file
+import ./fake_logger { Sample }
 import ./main
 import ./still_bridge {
   StillBridge, end_run, event_names, first_name, list_loggers, move_all_away, move_away, read_event,
