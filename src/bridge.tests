@@ -1,10 +1,11 @@
 // A simulated bridge for main.tests: its loggers, and a check of the saved files that shares no
 // code with the worker. Times here are in seconds from the start of the scene.
-import json { Json }
+import json
 import server/scenarios {
   FakeResponse, HostProcess, PeerRequest, Peers, main_host, start_command, wait,
 }
 import ./fake_logger { FakeLogger, Sample, reading }
+import ./folder { Account, Saved }
 
 const scene_start_us = 1_803_891_600_000_000
 
@@ -63,21 +64,8 @@ pub fn start_worker(options: Str = "") -> HostProcess {
 
 pub fn wait_until_second(second: Int) { wait((micros(second) - Clock.now().micros()) * 1us) }
 
-pub data Saved is Json { from_us: Int, to_us: Int, triggers: List<Trip>, loggers: List<Account> }
-pub data Trip is Json { time_us: Int, logger: Text }
-pub data Account { name: Text, missing: List<Range>, samples: List<Sample> }
-pub data Range is Json { first: Int, last: Int, reason: Text }
-
-pub fn Saved.seconds(self) -> (Int, Int) {
-  ((@from_us - scene_start_us) / 1_000_000, (@to_us - scene_start_us) / 1_000_000)
-}
-
-pub fn Saved.is_whole(self) -> Bool { @loggers.all(account => account.missing.is_empty()) }
-
-pub fn Account.reasons(self) -> List<Text> { @missing.map(range => range.reason) }
-
-pub fn Account.is_missing(self, number: Int) -> Bool {
-  @missing.any(range => range.first <= number <= range.last)
+pub fn seconds_of(saved: Saved) -> (Int, Int) {
+  ((saved.from_us - scene_start_us) / 1_000_000, (saved.to_us - scene_start_us) / 1_000_000)
 }
 
 fn read_events() -> List<Saved> {

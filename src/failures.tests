@@ -1,12 +1,10 @@
 // These tests run the real main with the loggers in faulty_bridge.tests, and check that requests
 // that fail cost no sample that the logger would send.
 import server/scenarios { HostProcess, Peers, start_command, wait }
-import ./bridge { Range }
-import ./faulty_bridge {
-  FaultyBridge, Link, begin_at, missing_from, name_of, wait_until, write_unfilled,
-}
+import ./faulty_bridge { FaultyBridge, Link, begin_at, wait_until }
+import ./folder { event_names, missing_from, move_all_away, name_of, unfetched, write_unfilled }
 import ./main
-import ./still_bridge { end_run, event_names, move_all_away }
+import ./still_bridge { end_run }
 
 with scenarios, Peers = FaultyBridge {}
 
@@ -25,7 +23,7 @@ fn start_worker(options: Str = "") -> HostProcess {
 fn race_the_ring(is_fill: Bool, time: Duration, options: Str = "") {
   from_second(145, () => {
     if is_fill {
-      _ = write_unfilled(100, 130)
+      write_unfilled(100, 130, Peers.period)
     } else {
       Peers.trips = [("north", 100_000_000 / Peers.period)]
     }
@@ -85,8 +83,6 @@ test "on any poor link, samples come as fast as trying each request again would 
   race_the_ring(is_fill, time, "--batch {301.ceil_div(batches)}")
 }
 
-fn unfetched(first: Int, last: Int) -> Range { Range { first, last, reason: "unfetched" } }
-
 // North trips at 100 s and keeps 20 s. South keeps ten minutes, but can't read these samples.
 fn with_unreadable(numbers: [Int], story: fn(HostProcess)) {
   Peers.kept_seconds = Map.of_pairs([("north", 20), ("south", 600)])
@@ -137,7 +133,12 @@ test "wherever samples are unreadable, their event is saved in time and later tr
   Peers.unreadable = offsets.map(offset => 950 + offset)
   Peers.failure_ms = if is_stalling { 60_000 } else { 0 }
   from_second(100, () => {
-    if place is :file { _ = write_unfilled(95, 110) } else { Peers.trips = [("north", 1000)] }
+    if place is :file {
+      write_unfilled(95, 110, Peers.period)
+    } else {
+      Peers.trips = [("north", 1000)]
+    }
+
     if place is :restarted | :archived {
       first = start_worker("--poll 1s")
       wait_until(112)
@@ -164,11 +165,11 @@ test "the good samples of ten files are fetched, though each has an unreadable o
   Peers.kept_seconds["south"] = 2000
   Peers.unreadable = List.filled_by(10, i => 10_050 + 1000 * i)
   from_second(1000, () => {
-    names = List.filled_by(10, i => write_unfilled(99 + 10 * i, 102 + 10 * i))
+    for i in 0..10 { write_unfilled(99 + 10 * i, 102 + 10 * i, Peers.period) }
     _ = start_worker()
     wait(10m)
     for i, number in Peers.unreadable {
-      expect missing_from(names[i]) == [[], [unfetched(number, number)]]
+      expect missing_from(name_of(99 + 10 * i, 102 + 10 * i)) == [[], [unfetched(number, number)]]
     }
   })
 }
@@ -213,7 +214,7 @@ test "however many samples are unreadable, all the others are fetched, in 4 s fo
   from_second(1000, () => {
     for i in 0..12 {
       if is_fill {
-        _ = write_unfilled(100 + 10 * i, 103 + 10 * i)
+        write_unfilled(100 + 10 * i, 103 + 10 * i, Peers.period)
       } else {
         Peers.trips.push(("north", 1000 + 100 * i))
       }
@@ -231,7 +232,7 @@ test "the request for trips after a round is soon tried again, if the logger is 
   Peers.kept_seconds["south"] = 600
   Peers.unreadable = [10_000]
   from_second(145, () => {
-    _ = write_unfilled(100, 101)
+    write_unfilled(100, 101, Peers.period)
     worker = start_worker()
     wait(4s)
     expect worker.stderr().contains("keeps failing")
@@ -254,7 +255,7 @@ test "a sample that stalls its requests doesn't keep a long fill from racing the
   Peers.unreadable = [100_000]
   Peers.failure_ms = 60_000
   from_second(145, () => {
-    _ = write_unfilled(100, 130)
+    write_unfilled(100, 130, Peers.period)
     worker = start_worker()
     wait_until(160)
     expect end_run(worker) == 0 and lacking_from_south().all(number => number < 101_000)
@@ -283,7 +284,7 @@ test "hundreds of files with unreadable samples don't keep a new truck waiting" 
   Peers.unreadable = List.filled_by(200, i => 103 + 10 * i)
   Peers.trips = [("south", 2980)]
   from_second(3000, () => {
-    for i in 0..200 { _ = write_unfilled(100 + 10 * i, 103 + 10 * i) }
+    for i in 0..200 { write_unfilled(100 + 10 * i, 103 + 10 * i, Peers.period) }
     _ = start_worker(each("", "--batch 2"))
     wait(40s)
     expect event_names().has(name_of(2975, 2990)) and missing_from(name_of(2975, 2990)) == [[], []]

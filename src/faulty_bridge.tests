@@ -1,13 +1,8 @@
 // Two loggers for the scenarios, whose clock runs. North is sound, but south may have a poor link
 // or unreadable samples. Times are in seconds from the epoch.
-import json
 import sim
-import server/scenarios { FakeResponse, PeerRequest, Peers, wait, write_file }
-import ./bridge { Range, Trip }
-import ./event_file
-import ./fake_logger { FakeLogger, Sample, list_loggers, samples_of }
-import ./still_bridge { read_event }
-import ./timeline { Window }
+import server/scenarios { FakeResponse, PeerRequest, Peers, wait }
+import ./fake_logger { FakeLogger, list_loggers }
 
 // A link that's `losing` fails that many requests in a row, and then lets one through. A logger
 // that's `busy` fails those that come that soon after a good reply.
@@ -67,43 +62,4 @@ pub fn begin_at(second: Int) {
 
 pub fn wait_until(second: Int) {
   wait((second * 1_000_000 - Peers.offset_us - Clock.now().micros()) * 1us)
-}
-
-pub fn name_of(from: Int, to: Int) -> Text {
-  event_file.name_for(Window { first: from * 1_000_000, last: to * 1_000_000 })
-}
-
-// Writes a file with all of north's samples and none of south's, and returns its name.
-pub fn write_unfilled(from: Int, to: Int) -> Text {
-  first = from * 1_000_000 / Peers.period
-  last = to * 1_000_000 / Peers.period
-  triggers: List<Trip> = [Trip { time_us: from * 1_000_000, logger: "north" }]
-  loggers = [
-    account("north", [], samples_of("north", Peers.period, first, last + 1)),
-    account("south", [Range { first, last, reason: "unfetched" }], []),
-  ]
-
-  contents = json.object()
-    .put("from_us", from * 1_000_000)
-    .put("to_us", to * 1_000_000)
-    .put("triggers", triggers)
-    .raw_list("loggers", loggers)
-    .finish()
-  write_file("events/{name_of(from, to)}", contents)
-  name_of(from, to)
-}
-
-fn account(name: Str, missing: List<Range>, samples: List<Sample>) -> Text {
-  json.object()
-    .put("name", name)
-    .put("period_us", Peers.period)
-    .put("oldest", 0)
-    .put("missing", missing)
-    .put("samples", samples)
-    .finish()
-}
-
-// Returns each logger's missing ranges.
-pub fn missing_from(name: Str) -> List<List<Range>> {
-  read_event("events/{name}").loggers.map(each => each.missing)
 }

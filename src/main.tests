@@ -6,14 +6,17 @@ import server/scenarios {
 }
 import sim
 import ./bridge {
-  Bridge, Range, Saved, Trip, trip_time, number_at, gauges, read_and_check_events, accounts_of,
+  Bridge, trip_time, number_at, gauges, read_and_check_events, accounts_of, seconds_of,
   start_worker, wait_until_second,
 }
 import ./fake_logger
+import ./folder {
+  Range, Saved, Trip, contents_of, event_names, move_all_away, move_away, names_in, read_event,
+  sample_counts,
+}
 import ./report { labels_for }
 import ./still_bridge {
-  StillBridge, end_run, event_names, list_loggers, move_all_away, move_away, names_in, read_event,
-  run_once, start_run, first_name, sample_counts, whole_report,
+  StillBridge, end_run, list_loggers, run_once, start_run, first_name, whole_report,
 }
 
 with scenarios, Peers = Bridge {}
@@ -36,7 +39,7 @@ test "one gauge's trip saves every logger's samples, with those that trail it" {
 
     wait_until_second(10)
     events = checked_events()
-    expect events.size == 1 and events[0].seconds() == (2, 7) and events[0].is_whole()
+    expect events.size == 1 and seconds_of(events[0]) == (2, 7) and events[0].is_whole()
     expect worker.stdout() == """
       saved 2027-03-01T09-00-02.000000Z_2027-03-01T09-00-07.000000Z.json (1 trigger)
         north: 51 of 51 samples
@@ -87,7 +90,7 @@ test "triggers that overlap are one event, though fetching has begun, and others
 
     wait_until_second(20)
     events = checked_events()
-    expect events.map(saved => saved.seconds()).first() == (1, 11)
+    expect events.map(seconds_of).first() == (1, 11)
     expect events.map(saved => saved.triggers.size) == [2, 1]
     expect events.all(saved => saved.is_whole())
     expect sent_by("north").size == events.sum(saved => saved.loggers[0].samples.size)
@@ -216,12 +219,12 @@ test "a trigger that's heard of after its neighbors were saved joins them into o
     set_peer("south", :down)
     worker = start_worker()
     wait_until_second(24)
-    expect checked_events().map(saved => saved.seconds()) == [(0, 5), (8, 13)]
+    expect checked_events().map(seconds_of) == [(0, 5), (8, 13)]
 
     set_peer("south", :ok)
     wait_until_second(28)
     events = checked_events()
-    expect events.size == 1 and events[0].seconds() == (0, 13) and events[0].triggers.size == 3
+    expect events.size == 1 and seconds_of(events[0]) == (0, 13) and events[0].triggers.size == 3
     expect worker.stdout().count("replaces") == 2
 
     // North has kept what was saved, though its ring has moved on. The stretch between is gone.
@@ -339,7 +342,7 @@ test "a start removes a file that a crash left beside its replacement" {
 
     _ = start_worker()
     wait_until_second(2)
-    expect checked_events().map(saved => saved.seconds()) == [(-12, -7)]
+    expect checked_events().map(seconds_of) == [(-12, -7)]
   })
 }
 
@@ -436,7 +439,7 @@ test "whatever fails, the files keep the rules, and the next run completes the e
     wait(2s)
     expect stop(third) == 0
     [saved] = checked_events() else panic("there's one event")
-    expect saved.seconds() == (-11, 2) and saved.is_whole() and saved.triggers.size == 3
+    expect seconds_of(saved) == (-11, 2) and saved.is_whole() and saved.triggers.size == 3
   })
 }
 
@@ -706,8 +709,6 @@ test "an archived event isn't called NOT SAVED when the disk is full" with Peers
 }
 
 const second_name = "1970-01-01T00-01-39.000000Z_1970-01-01T00-01-42.000000Z-2.json"
-
-fn contents_of(path: Str) -> Text { read_file(path) else panic("the file is there") }
 
 test "a file that's damaged after it was saved is saved again" with Peers = StillBridge {} {
   on_still_bridge(() => {

@@ -6,11 +6,12 @@ import server/scenarios {
   wait_for,
 }
 import sim
-import ./bridge { Range }
+import ./folder {
+  Range, event_names, missing_from, move_all_away, names_in, read_event, sample_counts,
+}
 import ./main
 import ./still_bridge {
-  StillBridge, end_run, event_names, first_name, list_loggers, move_all_away, names_in, read_event,
-  run_once, sample_counts, start_run, whole_report,
+  StillBridge, end_run, first_name, list_loggers, run_once, start_run, whole_report,
 }
 
 with scenarios, Peers = StillBridge { kept: 20_000 }
@@ -38,7 +39,7 @@ fn later_reports(worker: HostProcess) -> Text {
   worker.stdout().lines()[4..].map(line => "{line}\n").join("")
 }
 
-fn missing_from_south(name: Str) -> List<Range> { read_event("events/{name}").loggers[1].missing }
+fn missing_from_south(name: Str) -> List<Range> { missing_from(name)[1] }
 
 // Returns where each of the logger's requests for samples began.
 fn starts_asked_of(logger: Str) -> List<Int> {

@@ -1,14 +1,9 @@
-// Two loggers for the scenarios, whose clock only moves when a test sets it, and an engineer who
-// archives their events. Each logger takes 100 samples a second, and keeps the last `kept`.
-import json
-import server/scenarios {
-  FakeResponse, HostProcess, PeerRequest, Peers, main_host, read_file, remove_file, start_command,
-  wait, write_file,
-}
-import ./bridge { Saved }
+// Two loggers for the scenarios, whose clock only moves when a test sets it. Each logger takes 100
+// samples a second, and keeps the last `kept`.
+import server/scenarios { FakeResponse, HostProcess, PeerRequest, Peers, start_command, wait }
 import ./fake_logger { FakeLogger, parameter }
 
-const period = 10_000
+pub const period = 10_000
 
 // The file for north's trip at sample 10000, and the report of a fill that completes it.
 pub const first_name = "1970-01-01T00-01-39.000000Z_1970-01-01T00-01-42.000000Z.json"
@@ -72,30 +67,4 @@ pub fn run_once() -> HostProcess {
   wait(600ms)
   expect end_run(worker) == 0
   worker
-}
-
-pub fn names_in(folder: Str) -> List<Text> {
-  paths = main_host().edit_disk(disk => disk.files.keys())
-  paths.filter_map(path => path.cut_text("{folder}/").1.map(name => "{name}")).sorted()
-}
-
-pub fn event_names() -> List<Text> { names_in("events").filter(name => name.ends_with(".json")) }
-
-pub fn read_event(path: Str) -> Saved {
-  json.decode<Saved>(read_file(path) else panic("the file is there"))
-}
-
-pub fn sample_counts(name: Str) -> List<Int> {
-  read_event("events/{name}").loggers.map(account => account.samples.size)
-}
-
-// Moves an event's file to the archive, where it mustn't replace another.
-pub fn move_away(name: Str) {
-  expect not names_in("archive").has(name)
-  write_file("archive/{name}", read_file("events/{name}") else panic("the file is there"))
-  remove_file("events/{name}")
-}
-
-pub fn move_all_away() {
-  for name in event_names() { move_away(name) }
 }

@@ -1,58 +1,22 @@
 // These tests stop the real main while it has files to fill, with the loggers in
 // still_bridge.tests.
-import json
 import server/scenarios {
   DiskFault, HostProcess, Peers, read_file, run_command, set_disk_fault, set_peer, wait, wait_for,
-  write_file,
 }
 import sim
-import ./bridge { Range, Trip }
-import ./event_file
-import ./fake_logger { Sample }
+import ./folder {
+  Range, event_names, move_all_away, move_away, name_of, read_event, sample_counts, unfilled,
+  write_unfilled,
+}
 import ./main
 import ./still_bridge {
-  StillBridge, end_run, event_names, first_name, list_loggers, move_all_away, move_away, read_event,
-  run_once, sample_counts, start_run,
+  StillBridge, end_run, first_name, list_loggers, period, run_once, start_run,
 }
-import ./timeline { Window }
 
 with scenarios, Peers = StillBridge { kept: 20_000, trips: [] }
 
 // File i of a backlog runs from 10i s to 10i + 1 s.
-fn name_of(file: Int) -> Text {
-  event_file.name_for(Window { first: file * 10_000_000, last: file * 10_000_000 + 1_000_000 })
-}
-
-fn range_of(file: Int, reason: Str) -> Range {
-  Range { first: file * 1000, last: file * 1000 + 100, reason }
-}
-
-fn account(name: Str, missing: List<Range>, samples: List<Sample>) -> Text {
-  json.object()
-    .put("name", name)
-    .put("period_us", 10_000)
-    .put("oldest", 0)
-    .put("missing", missing)
-    .put("samples", samples)
-    .finish()
-}
-
-// It has all of north's samples, and none of south's.
-fn unfilled(file: Int) -> Text {
-  samples = List.filled_by(101, i => {
-    Sample { number: file * 1000 + i, time_us: (file * 1000 + i) * 10_000, microstrain: i % 100 }
-  })
-
-  triggers: List<Trip> = [Trip { time_us: samples[0].time_us, logger: "north" }]
-  loggers = [account("north", [], samples), account("south", [range_of(file, "unfetched")], [])]
-  json.object()
-      .put("from_us", samples[0].time_us)
-      .put("to_us", samples[100].time_us)
-      .put("triggers", triggers)
-      .raw_list("loggers", loggers)
-      .finish()
-    + "\n"
-}
+fn backlog_name(file: Int) -> Text { name_of(10 * file, 10 * file + 1) }
 
 // The story gets a worker that has found every range of a backlog. South is silent, and still has
 // the samples of the last 10 files.
@@ -61,7 +25,7 @@ fn with_backlog(files: Int, options: Str, story: fn(HostProcess)) {
   Peers.second = files * 10 + 105
   scenarios.run(main.main, autostart: false, () => {
     list_loggers()
-    for file in 1..=files { write_file("events/{name_of(file)}", unfilled(file)) }
+    for file in 1..=files { write_unfilled(10 * file, 10 * file + 1, period) }
     set_peer("south", :stall)
     worker = start_run("--patience 3s {options}")
     wait_for(1m, () => (read_file("events/.index") else "").count("\n") == files)
@@ -86,14 +50,15 @@ fn reported_names(worker: HostProcess) -> List<Text> {
 fn changed_names(files: Int) -> List<Text> {
   var names = List<Text>()
   for file in 1..=files {
-    name = name_of(file)
-    if read_file("events/{name}") == unfilled(file) { continue }
+    name = backlog_name(file)
+    if read_file("events/{name}") == unfilled(10 * file, 10 * file + 1, period) { continue }
     [north, south] = read_event("events/{name}").loggers else panic("there are two loggers")
     expect north.samples.size == 101
     expect if file > files - 10 {
       south.samples.size == 101 and south.missing == []
     } else {
-      south.missing == [range_of(file, "overwritten")]
+      south.missing
+        == [Range { first: file * 1000, last: file * 1000 + 100, reason: "overwritten" }]
     }
 
     names.push(name)
@@ -137,7 +102,7 @@ test "a stop leaves the fills that it has no time for, and the next run writes t
     worker.signal(:term)  // The time still counts from the first signal.
     expect worker.wait_for_exit(1100ms) == 0
     changed = changed_names(300)
-    expect changed.size < 50 and changed[changed.size - 10] == name_of(291)
+    expect changed.size < 50 and changed[changed.size - 10] == backlog_name(291)
     expect reported_names(worker).sorted() == changed
     expect lines_about_files_left(worker)
       == ["stopped with {300 - changed.size} files left to fill"]
@@ -154,10 +119,10 @@ test "a file that has been moved away isn't counted as left" {
   with_backlog(20, "--poll 1m --grace 50ms", worker => {
     south_comes_back()
     for file in 2..=20 {
-      if file != 11 { move_away(name_of(file)) }
+      if file != 11 { move_away(backlog_name(file)) }
     }
 
-    expect end_run(worker) == 0 and reported_names(worker) == [name_of(11)]
+    expect end_run(worker) == 0 and reported_names(worker) == [backlog_name(11)]
     expect lines_about_files_left(worker) == ["stopped with 1 file left to fill"]
   })
 }
@@ -247,7 +212,7 @@ test "wherever the disk hangs, a stop ends on time and accounts for each file on
 
 test "a fill that's under way can't take the time that an open event needs" {
   with_backlog(10, "--grace 3s", worker => {
-    set_disk_fault(:stalled("events/{name_of(1)}"))
+    set_disk_fault(:stalled("events/{backlog_name(1)}"))
     set_peer("south", :ok)
     wait(5s)
     Peers.second += 1
@@ -265,7 +230,7 @@ test "a fill that's under way can't take the time that an open event needs" {
 
 test "a fill that's slow at the stop is finished, if there's time" {
   with_backlog(10, "--grace 3s", worker => {
-    set_disk_fault(:stalled("events/{name_of(1)}"))
+    set_disk_fault(:stalled("events/{backlog_name(1)}"))
     set_peer("south", :ok)
     wait(5s)
     worker.signal(:term)
