@@ -1,6 +1,5 @@
 // These tests run the real main with the loggers in still_bridge.tests, and check that the files
-// that an outage left unfinished are filled. A trigger's window runs from 1 s before it to 2 s
-// after.
+// that an outage left unfinished are filled.
 import server/scenarios {
   DiskFault, HostProcess, Peers, read_file, remove_file, write_file, set_disk_fault, set_peer, wait,
   wait_for,
@@ -9,23 +8,15 @@ import sim
 import ./folder {
   Range, event_names, missing_from, move_all_away, names_in, read_event, sample_counts,
 }
-import ./main
 import ./still_bridge {
-  StillBridge, end_run, first_name, list_loggers, run_once, start_run, whole_report,
+  StillBridge, end_run, first_name, on_still_bridge, run_once, start_run, whole_report,
 }
 
 with scenarios, Peers = StillBridge { kept: 20_000 }
 
-fn on_bridge(story: fn()) {
-  scenarios.run(main.main, autostart: false, () => {
-    list_loggers()
-    story()
-  })
-}
-
 // South is silent until north's trip has been saved without it. The story gets the running worker.
 fn after_outage(options: Str, story: fn(HostProcess)) {
-  on_bridge(() => {
+  on_still_bridge(() => {
     set_peer("south", :stall)
     worker = start_run("--patience 3s {options}")
     wait_for(20s, () => worker.stdout() != "")
@@ -251,7 +242,7 @@ fn leave_unfinished() {
 fn hidden_names() -> List<Text> { names_in("events").filter(name => name.starts_with(".")) }
 
 test "an earlier run's file is filled, without waiting for every logger" {
-  on_bridge(() => {
+  on_still_bridge(() => {
     leave_unfinished()
     expect hidden_names() == [".index", ".ledger"]
     match each("kept", "lost", "damaged") {
@@ -283,7 +274,7 @@ test "an earlier run's file is filled, without waiting for every logger" {
 }
 
 test "an earlier run's ranges go ahead of a later trip from the first request" {
-  on_bridge(() => {
+  on_still_bridge(() => {
     leave_unfinished()
     Peers.trips = [("south", 10_600)]
     Peers.answered = []
@@ -294,7 +285,7 @@ test "an earlier run's ranges go ahead of a later trip from the first request" {
 }
 
 test "a file that's put back is filled from the next start, even over its filled version" {
-  on_bridge(() => {
+  on_still_bridge(() => {
     leave_unfinished()
     unfinished = read_file("events/{first_name}") else panic("it was saved")
     if each(true, false) { move_all_away() }
@@ -305,7 +296,7 @@ test "a file that's put back is filled from the next start, even over its filled
 }
 
 test "a damaged file isn't filled, and is left alone" {
-  on_bridge(() => {
+  on_still_bridge(() => {
     leave_unfinished()
     damaged = (read_file("events/{first_name}") else panic("it was saved"))[..1000]
     write_file("events/{first_name}", damaged)
@@ -315,7 +306,7 @@ test "a damaged file isn't filled, and is left alone" {
 
 test "whatever fails, a fill keeps what was saved, and the next run finishes it" {
   set_time_limit(120s)
-  on_bridge(() => {
+  on_still_bridge(() => {
     leave_unfinished()
     earlier = read_event("events/{first_name}")
     simulate(() => {
@@ -335,7 +326,7 @@ test "whatever fails, a fill keeps what was saved, and the next run finishes it"
 
 test "a file that's moved away at any point of a fill doesn't come back" {
   set_time_limit(120s)
-  on_bridge(() => {
+  on_still_bridge(() => {
     leave_unfinished()
     operation = each(1..=90)
     (worker, moved) =

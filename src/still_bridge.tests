@@ -1,7 +1,8 @@
 // Two loggers for the scenarios, whose clock only moves when a test sets it. Each logger takes 100
 // samples a second, and keeps the last `kept`.
 import server/scenarios { FakeResponse, HostProcess, PeerRequest, Peers, start_command, wait }
-import ./fake_logger { FakeLogger, parameter }
+import ./fake_logger { FakeLogger, list_loggers, parameter }
+import ./main
 
 pub const period = 10_000
 
@@ -48,10 +49,14 @@ pub StillBridge is Peers {
   }
 }
 
-pub fn list_loggers() {
-  fake_logger.list_loggers([("north", period), ("south", period)])
+pub fn on_still_bridge(story: fn()) {
+  scenarios.run(main.main, autostart: false, () => {
+    list_loggers([("north", period), ("south", period)])
+    story()
+  })
 }
 
+// A trigger's window runs from 1 s before it to 2 s after.
 pub fn start_run(options: Str = "") -> HostProcess {
   start_command("loggers.json events --before 1s --after 2s {options}".trim())
 }

@@ -8,9 +8,8 @@ import ./folder {
   Range, event_names, move_all_away, move_away, name_of, read_event, sample_counts, unfilled,
   write_unfilled,
 }
-import ./main
 import ./still_bridge {
-  StillBridge, end_run, first_name, list_loggers, period, run_once, start_run,
+  StillBridge, end_run, first_name, on_still_bridge, period, run_once, start_run,
 }
 
 with scenarios, Peers = StillBridge { kept: 20_000, trips: [] }
@@ -23,8 +22,7 @@ fn backlog_name(file: Int) -> Text { name_of(10 * file, 10 * file + 1) }
 fn with_backlog(files: Int, options: Str, story: fn(HostProcess)) {
   sim.set_max_delay(0ms)  // Only the syncs take time.
   Peers.second = files * 10 + 105
-  scenarios.run(main.main, autostart: false, () => {
-    list_loggers()
+  on_still_bridge(() => {
     for file in 1..=files { write_unfilled(10 * file, 10 * file + 1, period) }
     set_peer("south", :stall)
     worker = start_run("--patience 3s {options}")
@@ -148,8 +146,7 @@ test "a second Ctrl-C doesn't wait for the time limit" {
 test "an open event is saved in the same way with a time limit" {
   Peers.second = 101
   Peers.trips = [("north", 10_000)]
-  scenarios.run(main.main, autostart: false, () => {
-    list_loggers()
+  on_still_bridge(() => {
     worker = start_run(each("", "--grace 30s", "--grace 1us"))
     wait(1s)
     worker.signal(:term)
@@ -166,8 +163,7 @@ test "an open event is saved in the same way with a time limit" {
 }
 
 test "a time limit has to be a time of more than 0s" {
-  scenarios.run(main.main, autostart: false, () => {
-    list_loggers()
+  on_still_bridge(() => {
     refusal = run_command("loggers.json events --grace {each("0s", "5")}")
     expect refusal.exit_code == 2 and refusal.stderr.contains("--grace") and Peers.answered == []
   })
@@ -244,8 +240,7 @@ test "a fill that's slow at the stop is finished, if there's time" {
 test "the events that there's no time to save are NOT SAVED, unless they've been archived" {
   Peers.second = 200
   Peers.trips = [("north", 19_000)]
-  scenarios.run(main.main, autostart: false, () => {
-    list_loggers()
+  on_still_bridge(() => {
     _ = run_once()
     move_all_away()
 
@@ -307,8 +302,7 @@ test "a failed fill whose file can't be read in time calls none of that file's s
 test "an event that there's no time for doesn't call the samples in its file lost" {
   Peers.second = 200
   Peers.trips = [("north", 19_000)]
-  scenarios.run(main.main, autostart: false, () => {
-    list_loggers()
+  on_still_bridge(() => {
     _ = run_once()
 
     // The earlier trip's save takes all of the time.
