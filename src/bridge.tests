@@ -1,16 +1,17 @@
-// A simulated bridge for main.tests: its loggers, and a check of the saved files that shares no
-// code with the worker. Times here are in seconds from the start of the scene.
+// A simulated bridge of three loggers with different periods, and a check of the saved files that
+// shares no code with the worker. Times here are in seconds from the start of the scene.
 import json
 import server/scenarios {
   FakeResponse, HostProcess, PeerRequest, Peers, main_host, start_command, wait,
 }
-import ./fake_logger { FakeLogger, Sample, reading }
+import ./fake_logger { FakeLogger, Sample, list_loggers, reading }
 import ./folder { Account, Saved }
+import ./main
 
 const scene_start_us = 1_803_891_600_000_000
 
 // The loggers' names and periods.
-pub const gauges: List<(Text, Int)> = [("north", 100_000), ("south", 250_000), ("deck", 70_000)]
+const gauges: List<(Text, Int)> = [("north", 100_000), ("south", 250_000), ("deck", 70_000)]
 
 pub fn micros(second: Int) -> Int { scene_start_us + second * 1_000_000 }
 
@@ -58,8 +59,28 @@ pub Bridge is Peers {
   }
 }
 
+with Peers = Bridge {}
+
+pub fn on_bridge(trips: [(Text, Int)], story: fn()) {
+  Peers.trips = trips
+  scenarios.run(main.main, autostart: false, () => {
+    list_loggers(gauges)
+    story()
+  })
+}
+
+pub fn sent_by(logger: Str) -> List<Int> {
+  Peers.deliveries.filter(each => each.logger == logger).flat_map(each => each.numbers)
+}
+
+// A trigger's window runs from 2 s before it to 3 s after.
 pub fn start_worker(options: Str = "") -> HostProcess {
   start_command("loggers.json events --before 2s --after 3s --patience 8s {options}")
+}
+
+pub fn stop(worker: HostProcess) -> Int? {
+  worker.signal(:term)
+  worker.wait_for_exit(1s)
 }
 
 pub fn wait_until_second(second: Int) { wait((micros(second) - Clock.now().micros()) * 1us) }
@@ -83,12 +104,12 @@ pub fn accounts_of(logger: Str) -> List<Account> {
 }
 
 // Returns the saved events, once it has checked the rules that must always hold of them.
-pub fn read_and_check_events(oldest: Map<Text, Int>) -> List<Saved> {
+pub fn checked_events() -> List<Saved> {
   events = read_events()
   for at, saved in events {
     expect at == 0 or events[at - 1].to_us < saved.from_us
     expect saved.loggers.map(account => account.name) == gauges.map(gauge => gauge.0)
-    for account in saved.loggers { check_account(saved, account, oldest) }
+    for account in saved.loggers { check_account(saved, account, Peers.oldest) }
   }
 
   events
