@@ -1,8 +1,6 @@
 #!/usr/bin/env python3
 """Checks that a stop keeps to --grace on a real disk and real pipes."""
 import contextlib
-import fcntl
-import glob
 import os
 import re
 import shutil
@@ -12,7 +10,7 @@ import time
 
 sys.dont_write_bytecode = True
 from folders import PERIOD, indexed, path_of, south_lacks, write_event
-from harness import Pipe, TimedLogger, checked_events, running, wait_until
+from harness import Pipe, TimedLogger, checked_events, running, stalled_in_a_report, wait_until
 
 OPTIONS = ["--before", "100ms", "--after", "100ms"]
 
@@ -93,18 +91,11 @@ def nobody_reads(name, stderr):
 
 def half_read(name, seconds):
     """The reader stalls in the middle of a write, this long before the stop. It has the log too."""
-    north = TimedLogger("north", PERIOD, 1)
-    pipe = Pipe(f"{name}.pipe")
-    fcntl.fcntl(pipe.own_end, fcntl.F_SETPIPE_SZ, 8192)
-    for ago in range(100):
-        north.trip(seconds_ago=10 + ago)
-    streams = {"stdout": pipe.workers_end, "stderr": subprocess.STDOUT}
-    with running([north], name, *OPTIONS, "--grace", "100ms", **streams) as worker:
-        wait_until(lambda: len(glob.glob(f"{name}/*.json")) == 100, "the events")
+    options = ["--grace", "100ms"]
+    with stalled_in_a_report(name, 8192, *options, stderr=subprocess.STDOUT) as (worker, pipe):
         time.sleep(seconds)
         pipe.fill()
         assert stop_in_time(worker, 0.1) == 101
-    assert pipe.has_printed(b"saved ") and pipe.printed.count(b"saved ") < 100
 
 
 def late_reader():

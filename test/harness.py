@@ -1,5 +1,6 @@
 """Runs the built program, $PROGRAM, for the scripts here, and checks the files that it saves."""
 import contextlib
+import fcntl
 import glob
 import json
 import os
@@ -79,6 +80,24 @@ def wait_until(is_so, what):
     while not is_so():
         assert time.monotonic() < deadline, f"gave up waiting for {what}"
         time.sleep(0.05)
+
+
+@contextlib.contextmanager
+def stalled_in_a_report(folder, pipe_size, *options, stderr=None):
+    """Gives a worker that has saved 100 events, and the pipe that only had room for some reports.
+
+    The worker would enlarge the pipe for a much longer write.
+    """
+    north = Logger("north", 10_000, ring_seconds=1)
+    for seconds in range(100):
+        north.trip(seconds_ago=10 + seconds)
+    pipe = Pipe(f"{folder}.pipe")
+    fcntl.fcntl(pipe.own_end, fcntl.F_SETPIPE_SZ, pipe_size)
+    options = ["--before", "100ms", "--after", "100ms", *options]
+    with running([north], folder, *options, stdout=pipe.workers_end, stderr=stderr) as worker:
+        wait_until(lambda: len(glob.glob(f"{folder}/*.json")) == 100, "the events")
+        yield worker, pipe
+    assert pipe.has_printed(b"saved ") and pipe.printed.count(b"saved ") < 100
 
 
 def checked_events(folder):

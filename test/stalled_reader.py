@@ -1,12 +1,11 @@
 #!/usr/bin/env python3
 """Checks that events are still fetched and saved while nobody reads what the worker prints."""
-import fcntl
 import glob
 import subprocess
 import sys
 
 sys.dont_write_bytecode = True
-from harness import Pipe, checked_events, running, stop, wait_until
+from harness import Pipe, checked_events, running, stalled_in_a_report, stop, wait_until
 from loggers import Logger
 
 
@@ -40,19 +39,9 @@ def stall(folder, stderr):
 
 def cut_off(folder):
     """The reports of a backlog are more than the pipe holds, so only their start is printed."""
-    north = Logger("north", 10_000, ring_seconds=1)
-    pipe = Pipe(f"{folder}.pipe")
-    fcntl.fcntl(pipe.own_end, fcntl.F_SETPIPE_SZ, 4096)
-
-    # The worker would enlarge the pipe for a much longer write.
-    for seconds in range(100):
-        north.trip(seconds_ago=10 + seconds)
-    options = ["--before", "100ms", "--after", "100ms"]
-    with running([north], folder, *options, stdout=pipe.workers_end) as worker:
-        wait_until(lambda: len(glob.glob(f"{folder}/*.json")) == 100, "the events")
+    with stalled_in_a_report(folder, 4096) as (worker, _):
         worker.terminate()
         assert worker.wait() == 101, worker.returncode
-    assert pipe.has_printed(b"saved ") and pipe.printed.count(b"saved ") < 100
     assert checked_events(folder) == [[["overwritten"]]] * 100
 
 
