@@ -148,6 +148,21 @@ test "a file that's damaged after it was saved is saved again" {
   })
 }
 
+test "a file that's damaged twice is set aside twice, and saved under a third name" {
+  third_name = first_name.replace(".json", "-3.json")
+  Peers.kept = 20_000
+  on_still_bridge(() => {
+    _ = run_once()
+    for name in [first_name, second_name] {
+      write_file("events/{name}", contents_of("events/{name}")[..8192])
+      _ = run_once()
+    }
+
+    expect names_in("events").count(name => name.contains(".json.damaged-")) == 2
+    expect event_names() == [third_name] and sample_counts(third_name) == [301, 301]
+  })
+}
+
 test "a damaged copy that's put back doesn't cost the archived original" {
   on_still_bridge(() => {
     _ = run_once()

@@ -6,10 +6,11 @@ import server/scenarios {
 }
 import sim
 import ./folder {
-  Range, event_names, missing_from, move_all_away, names_in, read_event, sample_counts,
+  Range, event_names, missing_from, move_all_away, names_in, read_event, sample_counts, unfetched,
+  write_unfilled,
 }
 import ./still_bridge {
-  StillBridge, end_run, first_name, on_still_bridge, run_once, start_run, whole_report,
+  StillBridge, end_run, first_name, on_still_bridge, period, run_once, start_run, whole_report,
 }
 
 with scenarios, Peers = StillBridge { kept: 20_000 }
@@ -185,7 +186,7 @@ test "a trigger that joins a file loses nothing that has arrived" {
 }
 
 test "a range that keeps failing holds up neither trips nor later events" {
-  Peers.unreadable = (10_000, 10_000)
+  Peers.unreadable["south"] = (10_000, 10_000)
   Peers.unreadable_delay_ms = each(0, 60_000)
   after_outage(each("", "--batch 100"), worker => {
     set_peer("south", :ok)
@@ -212,7 +213,7 @@ test "a range that keeps failing holds up neither trips nor later events" {
 }
 
 test "a range that kept failing is fetched once it can be read" {
-  Peers.unreadable = (0, 20_000)
+  Peers.unreadable["south"] = (0, 20_000)
   after_outage("", worker => {
     set_peer("south", :ok)
     wait(20s)
@@ -224,9 +225,50 @@ test "a range that kept failing is fetched once it can be read" {
     expect sample_counts(later_name) == [301, 0] and worker.stderr().count("south") == 5
     expect rounds_asked_of("south") < 200  // Each halving takes 0.3 s.
 
-    Peers.unreadable = none
+    Peers.unreadable = Map()
     wait(3s)
     expect sample_counts(first_name) == [301, 301] and sample_counts(later_name) == [301, 301]
+  })
+}
+
+test "two loggers' unreadable samples are all that's missing, and each logger is logged once" {
+  Peers.unreadable = Map.of_pairs([("north", (9900, 9900)), ("south", (10_200, 10_200))])
+
+  // A logger that answers just while the event is being saved is logged again, as README.md's
+  // limits say. These times keep south's replies away from that instant.
+  sim.set_max_delay(0ms)
+  Peers.unreadable_delay_ms = 5
+  on_still_bridge(() => {
+    worker = start_run("--patience 3s")
+    wait(1m)
+    expect sample_counts(first_name) == [300, 300]
+    expect missing_from(first_name) == [[unfetched(9900, 9900)], [unfetched(10_200, 10_200)]]
+    lines = worker.stderr().lines().filter(line => line.contains("keeps failing"))
+    expect lines.size == 2
+    for name in ["north", "south"] { expect lines.count(line => line.contains(name)) == 1 }
+  })
+}
+
+test "an unreadable sample is no longer asked for once it's overwritten" {
+  Peers.trips = []
+  Peers.unreadable["south"] = (10_050, 10_050)
+  on_still_bridge(() => {
+    write_unfilled(99, 102, period)
+    worker = start_run("--patience 3s")
+    wait_for(1m, () => worker.stdout().contains("south: 300 of 301"))
+    earlier = worker.stdout()
+    Peers.second = 400
+    wait_for(10s, () => worker.stdout() != earlier)
+
+    Peers.answered = []
+    wait(20s)
+    expect starts_asked_of("south") == [] and worker.stdout() == earlier + """
+      filled {first_name}
+        north: 301 of 301 samples
+        south: 300 of 301 samples
+          overwritten: 10050 to 10050 (1970-01-01T00:01:40.500Z to 1970-01-01T00:01:40.500Z)
+
+      """
   })
 }
 

@@ -2,7 +2,9 @@
 // listing a trip that has been saved.
 import server/scenarios { DiskFault, Peers, read_file, set_disk_fault, set_peer }
 import ./folder { event_names }
-import ./still_bridge { StillBridge, first_name, on_still_bridge, run_once, whole_report }
+import ./still_bridge {
+  StillBridge, first_name, list_both_loggers, on_still_bridge, run_once, whole_report,
+}
 
 with scenarios, Peers = StillBridge {}
 
@@ -38,5 +40,26 @@ test "a restart that adds samples to a file reports it as filled" {
 
     set_peer("south", :ok)
     expect run_once().stdout() == whole_report
+  })
+}
+
+test "a logger whose period has changed is listed once for each period" {
+  Peers.kept = 20_000
+  on_still_bridge(() => {
+    set_peer("south", :stall)
+    _ = run_once()
+
+    set_peer("south", :ok)
+    Peers.south_period = 20_000
+    list_both_loggers()
+    expect run_once().stdout() == """
+      filled {first_name}
+        north: 301 of 301 samples
+        south: 0 of 301 samples
+          unfetched: 9900 to 10200 (1970-01-01T00:01:39.000Z to 1970-01-01T00:01:42.000Z)
+        south: 151 of 151 samples
+
+      """
+    expect event_names() == [first_name]
   })
 }

@@ -16,12 +16,13 @@ pub const whole_report =
 pub shared type StillBridge {
   pub second: Int = 110,
   pub kept: Int = 2000,
+  pub south_period: Int = period,
   pub trips: List<(Text, Int)> = [("north", 10_000)],
   // South answers only with an error once it has sent this many replies with samples.
   pub south_replies_left: Int? = none,
-  // South's readings from the first of these to the second are null. A reply with one takes this
-  // long.
-  pub unreadable: (Int, Int)? = none,
+  // A logger's readings from the first of its two numbers to the second are null. A reply with one
+  // takes this long.
+  pub unreadable: Map<Text, (Int, Int)> = Map(),
   pub unreadable_delay_ms: Int = 0,
   // Each request that was answered: its logger, and the numbers that it asked for from and to.
   pub answered: List<(Text, Int, Int)> = [],
@@ -30,17 +31,17 @@ pub shared type StillBridge {
 pub StillBridge is Peers {
   fn respond(edit self, request: PeerRequest) -> FakeResponse {
     if request.peer == "south" and @south_replies_left == 0 { return FakeResponse { status: 500 } }
-    next = @second * 100 + 1
-    logger = FakeLogger { name: request.peer, period, oldest: max(next - @kept, 0), next }
+    name = request.peer
+    own_period = if name == "south" { @south_period } else { period }
+    next = @second * 1_000_000 / own_period + 1
+    logger = FakeLogger { name, period: own_period, oldest: max(next - @kept, 0), next }
     readings = logger.answer(request, @trips)
-    @answered.push((copy request.peer, parameter(request, "from"), parameter(request, "to")))
-    if request.peer == "south" and readings.samples.size > 0 and @south_replies_left is some(left) {
+    @answered.push((copy name, parameter(request, "from"), parameter(request, "to")))
+    if name == "south" and readings.samples.size > 0 and @south_replies_left is some(left) {
       @south_replies_left = left - 1
     }
 
-    if request.peer == "south"
-        and @unreadable is some((first, last))
-        and readings.has_any(first, last) {
+    if @unreadable.get(name) is some((first, last)) and readings.has_any(first, last) {
       body = readings.body_with_null_readings()
       return FakeResponse { body, delay_ms: @unreadable_delay_ms }
     }
@@ -49,9 +50,15 @@ pub StillBridge is Peers {
   }
 }
 
+with Peers = StillBridge {}
+
+pub fn list_both_loggers() {
+  list_loggers([("north", period), ("south", Peers.south_period)])
+}
+
 pub fn on_still_bridge(story: fn()) {
   scenarios.run(main.main, autostart: false, () => {
-    list_loggers([("north", period), ("south", period)])
+    list_both_loggers()
     story()
   })
 }

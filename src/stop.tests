@@ -282,6 +282,33 @@ test "a fill whose write has failed is reported in the same way with a time limi
   })
 }
 
+test "a failed fill and an open event that overlaps it share one report" {
+  Peers.second = 103
+  Peers.trips = [("north", 10_200)]
+  on_still_bridge(() => {
+    write_unfilled(99, 102, period)
+    set_peer("south", :stall)
+    worker = start_run(each("", "--grace 20s"))
+    wait(1s)
+    set_disk_fault(:full)
+    set_peer("south", :ok)
+    wait_for(10s, () => Peers.answered.has(("south", 10_301, 10_401)))
+
+    expect end_run(worker) == 1 and worker.stderr().contains("couldn't save 1 of the events")
+    expect read_file("events/{first_name}") == unfilled(99, 102, period)
+    expect worker.stdout() == """
+      NOT SAVED: 1970-01-01T00:01:39.000Z to 1970-01-01T00:01:44.000Z
+        north: 301 of 501 samples are in the folder already
+          unfetched: 10301 to 10400 (1970-01-01T00:01:43.010Z to 1970-01-01T00:01:44.000Z)
+          fetched but not saved: 10201 to 10300 (1970-01-01T00:01:42.010Z to 1970-01-01T00:01:43.000Z)
+        south: 0 of 501 samples
+          unfetched: 10301 to 10400 (1970-01-01T00:01:43.010Z to 1970-01-01T00:01:44.000Z)
+          fetched but not saved: 9900 to 10300 (1970-01-01T00:01:39.000Z to 1970-01-01T00:01:43.000Z)
+
+      """
+  })
+}
+
 test "a failed fill whose file can't be read in time calls none of that file's samples missing" {
   with_backlog(10, "--grace 3s", worker => {
     set_disk_fault(:full)
