@@ -99,7 +99,8 @@ fn combined(take triggers: List<Trigger>, take others: List<Trigger>) -> List<Tr
   triggers
 }
 
-pub fn Agenda.covers(self, time: Int) -> Bool {
+// This is `has_time`, for code that runs.
+pub fn Agenda.contains_time(self, time: Int) -> Bool {
   claim result == @has_time(time)
 
   at = @events.partition_point(event => event.window.last < time)
@@ -117,5 +118,5 @@ pub fn Agenda.remove(edit self, part: Agenda) {
     @events.has(event) == ((old @events).has(event) and not part.events.has(event))
   }
 
-  @events.retain(event => not part.covers(event.window.first))
+  @events.retain(event => not part.contains_time(event.window.first))
 }

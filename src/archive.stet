@@ -20,6 +20,10 @@ pub type Outcome = saved | filled | unchanged
 
 pub data Entry { name: Text, window: Window }
 
+// A key that puts one window's editions in order. Their names only differ in the number, which the
+// first has none of, so a longer name is a later edition. As text alone, -10 would come before -9.
+fn Entry.edition_order(self) -> (Int, Str) { (@name.size, @name[..]) }
+
 // The folder as it was listed for one batch of saves, which keep the list up to date. It has every
 // event's file. One that a save failed to write or to remove may be there, so it's listed too. One
 // that has gone is dropped when a save finds that out.
@@ -227,7 +231,7 @@ fn Archive.try_to_fill(edit self, entry: Entry, arrived: Event) -> Stored {
 fn Archive.latest_file_of(self, window: Window) -> Entry? {
   @entries
     .filter(entry => entry.window.covers(window))
-    .max_by(entry => (entry.window.last - entry.window.first, entry.name.size, entry.name[..]))
+    .max_by(entry => (entry.window.last - entry.window.first, entry.edition_order()))
 }
 
 // Adds to a file that has just been read as `earlier`, and doesn't write it if nothing is new.
@@ -394,7 +398,7 @@ fn merge_and_save(
   // beside it, that one's name may still be in an archive.
   kept = absorbed.keys()
     .filter(entry => entry.window == merged.window)
-    .max_by(entry => (entry.name.size, entry.name[..]))
+    .max_by(entry => entry.edition_order())
     .map(entry => copy entry.name)
   is_new = kept is none
   written = Entry {
@@ -425,10 +429,10 @@ spec fn has_loaded_readings(merged: Event) -> Bool {
   every load(_, _) returned earlier {
     every logger: Logger {
       every sample: Sample {
-        not earlier.holds(logger, sample)
-          or merged.holds(logger, sample)
+        not earlier.has_sample(logger, sample)
+          or merged.has_sample(logger, sample)
           or any load(_, _) returned other {
-            other.has_number(logger, sample.number) and not other.holds(logger, sample)
+            other.has_number(logger, sample.number) and not other.has_sample(logger, sample)
           }
       }
     }
@@ -438,9 +442,9 @@ spec fn has_loaded_readings(merged: Event) -> Bool {
 spec fn has_no_other_readings(merged: Event, collected: Event) -> Bool {
   every logger: Logger {
     every sample: Sample {
-      not merged.holds(logger, sample)
-        or collected.holds(logger, sample)
-        or any load(_, _) returned earlier { earlier.holds(logger, sample) }
+      not merged.has_sample(logger, sample)
+        or collected.has_sample(logger, sample)
+        or any load(_, _) returned earlier { earlier.has_sample(logger, sample) }
     }
   }
 }

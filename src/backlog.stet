@@ -41,7 +41,7 @@ pub fn Backlog.receive(edit self, sent: Track) -> Bool {
 
   held_before = @arrived.samples.size
   var wanted = copy sent
-  wanted.remove(number => not @unfetched.covers(number))
+  wanted.remove(number => not @unfetched.contains(number))
   @arrived.add(wanted)
   @arrived.samples.size > held_before
 }
@@ -63,7 +63,7 @@ pub fn Backlog.replace(edit self, numbers: Span, gaps: [Gap]) {
         and (not numbers.has(sample.number) or any gap in gaps { gap.numbers.has(sample.number) }))
   }
 
-  @unfetched.remove(numbers)
+  @unfetched.remove_overlapping(numbers)
   for gap in gaps {
     if gap.reason is :unfetched { @unfetched.put(gap.numbers) }
   }

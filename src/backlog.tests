@@ -36,7 +36,7 @@ test "after any replies and files, the backlog matches a look at each number" (
 
   var lacking = List<Int>()
   for number in 0..25 {
-    expect backlog.arrived.holds(number) == has_arrived[number]
+    expect backlog.arrived.contains(number) == has_arrived[number]
     if number >= from and is_unfetched[number] and not has_arrived[number] { lacking.push(number) }
   }
 

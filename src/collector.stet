@@ -113,7 +113,7 @@ spec fn Source.is_wanted(self, number: Int, agenda: Agenda) -> Bool {
 }
 
 // Returns the oldest run of samples that the window still needs and the logger may still send.
-fn Source.first_wanted(self, window: Window) -> Span? {
+fn Source.oldest_run_for_window(self, window: Window) -> Span? {
   claim if result is some(run) {
     run.start < run.end and every number in run.start..run.end { @wants(number, window) }
   }
@@ -159,11 +159,11 @@ fn Source.next_wanted(self, agenda: Agenda, now: MonotonicTime) -> Span {
   if @retries.is_in_doubt { return no_samples }
   in_order = @next_in_order(agenda)
   due = @retries.due(now, is_idle: not @has_taken(in_order)) else return in_order
-  @retries.part_to_try(@first_needed(due, agenda) else return in_order)
+  @retries.part_to_try(@oldest_run_for_events_or_files(due, agenda) else return in_order)
 }
 
 fn Source.next_in_order(self, agenda: Agenda) -> Span {
-  @first_needed(timeline.all_numbers, agenda, @retries.stuck) else no_samples
+  @oldest_run_for_events_or_files(timeline.all_numbers, agenda, @retries.stuck) else no_samples
 }
 
 // Whether the logger is known to have taken any of these samples.
@@ -173,7 +173,12 @@ fn Source.has_taken(self, numbers: Span) -> Bool {
 
 // Returns the oldest run of these samples that an open event or a file needs, leaving out those in
 // `skipped`.
-fn Source.first_needed(self, numbers: Span, agenda: Agenda, skipped: Spans = Spans.new()) -> Span? {
+fn Source.oldest_run_for_events_or_files(
+  self,
+  numbers: Span,
+  agenda: Agenda,
+  skipped: Spans = Spans.new(),
+) -> Span? {
   claim if result is some(run) {
     numbers.start <= run.start < run.end <= numbers.end
       and every number in run.start..run.end { @is_wanted(number, agenda) }
@@ -185,14 +190,15 @@ fn Source.first_needed(self, numbers: Span, agenda: Agenda, skipped: Spans = Spa
     }
   }
 
-  for_event = @first_for_event(numbers, agenda, skipped)
-  for_file = @first_lacking(numbers, skipped) else return for_event
+  for_event = @oldest_run_for_events(numbers, agenda, skipped)
+  for_file = @oldest_run_for_files(numbers, skipped) else return for_event
 
   // An event's request stops short of a file's range, so as not to fail for its sake.
   for_event?.clipped(Span { start: 0, end: for_file.start }) else for_file
 }
 
-fn Source.first_for_event(self, numbers: Span, agenda: Agenda, skipped: Spans) -> Span? {
+// The same, for the open events alone.
+fn Source.oldest_run_for_events(self, numbers: Span, agenda: Agenda, skipped: Spans) -> Span? {
   held = try numbers.clipped(@not_overwritten())
   period = @logger.period
   from = agenda.events.partition_point(open => open.window.numbers(period).end <= held.start)
@@ -207,7 +213,7 @@ fn Source.first_for_event(self, numbers: Span, agenda: Agenda, skipped: Spans) -
 }
 
 // Whether the logger is known to have a wanted sample, so that there's no reason to pause.
-pub fn Collector.has_backlog(self, logger: Int, now: MonotonicTime) -> Bool {
+pub fn Collector.has_samples_ready(self, logger: Int, now: MonotonicTime) -> Bool {
   @check_position(logger)
   source = @sources[logger]
   source.has_taken(source.next_wanted(@agenda, now))
@@ -257,7 +263,7 @@ pub fn Collector.note_failure(
 
   @check_position(logger)
   edit source = @sources[logger]
-  is_excused = source.first_lacking(asked) == asked or source.retries.stuck.overlaps(asked)
+  is_excused = source.oldest_run_for_files(asked) == asked or source.retries.stuck.overlaps(asked)
   setback = source.retries.note_failure(asked, took, batch, source.memory.end)
   if setback is :repeated | :hurried and not is_excused { none } else { setback }
 }
@@ -366,7 +372,9 @@ fn Source.review_retries(edit self, sent: Track, agenda: Agenda, now: MonotonicT
 
   var retries = @retries
   retries.note_answer(sent, now)
-  retries.drop_stuck(span => not @has_taken(@first_needed(span, agenda) else no_samples))
+  retries.drop_stuck(
+    span => not @has_taken(@oldest_run_for_events_or_files(span, agenda) else no_samples)
+  )
   @retries = retries
 }
 
@@ -463,7 +471,7 @@ pub fn Collector.close_finished(edit self, now: MonotonicTime) -> List<Event> {
   finished = @agenda.filter(open => @is_finished(open, now))
   if finished.events.is_empty() { return [] }
   for open in finished.events {
-    if @sources.any(source => source.first_wanted(open.window) is not none) {
+    if @sources.any(source => source.oldest_run_for_window(open.window) is not none) {
       @given_up.push(open.window)
     }
   }
@@ -481,7 +489,7 @@ pub fn Collector.close_all(edit self) -> List<Event> {
   // No sample that was fetched is left behind.
   claim every source in old @sources {
     every sample in source.track.samples {
-      any closed in result { closed.holds(source.logger, sample) }
+      any closed in result { closed.has_sample(source.logger, sample) }
     }
   }
 
@@ -564,7 +572,7 @@ fn Collector.is_finished(self, open: OpenEvent, now: MonotonicTime) -> Bool {
 fn Source.is_done_with(self, window: Window, margins: Margins) -> Bool {
   claim result == @has_no_more_for(window, margins)
 
-  @is_past(window, margins) and @first_wanted(window) is none
+  @is_past(window, margins) and @oldest_run_for_window(window) is none
 }
 
 // Stuck samples aren't on their way, whatever else the logger sends.
@@ -633,5 +641,5 @@ fn Source.drop_samples_of(edit self, closed: Agenda) {
   claim Track.remove.calls.size <= 1
 
   period = @logger.period
-  @track.remove(number => number.checked_mul(period) is some(time) and closed.covers(time))
+  @track.remove(number => number.checked_mul(period) is some(time) and closed.contains_time(time))
 }

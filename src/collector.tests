@@ -37,7 +37,7 @@ test "with no trigger, a logger is only asked for new trips" {
   collector.hear(north, span(50, 100))
   expect collector.next_request(north, Clock.monotonic())
     == Request { wanted: span(0, 0), trips_from: 100 }
-  expect not collector.has_backlog(north, Clock.monotonic())
+  expect not collector.has_samples_ready(north, Clock.monotonic())
 }
 
 test "one logger's trip is fetched from all of them, even one that has never answered" {
@@ -47,13 +47,13 @@ test "one logger's trip is fetched from all of them, even one that has never ans
   expect collector.wanted(south) == span(48, 54)
 }
 
-test "trailing samples are wanted, but aren't a backlog until they've been taken" {
+test "trailing samples are wanted, but aren't ready until they've been taken" {
   var collector = new_collector()
   collector.hear(north, span(50, 101), trips: [100])
-  expect collector.has_backlog(north, Clock.monotonic())
+  expect collector.has_samples_ready(north, Clock.monotonic())
   collector.hear(north, span(50, 101), sent: span(96, 101))
   expect collector.wanted(north) == span(101, 107)
-  expect not collector.has_backlog(north, Clock.monotonic())
+  expect not collector.has_samples_ready(north, Clock.monotonic())
 }
 
 test "a late trigger's older samples go first, apart from those that are overwritten" {
@@ -339,7 +339,7 @@ test "an idle logger's pieces don't wait, and then its unreadable ranges take tu
 
   var tried = List<Span>()
   for _ in 0..5 {
-    expect not collector.has_backlog(north, Clock.monotonic())
+    expect not collector.has_samples_ready(north, Clock.monotonic())
     _ = tasks.sleep(2s)
     tried.push(collector.fail_round())
   }

@@ -78,7 +78,7 @@ pub fn Outline.gaps_of(self, logger: Logger) -> List<Gap> {
 }
 
 // The event has this sample from this logger, with this reading.
-pub spec fn Event.holds(self, logger: Logger, sample: Sample) -> Bool {
+pub spec fn Event.has_sample(self, logger: Logger, sample: Sample) -> Bool {
   any own in @recordings { own.logger == logger and own.track.samples.has(sample) }
 }
 
@@ -110,7 +110,7 @@ spec fn Event.includes_recording(self, other: Recording) -> Bool {
 // The event has each of the other's samples, with its reading unchanged.
 pub spec fn Event.has_readings_of(self, other: Event) -> Bool {
   every recording in other.recordings {
-    every sample in recording.track.samples { @holds(recording.logger, sample) }
+    every sample in recording.track.samples { @has_sample(recording.logger, sample) }
   }
 }
 
@@ -163,9 +163,9 @@ pub spec fn Event.is_filled_from(self, file: Event, added: Event) -> Bool {
     })
     and every logger: Logger {
       every sample: Sample {
-        @holds(logger, sample)
-          == (file.holds(logger, sample)
-            or (added.holds(logger, sample) and not file.has_number(logger, sample.number)))
+        @has_sample(logger, sample)
+          == (file.has_sample(logger, sample)
+            or (added.has_sample(logger, sample) and not file.has_number(logger, sample.number)))
       }
     }
 }
@@ -189,7 +189,7 @@ spec fn Recording.has_news_in(self, other: Recording, window: Window) -> Bool {
 fn Recording.gains_from(self, other: Recording, window: Window) -> Bool {
   claim result == @has_news_in(other, window)
 
-  if other.track.samples.any(sample => not @track.holds(sample.number)) { return true }
+  if other.track.samples.any(sample => not @track.contains(sample.number)) { return true }
   passed = Span { start: @oldest, end: max(@oldest, other.oldest) }
   passed.clipped(@numbers(window)) is some(numbers) and @track.first_missing(numbers) is not none
 }
@@ -202,9 +202,10 @@ pub fn Event.absorb(edit self, other: Event) {
   // The readings are this event's, and the other's wherever this one had none.
   claim every logger: Logger {
     every sample: Sample {
-      @holds(logger, sample)
-        == ((old self).holds(logger, sample)
-          or (other.holds(logger, sample) and not (old self).has_number(logger, sample.number)))
+      @has_sample(logger, sample)
+        == ((old self).has_sample(logger, sample)
+          or (other.has_sample(logger, sample)
+            and not (old self).has_number(logger, sample.number)))
     }
   }
 
@@ -223,8 +224,8 @@ pub fn Event.absorb(edit self, other: Event) {
           other.recordings[i].logger == logger and other.recordings[i].track.samples.has(sample)
         }
 
-        @holds(logger, sample)
-          == ((old self).holds(logger, sample)
+        @has_sample(logger, sample)
+          == ((old self).has_sample(logger, sample)
             or (is_added and not (old self).has_number(logger, sample.number)))
       }
     }
@@ -243,8 +244,8 @@ fn Event.add_recording(edit self, recording: Recording) {
 
   claim every logger: Logger {
     every sample: Sample {
-      @holds(logger, sample)
-        == ((old self).holds(logger, sample)
+      @has_sample(logger, sample)
+        == ((old self).has_sample(logger, sample)
           or (logger == recording.logger
             and recording.track.samples.has(sample)
             and not (old self).has_number(logger, sample.number)))

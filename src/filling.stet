@@ -27,14 +27,14 @@ fn Collector.count_unfilled_before(self, window: Window) -> Int {
 }
 
 // Returns the oldest run of these samples that a file lacks and the logger may still send.
-fn Source.first_lacking(self, numbers: Span, skipped: Spans = Spans.new()) -> Span? {
+fn Source.oldest_run_for_files(self, numbers: Span, skipped: Spans = Spans.new()) -> Span? {
   @backlog.first_lacking(try numbers.clipped(@not_overwritten()), skipped)
 }
 
 fn Source.not_overwritten(self) -> Span { Span { ..timeline.all_numbers, start: @memory.start } }
 
 fn Source.is_awaited_by(self, file: Window) -> Bool {
-  @first_lacking(file.numbers(@logger.period)) is not none
+  @oldest_run_for_files(file.numbers(@logger.period)) is not none
 }
 
 fn Source.has_news(self, file: Window) -> Bool {

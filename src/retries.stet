@@ -105,7 +105,7 @@ pub fn Retries.note_failure(
   if asked.size() == 0 { return :repeated }
   @vain_rounds += 1
   if @pieces.overlaps(asked) {
-    if asked.size() > 1 { @halve(asked) } else { @pieces.cut(asked) }
+    if asked.size() > 1 { @halve(asked) } else { @pieces.remove(asked) }
   } else if @stuck.first_from(asked.start) is some(range) and range.has(asked.start) {
     if asked.start < @turn { @laps += 1 }
     @turn = range.end
@@ -137,7 +137,7 @@ fn Retries.halve(edit self, range: Span) {
     @pieces.has(number) == ((old @pieces).has(number) or range.has(number))
   }
 
-  @pieces.cut(range)
+  @pieces.remove(range)
   middle = range.start + range.size() / 2
   @pieces.put(Span { ..range, end: middle })
   @pieces.put(Span { ..range, start: middle })
@@ -171,11 +171,11 @@ pub fn Retries.note_answer(edit self, sent: Track, now: MonotonicTime) {
   @is_link_poor = failures >= short_round
   numbers = Span { start: first.number, end: sent.samples[sent.samples.size - 1].number + 1 }
   if @pieces.overlaps(numbers) {
-    @stuck.cut(numbers)
-    @pieces.cut(numbers)
+    @stuck.remove(numbers)
+    @pieces.remove(numbers)
   } else {
     // A sample that was unreadable has been sent, so the rest of its range gets its place back.
-    @stuck.remove(numbers)
+    @stuck.remove_overlapping(numbers)
   }
 }
 
@@ -214,7 +214,7 @@ fn Retries.next_piece(self) -> Span? {
 }
 
 fn Retries.is_at_an_end(self, piece: Span) -> Bool {
-  not @stuck.covers(piece.start - 1) or not @stuck.covers(piece.end)
+  not @stuck.contains(piece.start - 1) or not @stuck.contains(piece.end)
 }
 
 // Returns what to ask for, of the wanted samples that are due: all of a piece, or else just one.

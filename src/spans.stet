@@ -36,7 +36,8 @@ pub fn Spans.first_from(self, number: Int) -> Span? {
   @list.get(@count_below(number))
 }
 
-pub fn Spans.covers(self, number: Int) -> Bool {
+// This is `has`, for code that runs.
+pub fn Spans.contains(self, number: Int) -> Bool {
   claim result == @has(number)
 
   @first_from(number) is some(span) and span.start <= number
@@ -81,12 +82,12 @@ pub fn Spans.put(edit self, numbers: Span) {
   }
 
   if numbers.size() == 0 { return }
-  @remove(numbers)
+  @remove_overlapping(numbers)
   @list.insert(@count_below(numbers.start), numbers)
 }
 
 // Removes the whole of each range that overlaps `numbers`.
-pub fn Spans.remove(edit self, numbers: Span) {
+pub fn Spans.remove_overlapping(edit self, numbers: Span) {
   claim every span: Span {
     @list.has(span)
       == ((old @list).has(span) and (span.end <= numbers.start or numbers.end <= span.start))
@@ -98,14 +99,14 @@ pub fn Spans.remove(edit self, numbers: Span) {
 }
 
 // Removes just these numbers, and keeps the rest of each range.
-pub fn Spans.cut(edit self, numbers: Span) {
+pub fn Spans.remove(edit self, numbers: Span) {
   claim every number: Int {
     @has(number) == ((old self).has(number) and not numbers.has(number))
   }
 
   first = @first_from(numbers.start)
   last = @first_from(numbers.end)
-  @remove(numbers)
+  @remove_overlapping(numbers)
   if first is some(span) and span.start < numbers.start {
     @put(Span { ..span, end: numbers.start })
   }

@@ -47,7 +47,8 @@ fn Track.count_below(self, number: Int) -> Int {
   @samples.partition_point(sample => sample.number < number)
 }
 
-pub fn Track.holds(self, number: Int) -> Bool {
+// This is `has`, for code that runs.
+pub fn Track.contains(self, number: Int) -> Bool {
   claim result == @has(number)
 
   at = @count_below(number)

@@ -36,7 +36,7 @@ const samples_wanted = tasks.Notify.new()
 
 shared port State = Collector {
   next_request,
-  has_backlog,
+  has_samples_ready,
   is_caught_up,
   receive,
   note_try,
@@ -252,7 +252,10 @@ fn follow(at: Int, link: Link, options: Options) {
       samples_wanted.wake_all()
     }
 
-    _ = samples_wanted.wait_until(options.poll, () => State.has_backlog(at, Clock.monotonic()))
+    _ = samples_wanted.wait_until(
+      options.poll,
+      () => State.has_samples_ready(at, Clock.monotonic()),
+    )
   }
 }
 
