@@ -6,7 +6,7 @@ import ./agenda { Agenda, OpenEvent }
 import ./backlog { Backlog }
 import ./event { Event, Logger, Name, Outline, Recording, Trigger }
 import ./protocol { Reply, Request }
-import ./retries { Retries, Setback }
+import ./retries { Failure, Retries, Setback }
 import ./spans { Spans }
 import ./timeline { Bound, Margins, Span, Time, Window }
 import ./track { Sample, Track }
@@ -159,11 +159,12 @@ fn Source.next_wanted(self, agenda: Agenda, now: MonotonicTime) -> Span {
   if @retries.is_in_doubt { return no_samples }
   in_order = @next_in_order(agenda)
   due = @retries.due(now, is_idle: not @has_taken(in_order)) else return in_order
-  @retries.part_to_try(@oldest_run_for_events_or_files(due, agenda) else return in_order)
+  @retries.stuck.part_to_try(@oldest_run_for_events_or_files(due, agenda) else return in_order)
 }
 
 fn Source.next_in_order(self, agenda: Agenda) -> Span {
-  @oldest_run_for_events_or_files(timeline.all_numbers, agenda, @retries.stuck) else no_samples
+  @oldest_run_for_events_or_files(timeline.all_numbers, agenda, @retries.stuck.ranges)
+    else no_samples
 }
 
 // Whether the logger is known to have taken any of these samples.
@@ -239,15 +240,14 @@ pub fn Collector.note_try(edit self, logger: Int, asked_at: MonotonicTime) {
   @sources[logger].tried_at = asked_at
 }
 
-// Notes that a request failed after `took`. Returns none if that counts against the logger, as the
-// failure of a file's range or a stuck one doesn't.
+// Notes that a request failed after `took`, and returns what follows from that.
 pub fn Collector.note_failure(
   edit self,
   logger: Int,
   asked: Span,
   took: Duration,
   batch: Bound,
-) -> Setback? {
+) -> Setback {
   // Every failure counts toward the request that only brings trips.
   claim 0 <= logger < @sources.size
     and @sources[logger].retries.failures() == (old @sources)[logger].retries.failures() + 1
@@ -263,9 +263,14 @@ pub fn Collector.note_failure(
 
   @check_position(logger)
   edit source = @sources[logger]
-  is_excused = source.oldest_run_for_files(asked) == asked or source.retries.stuck.overlaps(asked)
-  setback = source.retries.note_failure(asked, took, batch, source.memory.end)
-  if setback is :repeated | :hurried and not is_excused { none } else { setback }
+  is_for_file = source.oldest_run_for_files(asked) == asked
+  source.retries.note_failure(Failure {
+    asked,
+    took,
+    is_for_file,
+    batch,
+    untaken_from: source.memory.end,
+  })
 }
 
 pub fn Collector.receive(edit self, logger: Int, reply: Reply, now: MonotonicTime) {
@@ -581,7 +586,7 @@ fn Source.is_stuck_on(self, window: Window, margins: Margins) -> Bool {
 
   if not @is_past(window, margins) { return false }
   numbers = window.numbers(@logger.period).clipped(@not_overwritten()) else return true
-  @retries.stuck.first_outside(numbers, @track) is none
+  @retries.stuck.ranges.first_outside(numbers, @track) is none
 }
 
 fn Source.is_past(self, window: Window, margins: Margins) -> Bool {

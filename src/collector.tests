@@ -289,7 +289,7 @@ test "what has arrived for a file is kept for the one that replaces it" {
 // North's next request fails each time that it's repeated, and then it answers one for no samples.
 fn Collector.fail_round(edit self, batch: Int = 1000) -> Span {
   asked = @wanted(north)
-  while @note_failure(north, asked, 0s, batch) is none | some(:repeated | :hurried) {
+  while @note_failure(north, asked, 0s, batch) is not :round_over(_) {
     expect @wanted(north) == asked
   }
 
@@ -365,7 +365,7 @@ test "an open event that overlaps a stuck range is fetched on both sides of it" 
   _ = collector.find_file(99, 101)
   collector.hear(north, span(0, 200), trips: [100])
   expect collector.wanted(north) == span(96, 99)
-  expect collector.note_failure(north, span(96, 99), 0s, 1000) is none
+  expect collector.note_failure(north, span(96, 99), 0s, 1000) == :outage(100ms)
   collector.hear(north, span(0, 200), sent: span(96, 99))
   for _ in 0..2 { expect collector.fail_round() == span(99, 102) }
   expect collector.wanted(north) == span(102, 107)

@@ -80,7 +80,7 @@ fn Source.is_due(
   quiet_since: MonotonicTime,
 ) -> Bool {
   is_sending =
-    @delivered_at > quiet_since and not @retries.stuck.overlaps(file.numbers(@logger.period))
+    @delivered_at > quiet_since and not @retries.stuck.ranges.overlaps(file.numbers(@logger.period))
   @has_news(file) and (not @is_awaited_by(file) or (noticed_at <= quiet_since and not is_sending))
 }
 

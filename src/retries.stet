@@ -1,15 +1,21 @@
-// Tells a range that a logger can't send from a poor link or a silent logger, and decides when such
-// a range is tried again.
+// What becomes of a request that fails. This tells a range that a logger can't send from a poor
+// link or a silent logger, in four stages, which the file follows in order.
 //
-// A request that fails is repeated a few times, with no other in between, since on a poor link that
-// one would take the turn that works. After such a round, the logger is asked for no samples until
-// it answers. If the range then fails another round, it's stuck, and other samples go ahead of it.
-//
-// A stuck range is halved until each piece has been sent, or is one unreadable sample. Those are
-// then tried again now and then.
+// 1. The request is repeated a few times, with no other in between, since on a poor link that one
+//    would take the turn that works. These tries are a round.
+// 2. After a round the logger is in doubt, and is asked for no samples until it answers. If the
+//    range then fails another round, it's stuck, and other samples go ahead of it.
+// 3. A stuck range is halved until each piece has been sent, or is one unreadable sample.
+// 4. The unreadable samples are tried again now and then.
+import backoff
 import ./spans { Spans }
 import ./timeline { Bound, Span }
 import ./track { Track }
+
+// The pauses between tries stay short, because a logger goes on overwriting while it's out of
+// reach.
+const first_retry_delay = 100ms
+const longest_retry_delay = 2s
 
 // The tries in a round.
 const long_round = 5
@@ -18,121 +24,218 @@ const short_round = 3
 // No trips are heard during a round, so one that has taken this long ends after two tries.
 const slow_round = 2s
 
-const shortest_pause = 2s
+// Short rounds never get through a poor link. So while no samples come, one in this many is long.
+const rounds_per_long_one = 8
+
+const shortest_stuck_pause = 2s
 
 // With this many pieces, the oldest are finished first, so that the list stops growing.
 const many_pieces = 1000
 
-// What follows a failure: the same request after a pause or at once, or one for no samples.
-// `first_stuck` is `doubtful` too, and has the range that's stuck, if the logger had none before.
-pub type Setback = repeated | hurried | doubtful | first_stuck(Span)
+pub data Failure {
+  asked: Span,
+  took: Duration,
+  // A file lacks all of these samples.
+  is_for_file: Bool,
+  // The most samples in a reply.
+  batch: Bound,
+  // The samples from here on hadn't been taken when the logger last answered.
+  untaken_from: Bound,
+}
+
+// What a failure means, and how soon the next request follows.
+pub type Setback =
+  // It counts against the logger, and the request is repeated after the pause.
+  | outage(pause: Duration)
+  // The same, but it was for a file's range or a stuck one, so it doesn't count.
+  | excused(pause: Duration)
+  // It was for a file's range, and is repeated at once.
+  | hurried
+  // A request for no samples follows at once. If the logger had no stuck range and now has, this
+  // gives it.
+  | round_over(first_stuck: Span?)
 
 // The requests that have failed since the logger last answered: the latest, how many there are, and
-// how long they took.
-data Round { asked: Span, failures: Int, took: Duration }
+// how long they took. `pauses` counts those that were followed by one, since the round's end if it
+// has ended.
+data Streak {
+  asked: Span = Span { start: 0, end: 0 },
+  failures: Int = 0,
+  took: Duration = 0s,
+  pauses: Int = 0,
+}
 
-pub type Retries {
-  pub readonly stuck: Spans = Spans.new(),
-  // The parts of the stuck ranges that are yet to be asked for by themselves.
-  pieces: Spans = Spans.new(),
-  // A round has failed, and the logger hasn't answered since.
-  pub readonly is_in_doubt: Bool = false,
-  round: Round? = none,
+// What the rounds so far have shown about the link.
+data LinkQuality {
   // How many rounds have failed since samples last came, and whether those took a long one.
   vain_rounds: Size = 0,
-  is_link_poor: Bool = false,
+  is_poor: Bool = false,
   // A range has got stuck, and every request for no samples has been answered since. So the logger
   // isn't just busy, and a pause for each of many such ranges would only hold up its later events.
-  is_hurried: Bool = false,
+  is_responsive: Bool = false,
+}
+
+pub type Retries {
+  streak: Streak = Streak {},
+  link: LinkQuality = LinkQuality {},
+  // A round has failed, and the logger hasn't answered since.
+  pub readonly is_in_doubt: Bool = false,
   // The range that will be stuck if it fails another round.
   suspect: Span? = none,
-  // With no pieces left, the next try is for the first stuck range from here on. Each lap tries
-  // another of its samples.
-  turn: Bound = 0,
-  laps: Size = 0,
-  pause: Duration = shortest_pause,
-  retry_at: MonotonicTime = MonotonicTime.distant_past(),
+  pub readonly stuck: Stuck = Stuck {},
 }
   // Whatever is asked for, five failures in a row are followed by a request that only brings trips.
   claim @is_in_doubt or @failures() < 5
 
-pub fn Retries.failures(self) -> Int { @round?.failures else 0 }
-
-spec fn Retries.is_unreadable(self, number: Int) -> Bool {
-  @stuck.has(number) and not @pieces.has(number)
-}
+pub fn Retries.failures(self) -> Int { @streak.failures }
 
 pub fn Retries.new() -> Retries {
-  claim result.stuck.list.is_empty() and not result.is_in_doubt
+  claim result.stuck.ranges.list.is_empty() and not result.is_in_doubt
 
   Retries {}
 }
 
-// `took` is how long the request was under way, and `batch` is the most samples in a reply. Those
-// from `next` on hadn't been taken when the logger last answered, so they aren't at fault.
-pub fn Retries.note_failure(
-  edit self,
-  asked: Span,
-  took: Duration,
-  batch: Bound,
-  next: Bound,
-) -> Setback {
+pub fn Retries.note_failure(edit self, failure: Failure) -> Setback {
   claim @failures() == (old self).failures() + 1
 
   // No other samples are put behind for this range's sake.
   claim every number: Int {
-    if @stuck.has(number) { (old @stuck).has(number) or asked.has(number) }
+    if @stuck.has(number) { (old @stuck).has(number) or failure.asked.has(number) }
   }
 
   // However many pieces there are, a sample only counts as unreadable once it has failed by itself.
   claim every number: Int {
-    if @is_unreadable(number) {
-      (old self).is_unreadable(number) or (asked.start == number and asked.size() == 1)
+    if @stuck.is_unreadable(number) {
+      (old @stuck).is_unreadable(number)
+        or (failure.asked.start == number and failure.asked.size() == 1)
     }
   }
 
-  var round = Round { asked, failures: @failures(), took: (@round?.took else 0s) + took }
-  round.failures += 1
-  @is_in_doubt = @is_in_doubt or round.failures >= @length_of(round)
-  @round = round
-  if asked.size() == 0 { @is_hurried = false }
-  if not @is_in_doubt {
-    return if @is_hurried and not @stuck.overlaps(asked) { :hurried } else { :repeated }
-  }
-
-  // A range that stalls its requests takes no more than half of the time that others need.
-  @pause = max(shortest_pause, round.took)
-  if asked.size() == 0 { return :repeated }
-  @vain_rounds += 1
-  if @pieces.overlaps(asked) {
-    if asked.size() > 1 { @halve(asked) } else { @pieces.remove(asked) }
-  } else if @stuck.first_from(asked.start) is some(range) and range.has(asked.start) {
-    if asked.start < @turn { @laps += 1 }
-    @turn = range.end
-  } else if @suspect?.clipped(asked) is not none and @at_fault(asked, batch, next) is some(range) {
-    is_first = @stuck.list.is_empty()
-    @stuck.put(range)
-    @halve(range)
-    @suspect = none
-    @is_hurried = true
-    if is_first { return :first_stuck(range) }
+  @count(failure)
+  if @is_in_doubt { @stuck.set_pause(@streak.took) }
+  if failure.asked.size() == 0 {
+    @link.is_responsive = false
+    :outage(@next_pause())
+  } else if @is_in_doubt {
+    :round_over(@end_round(failure))
   } else {
-    @suspect = asked
+    @repeat(failure)
+  }
+}
+
+// Stage 1: a round.
+
+fn Retries.count(edit self, failure: Failure) {
+  @streak.asked = failure.asked
+  @streak.failures += 1
+  @streak.took += failure.took
+  if @streak.failures >= round_length(@streak.took, @link, @stuck) { @is_in_doubt = true }
+}
+
+// A logger with one stuck range may have many, and long rounds would hold up its later events.
+fn round_length(took: Duration, link: LinkQuality, stuck: Stuck) -> Int {
+  if took >= slow_round { return 2 }
+  is_long_one_due = (link.vain_rounds + 1) % rounds_per_long_one == 0
+  if stuck.is_empty() or link.is_poor or is_long_one_due { long_round } else { short_round }
+}
+
+fn Retries.repeat(edit self, failure: Failure) -> Setback {
+  if @stuck.ranges.overlaps(failure.asked) { return :excused(@next_pause()) }
+  if not failure.is_for_file { return :outage(@next_pause()) }
+  if @link.is_responsive { :hurried } else { :excused(@next_pause()) }
+}
+
+fn Retries.next_pause(edit self) -> Duration {
+  @streak.pauses += 1
+  backoff.delay_after(@streak.pauses, first_retry_delay, longest_retry_delay)
+}
+
+// Stage 2: the end of a round, and the answer that follows it.
+
+// Returns the range that has got stuck, if the logger had none before.
+fn Retries.end_round(edit self, failure: Failure) -> Span? {
+  // The next request is for the trips, so it doesn't inherit the round's long pause.
+  @streak.pauses = 0
+  @link.vain_rounds += 1
+  if @stuck.is_retried_by(failure.asked) {
+    @stuck.note_failed_round(failure.asked)
+    return none
   }
 
-  :doubtful
+  range = @at_fault(failure) else {
+    @suspect = failure.asked
+    return none
+  }
+
+  is_first = @stuck.is_empty()
+  @stuck.add(range)
+  @suspect = none
+  @link.is_responsive = true
+  if is_first { range } else { none }
 }
 
-// Only one reply's samples can be at fault. But right after a stuck range, it takes twice as many
-// as that has, so that a long run of unreadable samples is soon passed.
-fn Retries.at_fault(self, asked: Span, batch: Bound, next: Bound) -> Span? {
-  earlier = @stuck.first_from(asked.start - 1)
+// Returns none unless this is the suspect's second round. Only one reply's samples can be at fault,
+// and only those that have been taken. But right after a stuck range, it takes twice as many as
+// that has, so that a long run of unreadable samples is soon passed.
+fn Retries.at_fault(self, failure: Failure) -> Span? {
+  Failure { asked, batch, untaken_from, .. } = failure
+  if @suspect?.clipped(asked) is none { return none }
+  earlier = @stuck.ranges.first_from(asked.start - 1)
   passed = if earlier is some(range) and range.end == asked.start { range.size() } else { 0 }
-  asked.clipped(Span { start: 0, end: min(next, asked.start + max(batch, 2 * passed)) })
+  asked.clipped(Span { start: 0, end: min(untaken_from, asked.start + max(batch, 2 * passed)) })
 }
 
-fn Retries.halve(edit self, range: Span) {
-  claim identical(self, Retries { ..old self, pieces: @pieces })
+pub fn Retries.note_answer(edit self, sent: Track, now: MonotonicTime) {
+  claim not @is_in_doubt
+  claim every number: Int {
+    if @stuck.has(number) { (old @stuck).has(number) }
+  }
+
+  // The pause begins here, so that even on a slow link another request fits in it.
+  if @is_in_doubt { @stuck.begin_pause(now) }
+  failures = @failures()
+  @is_in_doubt = false
+  @streak = Streak {}
+  if @suspect is some(asked) and sent.has_any_in(asked) { @suspect = none }
+  first = sent.samples.first() else return
+  @link.vain_rounds = 0
+  @link.is_poor = failures >= short_round
+  @stuck.note_sent(Span {
+    start: first.number,
+    end: sent.samples[sent.samples.size - 1].number + 1,
+  })
+}
+
+// Stages 3 and 4: the stuck ranges.
+
+pub type Stuck {
+  pub readonly ranges: Spans = Spans.new(),
+  // The parts of the ranges that are yet to be asked for by themselves.
+  pieces: Spans = Spans.new(),
+  // With no pieces left, the next try is for the first range from here on. Each lap tries another
+  // of its samples.
+  turn: Bound = 0,
+  laps: Size = 0,
+  // The time that's left for other samples after a failed round, and when it ends.
+  pause: Duration = shortest_stuck_pause,
+  retry_at: MonotonicTime = MonotonicTime.distant_past(),
+}
+
+pub spec fn Stuck.has(self, number: Int) -> Bool { @ranges.has(number) }
+
+spec fn Stuck.is_unreadable(self, number: Int) -> Bool {
+  @ranges.has(number) and not @pieces.has(number)
+}
+
+fn Stuck.is_empty(self) -> Bool { @ranges.list.is_empty() }
+
+fn Stuck.add(edit self, range: Span) {
+  @ranges.put(range)
+  @halve(range)
+}
+
+fn Stuck.halve(edit self, range: Span) {
+  claim identical(self, Stuck { ..old self, pieces: @pieces })
   claim every number: Int {
     @pieces.has(number) == ((old @pieces).has(number) or range.has(number))
   }
@@ -143,82 +246,80 @@ fn Retries.halve(edit self, range: Span) {
   @pieces.put(Span { ..range, start: middle })
 }
 
-// A logger with one stuck range may have many, and long rounds would hold up its later events. But
-// short ones never get through a poor link, so now and then a long one finds out.
-fn Retries.length_of(self, round: Round) -> Int {
-  if round.took >= slow_round { return 2 }
-  if @stuck.list.is_empty() or @is_link_poor or @vain_rounds % 8 == 7 {
-    long_round
-  } else {
-    short_round
+fn Stuck.is_retried_by(self, asked: Span) -> Bool {
+  @pieces.overlaps(asked) or @ranges.contains(asked.start)
+}
+
+// A piece is halved, or is unreadable if it's one sample. An unreadable range passes its turn on.
+fn Stuck.note_failed_round(edit self, asked: Span) {
+  if @pieces.overlaps(asked) {
+    if asked.size() > 1 { @halve(asked) } else { @pieces.remove(asked) }
+  } else if @ranges.first_from(asked.start) is some(range) {
+    if asked.start < @turn { @laps += 1 }
+    @turn = range.end
   }
 }
 
-pub fn Retries.note_answer(edit self, sent: Track, now: MonotonicTime) {
-  claim not @is_in_doubt
-  claim every number: Int {
-    if @stuck.has(number) { (old @stuck).has(number) }
-  }
-
-  // The pause begins here, so that even on a slow link another request fits in it.
-  if @is_in_doubt { @retry_at = now + @pause }
-  failures = @failures()
-  @is_in_doubt = false
-  @round = none
-  if @suspect is some(asked) and sent.has_any_in(asked) { @suspect = none }
-  first = sent.samples.first() else return
-  @vain_rounds = 0
-  @is_link_poor = failures >= short_round
-  numbers = Span { start: first.number, end: sent.samples[sent.samples.size - 1].number + 1 }
+fn Stuck.note_sent(edit self, numbers: Span) {
   if @pieces.overlaps(numbers) {
-    @stuck.remove(numbers)
+    @ranges.remove(numbers)
     @pieces.remove(numbers)
   } else {
     // A sample that was unreadable has been sent, so the rest of its range gets its place back.
-    @stuck.remove_overlapping(numbers)
+    @ranges.remove_overlapping(numbers)
   }
 }
 
-pub fn Retries.drop_stuck(edit self, is_dropped: fn(Span) -> Bool) {
-  @stuck = @stuck.filter(span => not is_dropped(span))
-  @pieces = @pieces.filter(span => not is_dropped(span))
+// A range that stalls its requests takes no more than half of the time that others need.
+fn Stuck.set_pause(edit self, round_took: Duration) {
+  @pause = max(shortest_stuck_pause, round_took)
 }
 
-// Returns the stuck samples that are due a try. The pieces don't wait for the pause if the logger
-// is idle, with no other samples to send.
+fn Stuck.begin_pause(edit self, now: MonotonicTime) { @retry_at = now + @pause }
+
+pub fn Retries.drop_stuck(edit self, is_dropped: fn(Span) -> Bool) {
+  @stuck.ranges = @stuck.ranges.filter(span => not is_dropped(span))
+  @stuck.pieces = @stuck.pieces.filter(span => not is_dropped(span))
+}
+
+// Returns the stuck samples that are due a try. Nothing cuts into a round.
 pub fn Retries.due(self, now: MonotonicTime, is_idle: Bool) -> Span? {
   claim if result is some(span) {
     every number in span.start..span.end { @stuck.has(number) }
   }
 
-  if @round is some(round) { return @stuck.first_within(round.asked) }
+  if @failures() > 0 { @stuck.ranges.first_within(@streak.asked) } else { @stuck.due(now, is_idle) }
+}
+
+// The pieces don't wait for the pause if the logger is idle, with no other samples to send.
+fn Stuck.due(self, now: MonotonicTime, is_idle: Bool) -> Span? {
   is_paused = now < @retry_at
   if (is_idle or not is_paused) and @next_piece() is some(piece) {
-    return @stuck.first_within(piece)
+    return @ranges.first_within(piece)
   }
 
-  if is_paused { none } else { @stuck.first_from(@turn) else @stuck.list.first() }
+  if is_paused { none } else { @ranges.first_from(@turn) else @ranges.list.first() }
 }
 
 // Unreadable samples come in runs, so the good ones are likeliest to be at the ends of a stuck
 // range, or else in a large piece. The oldest range is the first to be overwritten.
-fn Retries.next_piece(self) -> Span? {
+fn Stuck.next_piece(self) -> Span? {
   pieces = @pieces.list
   outer = pieces.first_where(piece => @is_at_an_end(piece)) else {
     return if pieces.size < many_pieces { pieces.min_by(piece => -piece.size()) } else { pieces[0] }
   }
 
-  range = try @stuck.first_from(outer.start)
+  range = try @ranges.first_from(outer.start)
   last = @pieces.first_from(range.end - 1) else return outer
   if last.end == range.end and last.size() > outer.size() { last } else { outer }
 }
 
-fn Retries.is_at_an_end(self, piece: Span) -> Bool {
-  not @stuck.contains(piece.start - 1) or not @stuck.contains(piece.end)
+fn Stuck.is_at_an_end(self, piece: Span) -> Bool {
+  not @ranges.contains(piece.start - 1) or not @ranges.contains(piece.end)
 }
 
 // Returns what to ask for, of the wanted samples that are due: all of a piece, or else just one.
-pub fn Retries.part_to_try(self, wanted: Span) -> Span {
+pub fn Stuck.part_to_try(self, wanted: Span) -> Span {
   require wanted.size() > 0
   claim wanted.start <= result.start < result.end <= wanted.end
 

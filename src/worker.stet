@@ -1,6 +1,5 @@
 // The tasks: one for each logger, so that none waits for another, and one that saves events and
 // fills their files.
-import backoff
 import cores
 import io
 import system { Stdout }
@@ -16,11 +15,6 @@ import ./protocol
 import ./report
 import ./survey { Survey }
 import ./timeline { Margins, Span, Window }
-
-// The pauses between tries stay short, because a logger goes on overwriting while it's out of
-// reach.
-const first_retry_delay = 100ms
-const longest_retry_delay = 2s
 
 const save_retry_delay = 5s
 
@@ -202,41 +196,32 @@ fn follow(at: Int, link: Link, options: Options) {
   claim before State.note_failure(logger, _, _, _) { logger == at }
 
   name = link.logger.name
-  var failures = 0, is_failing = false
+  var is_failing = false
   while not tasks.is_canceled() {
     asked_at = Clock.monotonic()
     request = State.next_request(at, asked_at)
     reply = protocol.ask(link.client, link.logger.period, request, options.batch) catch e {
       if tasks.is_canceled() { return }
       match State.note_failure(at, request.wanted, Clock.monotonic() - asked_at, options.batch) {
-        none => {
+        :outage(pause) => {
           if not is_failing {
             Log.line("{name} failed, and will be tried again: {e.message}")
           }
 
           is_failing = true
           State.note_try(at, asked_at)
+          _ = tasks.sleep(pause)
         }
-        some(:repeated) => {}
-        some(:hurried) => continue
-        // The next request shows whether the logger is at fault, or just this range. It's for the
-        // trips, so it doesn't inherit the round's long pause.
-        some(ended) => {
-          if ended is :first_stuck(Span { start, end }) {
-            Log.line("{name} keeps failing to send {start} to {end - 1}: {e.message}")
-          }
-
-          failures = 0
-          continue
+        :excused(pause) => _ = tasks.sleep(pause)
+        :hurried | :round_over(none) => {}
+        :round_over(some(Span { start, end })) => {
+          Log.line("{name} keeps failing to send {start} to {end - 1}: {e.message}")
         }
       }
 
-      failures += 1
-      _ = tasks.sleep(backoff.delay_after(failures, first_retry_delay, longest_retry_delay))
       continue
     }
 
-    failures = 0
     State.receive(at, reply, Clock.monotonic())
     is_caught_up = State.is_caught_up(at)
     if is_caught_up { State.note_try(at, asked_at) }
