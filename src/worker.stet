@@ -2,19 +2,19 @@
 // fills their files.
 import cores
 import io
-import system { Stdout }
 import tasks
 import ./archive { Archive, Stored }
 import ./collector { Collector }
 import ./config { Link, Options }
 import ./event { Event, Outline }
+import ./fetcher
 import ./grace { Work }
 import ./log
 import ./printer
-import ./protocol
 import ./report
+import ./state { State, samples_wanted }
 import ./survey { Survey }
-import ./timeline { Margins, Span, Window }
+import ./timeline { Margins, Window }
 
 const save_retry_delay = 5s
 
@@ -26,34 +26,11 @@ const late_read_timeout = 100ms
 // order. It's too short to matter to a new event.
 const survey_head_start = 100ms
 
-const samples_wanted = tasks.Notify.new()
-
-shared port State = Collector {
-  next_request,
-  has_samples_ready,
-  is_caught_up,
-  receive,
-  note_try,
-  note_failure,
-  new_long_events,
-  close_finished,
-  close_all,
-  has_open_events,
-  note_file,
-  due_fills,
-  fills_during,
-  all_fills,
-  fill_for,
-  postpone_fill,
-  has_fill_failed,
-  held_since,
-}
-
 // Collects events until the task is canceled, and then saves the open ones and the fills as they
 // stand, as far as `--grace` allows. Returns how many couldn't be saved.
 pub fn run(links: [Link], edit saved: Archive, options: Options) -> Int {
   proved require config.are_distinct(links)
-  claim before follow(at, link, _) { 0 <= at < links.size and identical(link, links[at]) }
+  claim before fetcher.follow(at, link, _) { 0 <= at < links.size and identical(link, links[at]) }
   claim before Collector.new(loggers, _, _) { loggers == links.map(link => link.logger) }
 
   margins = Margins { before: options.before, after: options.after }
@@ -78,7 +55,7 @@ fn collect(links: [Link], edit saved: Archive, options: Options) -> Int {
 
   (waiting, _, _) = tasks.all(
     () => save_events(edit saved, edit survey, options.poll),
-    () => tasks.each_index(links.size, at => follow(at, links[at], options)),
+    () => tasks.each_index(links.size, at => fetcher.follow(at, links[at], options)),
     () => grace.start_at_cancel(options.grace),
   )
 
@@ -173,83 +150,6 @@ fn tell(reports: Str) {
   claim printer.was_printed(reports) or log.write_whole(reports, _) called
 
   if not printer.print_last(reports) { printer.log_last(reports) }
-}
-
-// Each try asks afresh what's most urgent, since a trigger may have come in the meantime.
-fn follow(at: Int, link: Link, options: Options) {
-  // Each request is the collector's latest for this logger, and each reply is filed under it.
-  claim before protocol.ask(client, period, request, _) {
-    identical(client, link.client)
-      and period == link.logger.period
-      and last State.next_request(at, _) returned request
-  }
-
-  claim before State.receive(logger, reply, _) { logger == at and last protocol.ask returned reply }
-  claim after protocol.ask(_, _, _, _) returned reply { State.receive(at, reply) called }
-
-  // No failure goes uncounted, or the logger's trips might never be asked for.
-  claim before State.next_request(_, _) {
-    protocol.ask.calls.size == State.receive.calls.size + State.note_failure.calls.size
-  }
-
-  claim before State.note_try(logger, _) { logger == at }
-  claim before State.note_failure(logger, _, _, _) { logger == at }
-
-  name = link.logger.name
-  var is_failing = false
-  while not tasks.is_canceled() {
-    asked_at = Clock.monotonic()
-    request = State.next_request(at, asked_at)
-    reply = protocol.ask(link.client, link.logger.period, request, options.batch) catch e {
-      if tasks.is_canceled() { return }
-      match State.note_failure(at, request.wanted, Clock.monotonic() - asked_at, options.batch) {
-        :outage(pause) => {
-          if not is_failing {
-            Log.line("{name} failed, and will be tried again: {e.message}")
-          }
-
-          is_failing = true
-          State.note_try(at, asked_at)
-          _ = tasks.sleep(pause)
-        }
-        :excused(pause) => _ = tasks.sleep(pause)
-        :hurried | :round_over(none) => {}
-        :round_over(some(Span { start, end })) => {
-          Log.line("{name} keeps failing to send {start} to {end - 1}: {e.message}")
-        }
-      }
-
-      continue
-    }
-
-    State.receive(at, reply, Clock.monotonic())
-    is_caught_up = State.is_caught_up(at)
-    if is_caught_up { State.note_try(at, asked_at) }
-
-    // A logger that only answers when it's asked for no samples hasn't recovered.
-    if is_failing and (is_caught_up or not reply.track.samples.is_empty()) {
-      Log.line("{name} is answering again")
-      is_failing = false
-    }
-
-    if not reply.trips.is_empty() {
-      log_long_events()
-      samples_wanted.wake_all()
-    }
-
-    _ = samples_wanted.wait_until(
-      options.poll,
-      () => State.has_samples_ready(at, Clock.monotonic()),
-    )
-  }
-}
-
-// A stuck gauge keeps an event open, and growing, with nothing else to show for it.
-fn log_long_events() {
-  for long in State.new_long_events() {
-    busiest = system.unquoted_line(long.busiest)
-    Log.line("long event: open since {timeline.moment(long.since)}, most triggers from {busiest}")
-  }
 }
 
 // Saves events as they finish, until the task is canceled. Returns those that are waiting for the
