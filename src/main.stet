@@ -10,10 +10,10 @@ import client
 import io
 import sockets
 import tls
-import ./archive
 import ./config { Link, Options }
 import ./log { DroppingLog }
 import ./printer
+import ./saver { Saver }
 import ./worker
 
 fn collect(links: [Link], options: Options) -> u8 {
@@ -27,7 +27,7 @@ fn collect(links: [Link], options: Options) -> u8 {
     return io.report(1, "strain-collector: another worker is using {folder.display()}")
   }
 
-  var saved = archive.open(folder)
+  var saver = Saver.open(folder)
 
   // The worker keeps to `--grace` itself, since being killed would lose the open events without a
   // report. A second Ctrl-C still ends the program at once.
@@ -36,7 +36,7 @@ fn collect(links: [Link], options: Options) -> u8 {
 
     // The worker logs each outage once, so the client needn't log every try.
     with Tls = tls.Off {}, Http = client.new_pool(quiet: true) {
-      exit_code(worker.run(links, edit saved, options))
+      exit_code(worker.run(links, edit saver, options))
     }
   }))
 
