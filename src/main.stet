@@ -16,7 +16,7 @@ import ./printer
 import ./saver { Saver }
 import ./worker
 
-fn collect(links: [Link], options: Options) -> u8 {
+fn work_in_folder(links: [Link], options: Options) -> u8 {
   proved require config.are_distinct(links)
 
   folder = options.events.path()
@@ -58,6 +58,6 @@ fn main() -> u8 {
   }
 
   with Log = DroppingLog.new() {
-    collect(links, options) catch e { io.report(1, "strain-collector: {e}") }
+    work_in_folder(links, options) catch e { io.report(1, "strain-collector: {e}") }
   }
 }
