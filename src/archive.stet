@@ -6,7 +6,7 @@ import cores
 import io
 import tasks
 import ./drafts { Unsynced, path_of }
-import ./event { Event, Logger, Trigger }
+import ./event { Event, Fill, Logger, Trigger }
 import ./event_file
 import ./ledger { Ledger }
 import ./timeline { Window }
@@ -190,7 +190,7 @@ fn Archive.only_file_of(self, window: Window) -> Entry? {
 
 // Adds samples to the file that has their window, and never makes a file. Returns none if that file
 // has been moved away or is damaged. It's safe to try this again after a failure.
-pub fn Archive.fill(edit self, arrived: Event) -> Stored? {
+pub fn Archive.fill(edit self, arrived: Fill) -> Stored? {
   claim never uses files except [load, Archive.add_to]
   claim drafts.create never called
   claim if succeeds and result is some(stored) { Archive.add_to returned stored }
@@ -219,7 +219,7 @@ pub fn Archive.fill(edit self, arrived: Event) -> Stored? {
   }
 }
 
-fn Archive.try_to_fill(edit self, entry: Entry, arrived: Event) -> Stored {
+fn Archive.try_to_fill(edit self, entry: Entry, arrived: Fill) -> Stored {
   proved require entry.window.covers(arrived.window)
 
   earlier = load(@folder, entry)
@@ -249,18 +249,19 @@ fn Archive.add_to(edit self, entry: Entry, take earlier: Event, added: Event) ->
   // It's rewritten, and called filled, just if there's news or the last try failed.
   claim if succeeds {
     result.name == entry.name
-      and if (old earlier).has_no_news_in(added) and not (old @failed_fills).has(entry.name) {
-        write never called and result.outcome is :unchanged and result.event == old earlier
-      } else {
-        (write(_, _, result.event) returned _ or write(_, _, result.event) failed Unsynced)
-          and result.outcome is :filled
-      }
+      and if (old earlier).has_no_news_in(added.recordings)
+          and not (old @failed_fills).has(entry.name) {
+            write never called and result.outcome is :unchanged and result.event == old earlier
+          } else {
+            (write(_, _, result.event) returned _ or write(_, _, result.event) failed Unsynced)
+              and result.outcome is :filled
+          }
   }
 
   claim if fails and write called { @failed_fills.has(entry.name) }
 
   name = entry.name
-  if earlier.knows_all_of(added) and not @failed_fills.has(name) {
+  if earlier.knows_all_of(added.recordings) and not @failed_fills.has(name) {
     // A file that was put in the folder during this run counts as saved from now on.
     if not earlier.triggers.all(trigger => @ledger.has_trigger(trigger)) {
       folder = @folder

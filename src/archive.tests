@@ -290,10 +290,16 @@ test "whatever the disk does, a save that's tried again is durable, and is repor
   expect stored?.outcome == outcome
   expect archive.store(collected)?.outcome == :unchanged
   Disk.restart(each(0..4))
-  expect saved_events().any(saved => saved.knows_all_of(collected))
+  expect saved_events().any(saved => saved.knows_all_of(collected.recordings))
 }
 
-fn fill(arrived: Event) -> Stored? {
+fn fill_of(first: Int, last: Int, numbers: [Int]) -> Fill {
+  proved require every number in numbers { first <= number * 10 <= last }
+
+  Fill.new(Window { first, last }, event_of(first, last, numbers).recordings)
+}
+
+fn fill(arrived: Fill) -> Stored? {
   var archive = open("events")
   archive.fill(arrived)
 }
@@ -305,7 +311,7 @@ test "a fill adds to a file, and changes neither a reading nor the list of logge
     Recording { logger: south, track: track_of([3]), oldest: 0 },
   ]
 
-  arrived = Event.new(Window { first: 50, last: 70 }, [], recordings)
+  arrived = Fill.new(Window { first: 50, last: 70 }, recordings)
   expect fill(arrived)?.outcome == :filled and fill(arrived)?.outcome == :unchanged
   [recording] = saved_events()[1].recordings else panic("only north is listed")
   expect recording.track.samples.map(sample => sample.microstrain) == [0, 9, 0]
@@ -317,7 +323,7 @@ test "a fill leaves alone a file that's damaged, and doesn't bring back one that
   path: Path = "events/{saved_names()[1]}"
   if each(true, false) { io.save(path, "damaged") } else { io.remove(path) }
   names = io.list_names("events")
-  expect archive.fill(event_of(50, 70, [6])) is none and io.list_names("events") == names
+  expect archive.fill(fill_of(50, 70, [6])) is none and io.list_names("events") == names
   expect not io.exists(path) or io.read_text(path) == "damaged"
 }
 
@@ -325,7 +331,7 @@ test "whenever the power fails in a fill, the file is as it was or filled" {
   Fs.supports_swaps = each(true, false)
   store_two_apart()
   Fs.power_loss_after = each(0..30)
-  stored = fill(event_of(50, 70, [6])) catch _ { none }
+  stored = fill(fill_of(50, 70, [6])) catch _ { none }
   Disk.restart(each(0..8))
 
   events = saved_events()
@@ -336,7 +342,7 @@ test "whenever the power fails in a fill, the file is as it was or filled" {
 test "whatever the disk does, a fill that's tried again is durable and is reported" {
   store_two_apart()
   var archive = open("events")
-  arrived = event_of(50, 70, [6])
+  arrived = fill_of(50, 70, [6])
   stored = simulate(() => archive.fill(arrived) catch _ { none }) else archive.fill(arrived)
   expect stored?.outcome == :filled
   Disk.restart(each(0..4))
@@ -348,7 +354,7 @@ test "whatever the disk does to a join, a fill that comes before the next try is
   var archive = open("events")
   late = event_of(20, 60, [3])
   _ = simulate(() => archive.store(late) catch _ { none })
-  expect archive.fill(event_of(50, 70, [6]))?.outcome == :filled
+  expect archive.fill(fill_of(50, 70, [6]))?.outcome == :filled
 
   archive.begin_batch()
   _ = archive.store(late)

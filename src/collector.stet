@@ -4,7 +4,7 @@ part filling
 
 import ./agenda { Agenda, OpenEvent }
 import ./backlog { Backlog }
-import ./event { Event, Logger, Name, Outline, Recording, Trigger }
+import ./event { Event, Fill, Logger, Name, Outline, Recording, Trigger }
 import ./protocol { Reply, Request }
 import ./retries { Failure, Retries, Setback }
 import ./spans { Spans }

@@ -1,4 +1,5 @@
-// A finished event: what was collected from each logger for one window.
+// A finished event, which is what was collected from each logger for one window, and a fill, which
+// is what has arrived for its file since.
 import ./timeline { Bound, Period, Span, Time, Window }
 import ./track { Gap, Sample, Track }
 
@@ -44,6 +45,24 @@ pub fn Event.new(window: Window, triggers: [Trigger], take recordings: List<Reco
   claim every trigger: Trigger { result.triggers.has(trigger) == triggers.has(trigger) }
 
   Event { window, triggers: in_order(triggers), recordings }
+}
+
+// The samples that have arrived for the file with this window, and each logger's latest `oldest`.
+pub type Fill { pub readonly window: Window, pub readonly recordings: List<Recording> }
+  claim every recording in @recordings { recording.is_within(@window) }
+  claim are_distinct(@recordings)
+
+pub fn Fill.new(window: Window, take recordings: List<Recording>) -> Fill {
+  proved require every recording in recordings { recording.is_within(window) }
+  proved require are_distinct(recordings)
+  claim result.window == window and result.recordings == old recordings
+
+  Fill { window, recordings }
+}
+
+// This is for joining a fill to an event, or reporting it like one. It brings no trigger.
+pub fn Fill.into_event(take self) -> Event {
+  Event { window: @window, triggers: [], recordings: take @recordings }
 }
 
 pub fn Recording.numbers(self, window: Window) -> Span { window.numbers(@logger.period) }
@@ -122,28 +141,28 @@ pub fn Event.has_window_and_triggers_of(self, other: Event) -> Bool {
   @window.covers(other.window) and other.triggers.all(trigger => own.has(trigger))
 }
 
-// Whether absorbing the other's recordings would change nothing, except perhaps an `oldest`.
-pub fn Event.knows_all_of(self, other: Event) -> Bool {
-  claim result == @has_no_news_in(other)
+// Whether absorbing these recordings would change nothing, except perhaps an `oldest`.
+pub fn Event.knows_all_of(self, others: [Recording]) -> Bool {
+  claim result == @has_no_news_in(others)
 
-  other.recordings.all(theirs => {
+  others.all(theirs => {
     @recordings.any(own => own.logger == theirs.logger and not own.gains_from(theirs, @window))
   })
 }
 
-// Keeps the recordings that are of one of the file's loggers, and would change more than its
-// `oldest`.
-pub fn Event.news_for(self, file: Event) -> Event {
+// Returns what the file is to absorb: the recordings that are of one of its loggers, and would
+// change more than its `oldest`.
+pub fn Fill.news_for(self, file: Event) -> Event {
   claim result.is_news_for(file, self)
 
   recordings = @recordings.filter(theirs => {
     file.recordings.any(own => own.logger == theirs.logger and own.gains_from(theirs, file.window))
   })
 
-  Event { window: @window, triggers: [], recordings }
+  Fill { window: @window, recordings }.into_event()
 }
 
-pub spec fn Event.is_news_for(self, file: Event, arrived: Event) -> Bool {
+pub spec fn Event.is_news_for(self, file: Event, arrived: Fill) -> Bool {
   @window == arrived.window and @triggers.is_empty() and every theirs: Recording {
     @recordings.has(theirs)
       == (arrived.recordings.has(theirs) and any own in file.recordings {
@@ -170,8 +189,8 @@ pub spec fn Event.is_filled_from(self, file: Event, added: Event) -> Bool {
     }
 }
 
-pub spec fn Event.has_no_news_in(self, other: Event) -> Bool {
-  every theirs in other.recordings {
+pub spec fn Event.has_no_news_in(self, others: [Recording]) -> Bool {
+  every theirs in others {
     any own in @recordings {
       own.logger == theirs.logger and not own.has_news_in(theirs, @window)
     }
@@ -264,33 +283,6 @@ fn Event.add_recording(edit self, recording: Recording) {
 
   @recordings[at].track.add(recording.track)
   @recordings[at].oldest = max(@recordings[at].oldest, recording.oldest)
-}
-
-// Makes one event of any that overlap.
-pub fn joined(events: [Event]) -> List<Event> {
-  claim every each in events {
-    any whole in result { whole.includes(each) }
-  }
-
-  sorted = events.sorted_by(each => each.window.first)
-  var apart = List<Event>()
-  for at, each in sorted {
-    invariant every i in 0..at {
-      any whole in apart { whole.includes(sorted[i]) }
-    }
-
-    if apart.last() is some(last) and last.window.overlaps(each.window) {
-      spec before = last
-      apart[apart.size - 1].absorb(each)
-      prove every other: Event {
-        if before.includes(other) { apart[apart.size - 1].includes(other) }
-      }
-    } else {
-      apart.push(each)
-    }
-  }
-
-  apart
 }
 
 // Sorts triggers by time, and drops those that were heard of twice.

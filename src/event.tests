@@ -66,12 +66,3 @@ test "samples at different periods aren't mixed, even under one name" {
   event.absorb(event_of(0, 20, [], [Recording { logger: faster, track: track_of([1]), oldest: 0 }]))
   expect event.recordings.size == 2
 }
-
-test "events that overlap are joined, in whatever order they come, and others stay apart" {
-  events = [(50, 60), (10, 20), (0, 30), (30, 40)].map(((first, last)) => {
-    Event.new(Window { first, last }, [], [])
-  })
-
-  expect joined(events).map(each => each.window)
-    == [Window { first: 0, last: 40 }, Window { first: 50, last: 60 }]
-}

@@ -101,11 +101,11 @@ pub fn Collector.all_fills(self) -> List<Window> {
 }
 
 // Returns what has arrived for a file. It stays here until `note_file` shows that the file has it.
-pub fn Collector.fill_for(self, file: Window) -> Event {
+pub fn Collector.fill_for(self, file: Window) -> Fill {
   claim result.window == file and result.recordings.size == @sources.size
   claim every i, source in @sources { source.is_filled_as(file, result.recordings[i]) }
 
-  Event.new(file, [], @sources.map(source => source.fill_for(file)))
+  Fill.new(file, @sources.map(source => source.fill_for(file)))
 }
 
 spec fn Source.is_filled_as(self, file: Window, recording: Recording) -> Bool {

@@ -1,6 +1,6 @@
 // What's printed about an event.
 import ./archive { Stored }
-import ./event { Event, Logger, Recording }
+import ./event { Event, Fill, Logger, Recording }
 import ./timeline { Period, Span, Window, moment }
 import ./track { Track }
 
@@ -46,7 +46,7 @@ pub fn not_saved(collected: Event, files: [Event]) -> Text {
 }
 
 // For a failed fill whose file there's no time to read. That file accounts for the other samples.
-pub fn not_filled(arrived: Event) -> Text {
+pub fn not_filled(arrived: Fill) -> Text {
   var report = not_saved_heading(arrived.window)
   for recording in arrived.recordings {
     if recording.track.samples.is_empty() { continue }

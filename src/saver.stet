@@ -127,7 +127,8 @@ fn Saver.store(edit self, finished: Event) -> Stored? {
 // Samples that arrived for a file go in before an event is joined to it, unless the event has them
 // too. Otherwise its report would call them missing.
 fn fills_ahead_of(closed: Event) -> List<Window> {
-  State.fills_during(closed.window).filter(file => not closed.knows_all_of(State.fill_for(file)))
+  State.fills_during(closed.window)
+    .filter(file => not closed.knows_all_of(State.fill_for(file).recordings))
 }
 
 // Fills every file that has anything new, due or not, until a stop's time has run out.

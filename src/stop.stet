@@ -31,7 +31,7 @@ pub fn finish(edit saver: Saver, take waiting: List<Event>) -> Int {
   if not (unsaved.is_empty() and unwritten.is_empty()) { list_again(edit saver) }
   unfilled = saver.archive.still_here(unwritten)
   failed = unfilled.filter(file => State.has_fill_failed(file))
-  count = losses.print(saver.archive, unsaved + failed.map(file => State.fill_for(file)))
+  count = losses.print(saver.archive, unsaved, failed.map(file => State.fill_for(file)))
   log_files_left(unfilled.size - failed.size)
   count
 }

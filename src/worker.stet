@@ -44,5 +44,5 @@ fn watch_and_stop(links: [Link], edit saver: Saver, options: Options) -> Int {
 }
 
 spec fn are_stored_or_reported(events: [Event]) -> Bool {
-  any losses.print(_, lost) returned _ { are_stored_or_in(events, lost) }
+  any losses.print(_, lost, _) returned _ { are_stored_or_in(events, lost) }
 }
