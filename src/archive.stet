@@ -18,6 +18,9 @@ pub data Stored { name: Text, event: Event, replaced: List<Text>, outcome: Outco
 // A file that's filled is rewritten with the same window and triggers.
 pub type Outcome = saved | filled | unchanged
 
+// What became of a fill that didn't fail. Its file may have been moved away, or be damaged.
+pub type Filling = stored(Stored) | gone | damaged
+
 pub data Entry { name: Text, window: Window }
 
 // A key that puts one window's editions in order. Their names only differ in the number, which the
@@ -188,12 +191,12 @@ fn Archive.only_file_of(self, window: Window) -> Entry? {
   if entry.window.covers(window) { entry } else { none }
 }
 
-// Adds samples to the file that has their window, and never makes a file. Returns none if that file
-// has been moved away or is damaged. It's safe to try this again after a failure.
-pub fn Archive.fill(edit self, arrived: Fill) -> Stored? {
+// Adds samples to the file that has their window, and never makes a file. It's safe to try this
+// again after a failure.
+pub fn Archive.fill(edit self, arrived: Fill) -> Filling {
   claim never uses files except [load, Archive.add_to]
   claim drafts.create never called
-  claim if succeeds and result is some(stored) { Archive.add_to returned stored }
+  claim if succeeds and result is :stored(stored) { Archive.add_to returned stored }
 
   // The file that has just been read gets all of the news for its loggers.
   claim before Archive.add_to(_, entry, earlier, added) {
@@ -203,12 +206,12 @@ pub fn Archive.fill(edit self, arrived: Fill) -> Stored? {
   claim @folder == old @folder
 
   loop {
-    entry = @latest_file_of(arrived.window) else return none
-    return @try_to_fill(entry, arrived) catch e {
+    entry = @latest_file_of(arrived.window) else return :gone
+    stored = @try_to_fill(entry, arrived) catch e {
       match e {
         DamagedFile(file) => {
           Log.line("can't fill {file.name}, which is damaged: {file.message}")
-          return none
+          return :damaged
         }
         MovedFile(file) => @entries.retain(each => each.name != file.name)
         else => fail e
@@ -216,6 +219,8 @@ pub fn Archive.fill(edit self, arrived: Fill) -> Stored? {
 
       continue
     }
+
+    return :stored(stored)
   }
 }
 

@@ -299,7 +299,11 @@ fn fill_of(first: Int, last: Int, numbers: [Int]) -> Fill {
   Fill.new(Window { first, last }, event_of(first, last, numbers).recordings)
 }
 
-fn fill(arrived: Fill) -> Stored? {
+fn Filling.outcome(self) -> Outcome? {
+  if self is :stored(stored) { stored.outcome } else { none }
+}
+
+fn fill(arrived: Fill) -> Filling {
   var archive = open("events")
   archive.fill(arrived)
 }
@@ -312,7 +316,7 @@ test "a fill adds to a file, and changes neither a reading nor the list of logge
   ]
 
   arrived = Fill.new(Window { first: 50, last: 70 }, recordings)
-  expect fill(arrived)?.outcome == :filled and fill(arrived)?.outcome == :unchanged
+  expect fill(arrived).outcome() == :filled and fill(arrived).outcome() == :unchanged
   [recording] = saved_events()[1].recordings else panic("only north is listed")
   expect recording.track.samples.map(sample => sample.microstrain) == [0, 9, 0]
 }
@@ -321,9 +325,10 @@ test "a fill leaves alone a file that's damaged, and doesn't bring back one that
   store_two_apart()
   var archive = open("events")
   path: Path = "events/{saved_names()[1]}"
-  if each(true, false) { io.save(path, "damaged") } else { io.remove(path) }
+  expected = each(Filling.damaged, Filling.gone)
+  if expected is :damaged { io.save(path, "damaged") } else { io.remove(path) }
   names = io.list_names("events")
-  expect archive.fill(fill_of(50, 70, [6])) is none and io.list_names("events") == names
+  expect archive.fill(fill_of(50, 70, [6])) == expected and io.list_names("events") == names
   expect not io.exists(path) or io.read_text(path) == "damaged"
 }
 
@@ -331,20 +336,20 @@ test "whenever the power fails in a fill, the file is as it was or filled" {
   Fs.supports_swaps = each(true, false)
   store_two_apart()
   Fs.power_loss_after = each(0..30)
-  stored = fill(fill_of(50, 70, [6])) catch _ { none }
+  outcome = fill(fill_of(50, 70, [6])).outcome() catch _ { none }
   Disk.restart(each(0..8))
 
   events = saved_events()
   expect events[1] == event_of(50, 70, [5, 6, 7])
-    or (events[1] == event_of(50, 70, [5, 7]) and stored is none)
+    or (events[1] == event_of(50, 70, [5, 7]) and outcome is none)
 }
 
 test "whatever the disk does, a fill that's tried again is durable and is reported" {
   store_two_apart()
   var archive = open("events")
   arrived = fill_of(50, 70, [6])
-  stored = simulate(() => archive.fill(arrived) catch _ { none }) else archive.fill(arrived)
-  expect stored?.outcome == :filled
+  outcome = simulate(() => archive.fill(arrived).outcome() catch _ { none })
+  expect (outcome else archive.fill(arrived).outcome()) == :filled
   Disk.restart(each(0..4))
   expect saved_events()[1] == event_of(50, 70, [5, 6, 7])
 }
@@ -354,7 +359,7 @@ test "whatever the disk does to a join, a fill that comes before the next try is
   var archive = open("events")
   late = event_of(20, 60, [3])
   _ = simulate(() => archive.store(late) catch _ { none })
-  expect archive.fill(fill_of(50, 70, [6]))?.outcome == :filled
+  expect archive.fill(fill_of(50, 70, [6])).outcome() == :filled
 
   archive.begin_batch()
   _ = archive.store(late)

@@ -1,5 +1,5 @@
 import tasks
-import ./event { Shortfall }
+import ./event { Finding, Shortfall }
 import ./track { Gap, track_of }
 
 const north = 0
@@ -217,7 +217,7 @@ fn Collector.find_file(edit self, first: Int, last: Int) -> Window {
     gaps: [Gap { numbers: window.numbers(source.logger.period), reason: :unfetched }],
   })
 
-  @note_file(Outline { window, shortfalls })
+  @note_file(Outline.new(window, shortfalls))
   window
 }
 
@@ -240,7 +240,7 @@ test "a file's range isn't wanted from a logger whose period has changed" {
   var collector = new_collector()
   gaps = [Gap { numbers: span(0, 3), reason: :unfetched }]
   shortfalls = [Shortfall { logger: Logger { name: "north", period: 500_000 }, gaps }]
-  collector.note_file(Outline { window: Window { first: 0, last: 1_000_000 }, shortfalls })
+  collector.note_file(Outline.new(Window { first: 0, last: 1_000_000 }, shortfalls))
   expect collector.wanted(north) == span(0, 0) and collector.unfilled == []
 }
 
@@ -252,8 +252,12 @@ test "a file is due once one logger has finished with it, and those with samples
   collector.hear(north, span(55, 200), sent: span(60, 71))
   expect collector.due_after(0s) == [fetched, overwritten]
 
-  collector.postpone_fill(fetched, Clock.monotonic() + 5s)
-  collector.note_file(Outline { window: overwritten })
+  collector.note_failed_fill(fetched, Clock.monotonic() + 5s)
+  collector.note_file(Outline {
+    window: overwritten,
+    finding: each(Finding.finished, Finding.gone, Finding.damaged),
+  })
+
   expect collector.due_after(4s) == [] and collector.due_after(1s) == [fetched]
 }
 

@@ -82,18 +82,37 @@ pub fn Recording.gaps(self, window: Window) -> List<Gap> {
   @track.gaps(@numbers(window), @oldest)
 }
 
-// What an event lacks, which is all that has to be remembered of a file that's waiting for a
-// logger.
-pub data Outline { window: Window, shortfalls: List<Shortfall> = [] }
+// What was found at a file's name, which is all that has to be remembered of one that's waiting for
+// a logger.
+pub data Outline { window: Window, finding: Finding }
+
+pub type Finding =
+  | lacking(List<Shortfall>)  // It has these missing ranges.
+  | finished                  // None of its samples is unfetched.
+  | gone
+  | damaged
+
 pub data Shortfall { logger: Logger, gaps: List<Gap> }
+
+pub fn Outline.new(window: Window, take shortfalls: List<Shortfall>) -> Outline {
+  Outline { window, finding: if shortfalls.is_empty() { :finished } else { :lacking(shortfalls) } }
+}
 
 pub fn Event.outline(self) -> Outline {
   shortfalls = @recordings.map(each => Shortfall { logger: each.logger, gaps: each.gaps(@window) })
-  Outline { window: @window, shortfalls: shortfalls.filter(each => not each.gaps.is_empty()) }
+  Outline.new(@window, shortfalls.filter(each => not each.gaps.is_empty()))
+}
+
+// A file that's gone or damaged lacks nothing that could be filled in.
+pub fn Outline.shortfalls(self) -> [Shortfall] {
+  match @finding {
+    :lacking(shortfalls) => shortfalls
+    :finished | :gone | :damaged => []
+  }
 }
 
 pub fn Outline.gaps_of(self, logger: Logger) -> List<Gap> {
-  @shortfalls.filter(each => each.logger == logger).flat_map(each => each.gaps)
+  @shortfalls().filter(each => each.logger == logger).flat_map(each => each.gaps)
 }
 
 // The event has this sample from this logger, with this reading.

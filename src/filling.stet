@@ -1,9 +1,11 @@
 // The collector's decisions about saved files that have unfetched ranges.
 part of collector
 
-// `noticed_at` is when it was first found to have something new, and `retry_at` is when it may be
-// written again after a failure.
-data Unfilled { window: Window, noticed_at: MonotonicTime? = none, retry_at: MonotonicTime? = none }
+// `noticed_at` is when it was first found to have something new.
+data Unfilled { window: Window, noticed_at: MonotonicTime? = none, attempt: Attempt = :pending }
+
+// A fill that's put off for lack of time is still pending.
+type Attempt = pending | failed(retry_at: MonotonicTime)
 
 // Takes note of a file as it is on the disk, in place of any that it overlaps.
 pub fn Collector.note_file(edit self, file: Outline) {
@@ -52,7 +54,7 @@ pub fn Collector.due_fills(edit self, now: MonotonicTime) -> List<Window> {
     if not @sources.any(source => source.has_news(window)) { continue }
     noticed_at = file.noticed_at else now
     file.noticed_at = noticed_at
-    if file.retry_at is some(retry_at) and now < retry_at { continue }
+    if file.attempt is :failed(retry_at) and now < retry_at { continue }
     if @sources.any(source => source.is_due(window, noticed_at, now - @patience)) {
       due.push(window)
     }
@@ -122,17 +124,19 @@ fn Source.fill_for(self, file: Window) -> Recording {
   Recording { logger: @logger, track, oldest: @memory.start }
 }
 
-pub fn Collector.postpone_fill(edit self, file: Window, until: MonotonicTime) {
+pub fn Collector.note_failed_fill(edit self, file: Window, retry_at: MonotonicTime) {
   claim identical(self, Collector { ..old self, unfilled: @unfilled })
 
   at = @count_unfilled_before(file)
-  if at < @unfilled.size and @unfilled[at].window == file { @unfilled[at].retry_at = until }
+  if at < @unfilled.size and @unfilled[at].window == file {
+    @unfilled[at].attempt = :failed(retry_at)
+  }
 }
 
 pub fn Collector.has_fill_failed(self, file: Window) -> Bool {
   @unfilled.get(@count_unfilled_before(file)) is some(found)
     and found.window == file
-    and found.retry_at is not none
+    and found.attempt is :failed(_)
 }
 
 // Returns the time of the oldest sample that any logger has said it has, or 0 if none has answered.

@@ -153,21 +153,22 @@ fn Saver.fill(edit self, file: Window, is_in_the_way: concurrent nonblocking fn(
   claim before State.note_file(_) { Archive.fill returned _ }
 
   arrived = State.fill_for(file)
-  stored = grace.allow(:writing, () => {
+  filling = grace.allow(:writing, () => {
     grace.give_way(is_in_the_way, () => @archive.fill(arrived))
   }) catch e {
     is_put_off = e is cores.Interrupted(_) | io.Error { reason: :canceled, .. }
     if not is_put_off {
       Log.line("couldn't fill the event from {timeline.moment(file.first)}: {e}")
-      State.postpone_fill(file, Clock.monotonic() + save_retry_delay)
+      State.note_failed_fill(file, Clock.monotonic() + save_retry_delay)
     }
 
     return
   }
 
-  match stored {
-    some(filled) => @note_stored(filled)
-    none => note_file(Outline { window: file })
+  match filling {
+    :stored(stored) => @note_stored(stored)
+    :gone => note_file(Outline { window: file, finding: :gone })
+    :damaged => note_file(Outline { window: file, finding: :damaged })
   }
 }
 
@@ -180,7 +181,7 @@ fn Saver.note_stored(edit self, stored: Stored) {
 
 fn note_file(file: Outline) {
   State.note_file(file)
-  if not file.shortfalls.is_empty() { samples_wanted.wake_all() }
+  if file.finding is :lacking(_) { samples_wanted.wake_all() }
 }
 
 fn Saver.print_reports(edit self) { printer.print(replace(edit @reports, "")) }

@@ -21,7 +21,7 @@ pub shared port State = Collector {
   fills_during,
   all_fills,
   fill_for,
-  postpone_fill,
+  note_failed_fill,
   has_fill_failed,
   held_since,
 }

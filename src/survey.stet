@@ -68,18 +68,19 @@ fn Survey.read_index(edit self) {
   @has_read_index = true
 }
 
+// A damaged file can pass for finished, since neither the index nor the quick look at its text
+// tells them apart. Nothing is fetched for either.
 fn Survey.outline_of(edit self, entry: Entry) -> Outline {
+  gone = Outline { window: entry.window, finding: :gone }
+
   // This comes first, so that a file that changes meanwhile is read again at the next start.
-  file = stat(@folder, entry.name) else return Outline { window: entry.window }
+  file = stat(@folder, entry.name) else return gone
   if @index.shortfalls_of(entry.name, file) is some(shortfalls) {
-    return Outline { window: entry.window, shortfalls }
+    return Outline.new(entry.window, shortfalls)
   }
 
-  outline = read_outline(@folder, entry) catch io.Error { reason: :missing, .. } {
-    return Outline { window: entry.window }
-  }
-
-  @index.add(entry.name, file, outline.shortfalls)
+  outline = read_outline(@folder, entry) catch io.Error { reason: :missing, .. } { return gone }
+  @index.add(entry.name, file, outline.shortfalls())
   outline
 }
 
@@ -90,7 +91,7 @@ pub fn Survey.note_stored(edit self, name: Str, outline: Outline) {
 
   // Without a note, the next start reads the file.
   file = stat(@folder, name) catch _ { return }
-  if file is some(found) { @index.add(name, found, outline.shortfalls) }
+  if file is some(found) { @index.add(name, found, outline.shortfalls()) }
 }
 
 pub fn Survey.write_index(edit self) {
@@ -108,10 +109,10 @@ fn read_outline(folder: Path, entry: Entry) -> Outline {
   cores.compute(() => decode_outline(contents, window)) else fail io.error(path, :canceled)
 }
 
-// A damaged file lacks nothing that could be filled in.
 fn decode_outline(contents: [u8], window: Window) -> Outline {
-  // Most files are complete, and this is far quicker than decoding them.
-  if not contents.contains(`"unfetched"`) { return Outline { window } }
-  saved = event_file.decode(contents) catch _ { return Outline { window } }
-  if saved.window == window { saved.outline() } else { Outline { window } }
+  // Most files are finished, and this is far quicker than decoding them.
+  if not contents.contains(`"unfetched"`) { return Outline { window, finding: :finished } }
+  damaged = Outline { window, finding: :damaged }
+  saved = event_file.decode(contents) catch _ { return damaged }
+  if saved.window == window { saved.outline() } else { damaged }
 }

@@ -25,7 +25,7 @@ fn new_survey() -> Survey { Survey.new(archive.open("events")) }
 fn Survey.finish(edit self, held_since: Time = 0) -> List<Int> {
   var found = List<Int>()
   while @next(held_since) is some(outline) {
-    if not outline.shortfalls.is_empty() { found.push(outline.window.first / 10) }
+    if outline.finding is :lacking(_) { found.push(outline.window.first / 10) }
   }
 
   found
