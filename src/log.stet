@@ -1,5 +1,6 @@
-// A log that never waits. The usual one blocks every task while standard error is full, so a
-// stalled reader would stop the fetching and the saving.
+// Standard error. The usual log blocks every task while that's full, so a stalled reader would stop
+// the fetching and the saving. This one drops a line instead. Only `write_whole` waits, and that's
+// for the NOT SAVED reports at the end of a stop.
 import exec { Exec }
 import io
 import net { ConnId, Net }

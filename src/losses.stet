@@ -2,13 +2,10 @@
 import tasks
 import ./archive { Archive }
 import ./event { Event, Fill }
-import ./grace
-import ./log
+import ./grace { Work }
 import ./printer
 import ./report
 import ./timeline { Window }
-
-const late_read_timeout = 100ms
 
 // What one report is about. A fill that overlaps an event is a part of that event's loss.
 type Loss = event(Event) | fill(Fill)
@@ -36,7 +33,7 @@ pub fn print(saved: Archive, take events: List<Event>, take fills: List<Fill>) -
 
   losses = joined(parts)
   count = losses.size
-  tell(describe(saved, losses))
+  printer.print_or_log(describe(saved, losses))
   count
 }
 
@@ -81,8 +78,8 @@ fn describe(saved: Archive, take losses: List<Loss>) -> Text {
   var reports = "", is_disk_slow = false
   for loss in take losses {
     window = loss.window()
-    least = if loss is :fill(_) or is_disk_slow { 0s } else { late_read_timeout }
-    files = if filed.has(window) { read_in_time(saved, window, least) } else { [] }
+    work: Work = if loss is :fill(_) or is_disk_slow { :reading } else { :reading_for_event }
+    files = if filed.has(window) { read_in_time(saved, window, work) } else { [] }
     if files is none and loss is :fill(arrived) {
       reports.add(report.not_filled(arrived))
       continue
@@ -99,17 +96,10 @@ fn describe(saved: Archive, take losses: List<Loss>) -> Text {
   reports
 }
 
-// Returns none if the stop's time runs out first, once the disk has had at least `least`.
-fn read_in_time(saved: Archive, window: Window, least: Duration) -> List<Event>? {
-  limit = max(grace.time_left(:reading), least)
+// Returns none if the stop's time runs out first.
+fn read_in_time(saved: Archive, window: Window, work: Work) -> List<Event>? {
+  limit = grace.time_left(work)
   if limit == 0s { return none }
   found = tasks.uncanceled(forever, () => tasks.within(limit, () => saved.readable_during(window)))
   if found is :whole(files) { files } else { none }
-}
-
-// For a report that's the only record of what it says.
-fn tell(reports: Str) {
-  claim printer.was_printed(reports) or log.write_whole(reports, _) called
-
-  if not printer.print_last(reports) { printer.log_last(reports) }
 }

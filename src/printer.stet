@@ -5,9 +5,10 @@ import io
 import net { Net }
 import system { Stdout }
 import tasks
-import ./grace
+import ./grace { Work }
 import ./log
 
+// How long a report waits for its reader, unless a stop has less time than that.
 const print_timeout = 5s
 
 // The runtime gives the rest of a write that has begun this long, even after a cancel.
@@ -15,14 +16,6 @@ const torn_write_timeout = 2s
 
 // If output was lost, the runtime says so as the program ends, and waits up to this long for room.
 const last_message_timeout = 5s
-
-// A reader that keeps up loses nothing, even if the worker itself is running late.
-const shortest_wait = 50ms
-
-// Once the time has run out, a stop's last reports wait this long for standard output. The log
-// needs the rest, to show whether it's being read.
-const last_print_wait = 150ms
-const shortest_log_wait = 150ms
 
 // The runtime enlarges a pipe for a write that's longer than this.
 const pipe_size = 65_536
@@ -70,7 +63,7 @@ pub fn run(work: fn() -> u8) -> u8 {
 fn end(code: u8) -> u8 {
   is_read = flush()
   if not is_read { Log.line("couldn't print a report: nobody read it in time") }
-  if time_left() < last_message_timeout { log.close_stderr() }
+  if grace.time_left(:printing) < last_message_timeout { log.close_stderr() }
   if not is_read {
     tasks.quit(if code == 0 { lost_output_code } else { code })
   }
@@ -102,29 +95,43 @@ pub fn print(reports: Str) {
 }
 
 // Waits for the reports so far. Returns false if the stop's time runs out first.
-pub fn flush() -> Bool { flush_within(time_left()) }
+pub fn flush() -> Bool { flush_within(grace.time_left(:printing)) }
 
 fn flush_within(limit: Duration) -> Bool {
   tasks.uncanceled(forever, () => queue_changed.wait_until(limit, () => Unprinted.is_empty()))
 }
 
-// Prints a stop's last reports, after the others. Returns false if they weren't all printed.
-pub fn print_last(reports: Str) -> Bool {
-  claim if result { was_printed(reports) }
+// For a stop's last reports, which are the only record of what they say. If they can't all be
+// printed in time, they're logged in full, however late that makes it, unless nobody is reading the
+// log.
+pub fn print_or_log(reports: Str) {
+  claim was_printed(reports) or log.write_whole(reports, _) called
 
-  limit = min(time_left(), max(grace.time_left(:writing), last_print_wait))
-  began = Clock.monotonic()
-  if not flush_within(limit) { return false }
-  left = max(limit - (Clock.monotonic() - began), shortest_wait)
-  if left > print_timeout + torn_write_timeout { return write(reports) }
-  cut = head_size(reports)
-  tasks.uncanceled(left, () => {
-    Stdout.write_unbuffered(reports.bytes[..cut], 0) is :done
-      and Stdout.write_unbuffered(reports.bytes[cut..], 0) is :done
-  })
+  if print_in_time(reports) { return }
+
+  // A report that's still being printed could split these, on a shared pipe or by logging its
+  // failure.
+  if not Unprinted.is_empty() and Exec.standard_stream(:output) is :ok(stream) {
+    Net.close(stream)
+    _ = flush_within(Work.printing.least)
+  }
+
+  log.write_whole(reports, grace.time_left(:logging))
 }
 
-pub spec fn was_printed(reports: Str) -> Bool {
+// Prints these after the other reports. Returns false if they weren't all printed.
+fn print_in_time(reports: Str) -> Bool {
+  claim if result { was_printed(reports) }
+
+  limit = min(grace.time_left(:printing), grace.time_left(:printing_losses))
+  began = Clock.monotonic()
+  if not flush_within(limit) { return false }
+  left = max(limit - (Clock.monotonic() - began), Work.printing.least)
+  if left > print_timeout + torn_write_timeout { return write(reports) }
+  write_in_parts(reports, left, part => Stdout.write_unbuffered(part, 0) is :done)
+}
+
+spec fn was_printed(reports: Str) -> Bool {
   cut = head_size(reports)
   was_written(reports.bytes[..cut]) and was_written(reports.bytes[cut..])
 }
@@ -133,39 +140,29 @@ spec fn was_written(bytes: [u8]) -> Bool {
   io.write_stdout(bytes) returned _ or Stdout.write_unbuffered(bytes, _) returned :done
 }
 
-// A long write begins with one page by itself, which waits for the reader if the pipe is full.
-// Otherwise the pipe would be enlarged, and reports that nobody reads would pass for printed.
-fn head_size(reports: Str) -> Int {
-  if reports.size > pipe_size { page_size } else { 0 }
-}
-
-// Logs a stop's last reports in full, however late that makes it, unless nobody is reading the log.
-pub fn log_last(reports: Str) {
-  claim log.write_whole(reports, _) called
-
-  // A report that's still being printed could split these, on a shared pipe or by logging its
-  // failure.
-  if not Unprinted.is_empty() and Exec.standard_stream(:output) is :ok(stream) {
-    Net.close(stream)
-    _ = flush_within(shortest_wait)
-  }
-
-  log.write_whole(reports, max(grace.time_left(:logging), shortest_log_wait))
-}
-
-fn time_left() -> Duration { max(grace.time_left(:printing), shortest_wait) }
-
 // A reader that has gone or stalled mustn't keep later events from being saved. Returns false if
 // the reports weren't all printed.
 fn write(reports: Str) -> Bool {
-  cut = head_size(reports)
-  tasks.uncanceled(print_timeout, () => {
-    io.write_stdout(reports.bytes[..cut])
-    io.write_stdout(reports.bytes[cut..])
+  write_in_parts(reports, print_timeout, part => {
+    io.write_stdout(part)
+    true
   }) catch e {
     Log.line("couldn't print a report: {e}")
-    return false
+    false
   }
+}
 
-  true
+// A long write begins with one page by itself, which waits for the reader if the pipe is full.
+// Otherwise the pipe would be enlarged, and reports that nobody reads would pass for printed.
+fn write_in_parts<E>(reports: Str, limit: Duration, write_part: fn([u8]) -> Bool fails E) -> Bool
+    fails E {
+  cut = head_size(reports)
+  tasks.uncanceled(
+    limit,
+    () => write_part(reports.bytes[..cut]) and write_part(reports.bytes[cut..]),
+  )
+}
+
+fn head_size(reports: Str) -> Int {
+  if reports.size > pipe_size { page_size } else { 0 }
 }

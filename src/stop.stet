@@ -8,9 +8,6 @@ import ./saver { Saver }
 import ./state { State }
 import ./timeline
 
-// A folder that takes longer than this to list needs the rest of a stop's last second to count.
-const late_listing_timeout = 200ms
-
 // The loggers are no longer being asked, and `waiting` has the events whose saves have failed so
 // far. Returns how many events and fills were reported as not saved.
 pub fn finish(edit saver: Saver, take waiting: List<Event>) -> Int {
@@ -38,7 +35,7 @@ pub fn finish(edit saver: Saver, take waiting: List<Event>) -> Int {
 
 // If the folder can't be listed now, the last listing will do.
 fn list_again(edit saver: Saver) {
-  limit = grace.time_left(:starting_fills) + late_listing_timeout
+  limit = grace.time_left(:listing)
   grace.allow(:reading, () => tasks.limit_waits(limit, () => saver.list_folder())) catch _ {}
 }
 
