@@ -55,13 +55,14 @@ pub type Setback =
   // gives it.
   | round_over(first_stuck: Span?)
 
-// The requests that have failed since the logger last answered: the latest, how many there are, and
-// how long they took. `pauses` counts those that were followed by one, since the round's end if it
-// has ended.
+// The requests that have failed since the logger last answered.
 data Streak {
+  // The latest of them, how many there are, and how long they took.
   asked: Span = Span { start: 0, end: 0 },
   failures: Int = 0,
   took: Duration = 0s,
+  // Each pause is longer than the last. This differs from `failures` because a hurried repeat has
+  // no pause, and the pauses begin again when the round ends.
   pauses: Int = 0,
 }
 
